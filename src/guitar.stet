@@ -1,0 +1,55 @@
+// The instrument: its strings, its frets, and which pitch is where.
+import ./pitch { Pitch, PitchClass, octave }
+
+pub const string_count = 6
+pub const last_fret = 22
+
+// As guitarists number them: 1 is the thinnest, and the top line of the tablature.
+pub type StringNumber = Int where 1 <= it <= string_count
+
+// Fret 0 is the open string.
+pub type Fret = Int where 0 <= it <= last_fret
+
+// What a string can be tuned to, such that its last fret is still a Pitch.
+pub type OpenPitch = Pitch where it <= 127 - last_fret
+
+// A place on the neck.
+pub data Spot { string: StringNumber, fret: Fret }
+
+// The pitches of the open strings, from string 6 to string 1, as tunings are usually written.
+pub data Tuning { strings: [OpenPitch; string_count] }
+
+pub const standard = Tuning { strings: [40, 45, 50, 55, 59, 64] }
+
+pub fn Tuning.open_pitch(self, string: StringNumber) -> OpenPitch {
+  @strings[string_count - string]
+}
+
+pub fn Tuning.pitch_at(self, spot: Spot) -> Pitch { @open_pitch(spot.string) + spot.fret }
+
+// Returns where this string plays the pitch, if it can.
+pub fn Tuning.spot_on(self, string: StringNumber, sound: Pitch) -> Spot? {
+  claim every spot: Spot {
+    (result == spot) == (spot.string == string and @pitch_at(spot) == sound)
+  }
+
+  Spot { string, fret: try Fret.of(sound - @open_pitch(string)) }
+}
+
+pub fn Tuning.can_play(self, sound: Pitch) -> Bool {
+  @strings.any(open => open <= sound <= open + last_fret)
+}
+
+// Returns the playable pitch of this class that's closest to `near`, or the higher one in a tie.
+pub fn Tuning.nearest(self, class: PitchClass, near: Pitch) -> Pitch {
+  claim result % octave == class and @can_play(result)
+
+  // A string spans more than an octave, so the first one has this class somewhere.
+  var best: Pitch = @strings[0] + (class - @strings[0]).floor_mod(octave)
+  for sound in 12..128 {
+    is_as_near = (sound - near).abs() <= (best - near).abs()
+    if sound % octave == class and @can_play(sound) and is_as_near { best = sound }
+  }
+
+  best
+}
