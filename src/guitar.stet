@@ -37,7 +37,16 @@ pub fn Tuning.spot_on(self, string: StringNumber, sound: Pitch) -> Spot? {
 }
 
 pub fn Tuning.can_play(self, sound: Pitch) -> Bool {
-  @strings.any(open => open <= sound <= open + last_fret)
+  claim result == any spot: Spot { @pitch_at(spot) == sound }
+
+  for string in 1..string_count + 1 {
+    if @spot_on(string, sound) is some(spot) {
+      prove @pitch_at(spot) == sound
+      return true
+    }
+  }
+
+  false
 }
 
 // Returns the playable pitch of this class that's closest to `near`, or the higher one in a tie.
@@ -45,8 +54,10 @@ pub fn Tuning.nearest(self, class: PitchClass, near: Pitch) -> Pitch {
   claim result % octave == class and @can_play(result)
 
   // A string spans more than an octave, so the first one has this class somewhere.
-  var best: Pitch = @strings[0] + (class - @strings[0]).floor_mod(octave)
+  var best = @pitch_at(Spot { string: 1, fret: (class - @open_pitch(1)).floor_mod(octave) })
   for sound in 12..128 {
+    invariant best % octave == class and @can_play(best)
+
     is_as_near = (sound - near).abs() <= (best - near).abs()
     if sound % octave == class and @can_play(sound) and is_as_near { best = sound }
   }
