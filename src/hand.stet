@@ -1,0 +1,69 @@
+// The fretting hand: what it can reach, and how much each movement counts.
+import ./guitar { Fret, Spot }
+
+// The fret that the first finger lies over. The other three lie over the next three frets.
+pub type Position = Int where 1 <= it <= last_position
+
+pub const last_position = guitar.last_fret - 3
+
+// 1 is the index finger and 4 is the little finger. An open string is written as 0.
+pub type Finger = Int where 0 <= it <= 4
+
+// The hand while one note sounds. It has a position even on an open string, or a leap could be
+// hidden behind one. A note that's in conflict has no spot, and the hand just waits.
+pub data Grip { position: Position, spot: Spot? }
+
+// The first finger can stretch one fret back, and the fourth one fret forward.
+pub fn reaches(position: Position, fret: Fret) -> Bool {
+  fret == 0 or position - 1 <= fret <= position + 4
+}
+
+pub fn Grip.finger(self) -> Finger? {
+  spot = try @spot
+  if spot.fret == 0 { 0 } else { (spot.fret - @position + 1).clamp(1, 4) }
+}
+
+pub fn Grip.is_stretch(self) -> Bool {
+  @spot is some(spot) and spot.fret > 0 and not @position <= spot.fret <= @position + 3
+}
+
+fn Grip.is_open(self) -> Bool { @spot?.fret == 0 }
+
+// The weights. README.md lists them for the user.
+const to_shift = 6
+const to_shift_on_open_string = 3  // The hand is free while an open string rings.
+const per_fret_shifted = 2
+const to_stretch = 3
+const to_hop = 2  // One finger plays two notes in a row, in different spots.
+const per_string_skipped = 1
+const for_open_string_up_the_neck = 1
+const last_open_position = 4
+
+pub type Effort = Int where 0 <= it <= 100
+
+// Returns how much movement it takes to play a note with this grip, after the one before it. The
+// hand starts wherever the first note needs it.
+pub fn effort(previous: Grip?, grip: Grip) -> Effort {
+  before = previous else return to_hold(grip)
+  to_hold(grip) + to_move_hand(before, grip) + to_move_fingers(before, grip)
+}
+
+fn to_hold(grip: Grip) -> Int {
+  if grip.is_stretch() { return to_stretch }
+  if grip.is_open() and grip.position > last_open_position { return for_open_string_up_the_neck }
+  0
+}
+
+fn to_move_hand(before: Grip, after: Grip) -> Int {
+  frets = (after.position - before.position).abs()
+  if frets == 0 { return 0 }
+  start = if before.is_open() { to_shift_on_open_string } else { to_shift }
+  start + frets * per_fret_shifted
+}
+
+fn to_move_fingers(before: Grip, after: Grip) -> Int {
+  (some(from), some(to)) = (before.spot, after.spot) else return 0
+  skipped = max((to.string - from.string).abs() - 1, 0)
+  hops = from != to and to.fret > 0 and before.finger() == after.finger()
+  skipped * per_string_skipped + if hops { to_hop } else { 0 }
+}

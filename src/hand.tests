@@ -1,0 +1,30 @@
+fn grip(position: Position, string: guitar.StringNumber, fret: Fret) -> Grip {
+  Grip { position, spot: Spot { string, fret } }
+}
+
+test "each finger has a fret, and the outer two stretch one further" {
+  frets: List<Fret> = [0, 4, 5, 6, 7, 8, 9]
+  expect frets.filter_map(fret => grip(5, 1, fret).finger()) == [0, 1, 1, 2, 3, 4, 4]
+  expect frets.filter(fret => grip(5, 1, fret).is_stretch()) == [4, 9]
+
+  fret = each(0..=22)
+  expect reaches(5, fret) == frets.has(fret)
+}
+
+test "the weights are those in the README" {
+  start = grip(5, 3, 5)
+  expect effort(none, start) == 0
+  expect effort(start, start) == 0
+  expect effort(start, grip(5, 2, 8)) == 0          // The next string, under another finger.
+  expect effort(start, grip(5, 3, 9)) == 3          // A stretch.
+  expect effort(start, grip(8, 3, 9)) == 6 + 3 * 2  // A shift of three frets.
+  expect effort(grip(5, 3, 0), grip(8, 3, 9)) == 3 + 3 * 2
+  expect effort(start, grip(5, 2, 5)) == 2  // The first finger hops.
+  expect effort(start, grip(5, 6, 7)) == 2  // Two strings are skipped.
+  expect effort(none, grip(4, 3, 0)) == 0 and effort(none, grip(5, 3, 0)) == 1
+  expect effort(grip(1, 3, 0), grip(1, 2, 0)) == 0
+}
+
+test "the hand still has to travel past a note that's in conflict" {
+  expect effort(Grip { position: 1, spot: none }, grip(8, 3, 9)) == 6 + 7 * 2
+}
