@@ -29,17 +29,22 @@ pub fn Grip.is_stretch(self) -> Bool {
 
 fn Grip.is_open(self) -> Bool { @spot?.fret == 0 }
 
-// The weights. README.md lists them for the user.
-const to_shift = 6
-const to_shift_on_open_string = 3  // The hand is free while an open string rings.
-const per_fret_shifted = 2
-const to_stretch = 3
-const to_hop = 2  // One finger plays two notes in a row, in different spots.
-const per_string_skipped = 1
-const for_open_string_up_the_neck = 1
-const last_open_position = 4
+// The weights of the movements. README.md lists them for the user.
+const to_shift = 60
+const to_shift_on_open_string = 30  // The hand is free while an open string rings.
+const per_fret_shifted = 20
+const to_stretch = 30
+const to_hop = 20  // One finger plays two notes in a row, in different spots.
+const per_string_skipped = 10
 
-pub type Effort = Int where 0 <= it <= 100
+// These are for comfort, and are small so that they mostly just break ties.
+const for_open_string_up_the_neck = 3
+const for_little_finger = 1
+const for_high_position = 1
+const last_open_position = 4
+const last_low_position = 7
+
+pub type Effort = Int where 0 <= it <= 1000
 
 // Returns how much movement it takes to play a note with this grip, after the one before it. The
 // hand starts wherever the first note needs it.
@@ -49,9 +54,12 @@ pub fn effort(previous: Grip?, grip: Grip) -> Effort {
 }
 
 fn to_hold(grip: Grip) -> Int {
-  if grip.is_stretch() { return to_stretch }
-  if grip.is_open() and grip.position > last_open_position { return for_open_string_up_the_neck }
-  0
+  var total = 0
+  if grip.is_stretch() { total += to_stretch }
+  if grip.is_open() and grip.position > last_open_position { total += for_open_string_up_the_neck }
+  if grip.finger() == 4 { total += for_little_finger }
+  if grip.position > last_low_position { total += for_high_position }
+  total
 }
 
 fn to_move_hand(before: Grip, after: Grip) -> Int {

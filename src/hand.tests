@@ -11,20 +11,25 @@ test "each finger has a fret, and the outer two stretch one further" {
   expect reaches(5, fret) == frets.has(fret)
 }
 
-test "the weights are those in the README" {
-  start = grip(5, 3, 5)
+test "the weights of the movements are those in the README" {
+  start = grip(2, 3, 2)
   expect effort(none, start) == 0
   expect effort(start, start) == 0
-  expect effort(start, grip(5, 2, 8)) == 0          // The next string, under another finger.
-  expect effort(start, grip(5, 3, 9)) == 3          // A stretch.
-  expect effort(start, grip(8, 3, 9)) == 6 + 3 * 2  // A shift of three frets.
-  expect effort(grip(5, 3, 0), grip(8, 3, 9)) == 3 + 3 * 2
-  expect effort(start, grip(5, 2, 5)) == 2  // The first finger hops.
-  expect effort(start, grip(5, 6, 7)) == 2  // Two strings are skipped.
-  expect effort(none, grip(4, 3, 0)) == 0 and effort(none, grip(5, 3, 0)) == 1
+  expect effort(start, grip(2, 2, 4)) == 0            // The next string, under another finger.
+  expect effort(none, grip(2, 3, 1)) == 30            // A stretch.
+  expect effort(start, grip(5, 3, 6)) == 60 + 3 * 20  // A shift of three frets.
+  expect effort(grip(2, 3, 0), grip(5, 3, 6)) == 30 + 3 * 20
+  expect effort(start, grip(2, 2, 2)) == 20      // The first finger hops.
+  expect effort(start, grip(2, 6, 4)) == 2 * 10  // Two strings are skipped.
   expect effort(grip(1, 3, 0), grip(1, 2, 0)) == 0
 }
 
+test "and so are those for comfort" {
+  expect effort(none, grip(4, 3, 0)) == 0 and effort(none, grip(5, 3, 0)) == 3
+  expect effort(none, grip(2, 3, 5)) == 1  // The little finger.
+  expect effort(none, grip(7, 3, 8)) == 0 and effort(none, grip(8, 3, 8)) == 1
+}
+
 test "the hand still has to travel past a note that's in conflict" {
-  expect effort(Grip { position: 1, spot: none }, grip(8, 3, 9)) == 6 + 7 * 2
+  expect effort(Grip { position: 1, spot: none }, grip(7, 3, 9)) == 60 + 6 * 20
 }

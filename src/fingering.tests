@@ -1,0 +1,86 @@
+import ./guitar { Spot, standard }
+import ./pitch { Pitch }
+
+fn melody(pitches: [Pitch]) -> Piece {
+  Piece { notes: pitches.map(sound => Note { pitch: sound }) }
+}
+
+// Writes each note as string/fret/finger.
+fn fingered(music: Piece) -> Text {
+  best(music)
+    .map(grip => match (grip.spot, grip.finger()) {
+      (some(spot), some(finger)) => "{spot.string}/{spot.fret}/{finger}"
+      else => "!"
+    })
+    .join(" ")
+}
+
+test "an empty piece has an empty fingering" { expect best(Piece {}).is_empty() }
+
+test "a C major scale is played in open position" {
+  expect fingered(melody([48, 50, 52, 53, 55, 57, 59, 60]))
+    == "5/3/3 4/0/0 4/2/2 4/3/3 3/0/0 3/2/2 2/0/0 2/1/1"
+}
+
+test "it starts up the neck to spare a leap later" {
+  expect fingered(melody([60, 62, 64])) == "2/1/1 2/3/3 1/0/0"
+  expect fingered(melody([60, 62, 64, 67, 72, 76])) == "5/15/4 4/12/1 4/14/3 3/12/1 2/13/2 1/12/1"
+}
+
+test "a lock refingers the notes on both sides of it" {
+  var music = melody([60, 62, 64])
+  music.notes[1].lock = Spot { string: 3, fret: 7 }
+  expect fingered(music) == "3/5/1 3/7/3 2/5/1"
+}
+
+test "a note in conflict gets no fingering, and the others still do" {
+  var music = melody([60, 38, 62, 64])
+  music.notes[3].lock = Spot { string: 1, fret: 1 }
+  expect fingered(music) == "2/1/1 ! 2/3/3 !"
+}
+
+// The model tries every string, fret and position for every note, with no shortcuts.
+fn every_grip(note: Note, tuning: Tuning) -> List<Grip> {
+  var grips = List<Grip>()
+  for index, open in tuning.strings {
+    for fret in 0..=22 {
+      spot = Spot { string: 6 - index, fret }
+      if open + fret != note.pitch or (note.lock else spot) != spot { continue }
+      for position in 1..=19 {
+        if fret == 0 or -1 <= fret - position <= 4 { grips.push(Grip { position, spot }) }
+      }
+    }
+  }
+
+  if grips.is_empty() {
+    List.filled_by(19, i => Grip { position: i + 1, spot: none })
+  } else {
+    grips
+  }
+}
+
+fn least_by_trying_all(previous: Grip?, ways: [List<Grip>]) -> Int {
+  first = ways.first() else return 0
+  first.map(grip => effort(previous, grip) + least_by_trying_all(grip, ways[1..])).min()
+    else panic("every note has a grip")
+}
+
+// These stay near a real guitar's range, so that most notes have several strings to choose from.
+type Drawn { pitch: DrawnPitch, string: guitar.StringNumber?, retuned_by: Retuning }
+type DrawnPitch = Int where 38 <= it <= 87
+type Retuning = Int where -2 <= it <= 2
+
+test "it's as good as trying every fingering" (a: Drawn, b: Drawn, c: Drawn) {
+  var music = Piece {}
+  for index, drawn in [a, b, c] {
+    lock = if drawn.string is some(string) { standard.spot_on(string, drawn.pitch) } else { none }
+    music.notes.push(Note { pitch: drawn.pitch, lock })
+    music.tuning.strings[2 * index] += drawn.retuned_by
+  }
+
+  ways = music.notes.map(note => every_grip(note, music.tuning))
+  grips = best(music)
+  expect grips.size == 3 and [0, 1, 2].all(at => ways[at].has(grips[at]))
+  expect effort(none, grips[0]) + effort(grips[0], grips[1]) + effort(grips[1], grips[2])
+    == least_by_trying_all(none, ways)
+}
