@@ -3,18 +3,53 @@
 // Each note has a few dozen possible grips, and the effort of one depends only on the grip before
 // it. So this works back from the last note, finding for every grip the least effort that the rest
 // of the piece takes after it. Then it goes forward, and picks the best grip for each note.
-import ./guitar { Tuning }
+import ./guitar { Spot, Tuning }
 import ./hand { Grip, effort }
-import ./piece { Note, Piece }
+import ./piece { Note, Piece, may_play }
+
+// The grip plays the note where it may be played. It's silent only if there's no such spot.
+pub spec fn suits(grip: Grip, note: Note, tuning: Tuning) -> Bool {
+  match grip.spot {
+    some(spot) => may_play(note, tuning, spot) and hand.reaches(grip.position, spot.fret)
+    none => note.conflict(tuning) is not none
+  }
+}
+
+pub spec fn is_fingering(grips: [Grip], music: Piece) -> Bool {
+  grips.size == music.notes.size
+    and every at in 0..grips.size { suits(grips[at], music.notes[at], music.tuning) }
+}
+
+pub spec fn total_effort(grips: [Grip]) -> Int {
+  last = grips.last() else return 0
+  earlier = grips[..grips.size - 1]
+  total_effort(earlier) + effort(earlier.last(), last)
+}
 
 // A way to play a note, and the least effort that all of the later notes then take.
 data Choice { grip: Grip, remaining: Int }
 
 // Returns a grip for each note.
 pub fn best(music: Piece) -> List<Grip> {
+  claim is_fingering(result, music)
+  claim every other: List<Grip> {
+    if is_fingering(other, music) { total_effort(result) <= total_effort(other) }
+  }
+
+  by_note = choices_by_note(music)
   var grips = List<Grip>()
-  for choices in choices_by_note(music)[..music.notes.size] {
-    grips.push(cheapest(grips.last(), choices).grip)
+  for at in 0..music.notes.size {
+    invariant grips.size == at
+    invariant every i in 0..at { suits(grips[i], music.notes[i], music.tuning) }
+    invariant total_effort(grips) + least(grips.last(), by_note[at]) == least(none, by_note[0])
+
+    grips.push(cheapest(grips.last(), by_note[at]).grip)
+  }
+
+  prove every other: List<Grip> {
+    if is_fingering(other, music) { least(none, by_note[0]) <= total_effort(other) }
+  } by {
+    if is_fingering(other, music) { nothing_beats_the_table(music, by_note, other) }
   }
 
   grips
@@ -22,17 +57,32 @@ pub fn best(music: Piece) -> List<Grip> {
 
 // The result ends with an empty list, which stands for the end of the piece.
 fn choices_by_note(music: Piece) -> List<List<Choice>> {
-  var by_note = List.filled(music.notes.size + 1, List<Choice>())
-  for at in reverse 0..music.notes.size {
-    by_note[at] = grips_for(music.notes[at], music.tuning)
-      .map(grip => Choice { grip, remaining: least_effort(grip, by_note[at + 1]) })
+  claim is_table(result, music)
+
+  count = music.notes.size
+  var by_note = List.filled(count + 1, List<Choice>())
+  for at in reverse 0..count {
+    invariant by_note.size == count + 1 and by_note[count].is_empty()
+    invariant every i in at..count {
+      is_row(by_note[i], music.notes[i], music.tuning, by_note[i + 1])
+    }
+
+    by_note[at] = choices_for(music.notes[at], music.tuning, by_note[at + 1])
   }
 
   by_note
 }
 
+fn choices_for(note: Note, tuning: Tuning, next: [Choice]) -> List<Choice> {
+  claim is_row(result, note, tuning, next)
+
+  grips_for(note, tuning).map(grip => Choice { grip, remaining: least_effort(grip, next) })
+}
+
 // Returns the least effort that the rest of the piece takes, if it goes on with one of `choices`.
 fn least_effort(previous: Grip?, choices: [Choice]) -> Int {
+  claim result == least(previous, choices)
+
   if choices.is_empty() { return 0 }
   choice = cheapest(previous, choices)
   effort(previous, choice.grip) + choice.remaining
@@ -40,17 +90,33 @@ fn least_effort(previous: Grip?, choices: [Choice]) -> Int {
 
 // A tie goes to the earlier choice.
 fn cheapest(previous: Grip?, choices: [Choice]) -> Choice {
+  require not choices.is_empty()
+  claim choices.has(result)
+  claim effort(previous, result.grip) + result.remaining == least(previous, choices)
+
   choices.min_by(choice => effort(previous, choice.grip) + choice.remaining)
-    else panic("every note has a grip")
+    else panic("there's a choice")
 }
 
 // Lists the grips from the nut upward, so that a tie goes to the lower position.
 fn grips_for(note: Note, tuning: Tuning) -> List<Grip> {
+  claim every grip: Grip { result.has(grip) == suits(grip, note, tuning) }
+
   var grips = List<Grip>()
   is_in_conflict = note.conflict(tuning) is not none
   for position in 1..hand.last_position + 1 {
+    invariant every grip: Grip {
+      grips.has(grip) == (suits(grip, note, tuning) and grip.position < position)
+    }
+
     if is_in_conflict { grips.push(Grip { position, spot: none }) }
     for string in 1..guitar.string_count + 1 {
+      invariant every grip: Grip {
+        grips.has(grip)
+          == (suits(grip, note, tuning)
+            and (grip.position, grip.spot?.string else 0) < (position, string))
+      }
+
       spot = tuning.spot_on(string, note.pitch) else continue
       if (note.lock is none or note.lock == spot) and hand.reaches(position, spot.fret) {
         grips.push(Grip { position, spot })
@@ -59,4 +125,50 @@ fn grips_for(note: Note, tuning: Tuning) -> List<Grip> {
   }
 
   grips
+}
+
+spec fn least(previous: Grip?, choices: [Choice]) -> Int {
+  claim every choice in choices { result <= effort(previous, choice.grip) + choice.remaining }
+  claim choices.is_empty()
+    or any choice in choices { result == effort(previous, choice.grip) + choice.remaining }
+
+  last = choices.last() else return 0
+  by_last = effort(previous, last.grip) + last.remaining
+  if choices.size == 1 {
+    by_last
+  } else {
+    min(least(previous, choices[..choices.size - 1]), by_last)
+  }
+}
+
+// The choices are exactly the grips that suit the note, and each has the right remaining effort.
+spec fn is_row(choices: [Choice], note: Note, tuning: Tuning, next: [Choice]) -> Bool {
+  every choice in choices {
+    suits(choice.grip, note, tuning) and choice.remaining == least(choice.grip, next)
+  }
+    and every grip: Grip {
+      if suits(grip, note, tuning) {
+        any choice in choices { choice.grip == grip }
+      }
+    }
+}
+
+spec fn is_table(by_note: [List<Choice>], music: Piece) -> Bool {
+  by_note.size == music.notes.size + 1
+    and by_note[music.notes.size].is_empty()
+    and every at in 0..music.notes.size {
+      is_row(by_note[at], music.notes[at], music.tuning, by_note[at + 1])
+    }
+}
+
+// However the first notes are fingered, the best way to go on from there is no better than the
+// table's best from the start.
+proof fn nothing_beats_the_table(music: Piece, by_note: [List<Choice>], start: [Grip]) {
+  require is_table(by_note, music), start.size <= music.notes.size
+  require every at in 0..start.size { suits(start[at], music.notes[at], music.tuning) }
+  claim least(none, by_note[0]) <= total_effort(start) + least(start.last(), by_note[start.size])
+
+  if start.size > 0 {
+    nothing_beats_the_table(music, by_note, start[..start.size - 1])
+  }
 }
