@@ -26,15 +26,18 @@ pub spec fn total_effort(grips: [Grip]) -> Int {
   total_effort(earlier) + effort(earlier.last(), last)
 }
 
+pub spec fn is_best(grips: [Grip], music: Piece) -> Bool {
+  is_fingering(grips, music) and every other: List<Grip> {
+    if is_fingering(other, music) { total_effort(grips) <= total_effort(other) }
+  }
+}
+
 // A way to play a note, and the least effort that all of the later notes then take.
 data Choice { grip: Grip, remaining: Int }
 
 // Returns a grip for each note.
 pub fn best(music: Piece) -> List<Grip> {
-  claim is_fingering(result, music)
-  claim every other: List<Grip> {
-    if is_fingering(other, music) { total_effort(result) <= total_effort(other) }
-  }
+  claim is_best(result, music)
 
   by_note = choices_by_note(music)
   var grips = List<Grip>()

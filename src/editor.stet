@@ -1,0 +1,137 @@
+// What the guitarist can do to a piece. This module knows nothing about keys, screens or files.
+import ./guitar { Spot, Tuning }
+import ./hand { Grip }
+import ./piece { Direction, Note, Piece }
+import ./pitch { PitchClass }
+import ./score { Change, Score }
+
+// The first note of a piece goes in the octave that's nearest to this.
+const middle_c = 60
+
+pub type Editor {
+  pub readonly score: Score,
+  // The number of the selected note, from 1. At 0 it's before the first note, so that one can be
+  // entered there.
+  pub readonly cursor: Size = 0,
+  // These are Frozen because the whole Editor is copied for each key.
+  undos: List<Frozen<Change>> = [],
+  redos: List<Frozen<Change>> = [],
+}
+  claim @cursor <= @score.music.notes.size
+
+// Why an edit wasn't made. A refused edit changes nothing.
+pub table Refusal | message: Str {
+  no_note         | "There's no note at the cursor."
+  no_other_string | "No string in that direction can play this note."
+  past_the_neck   | "No string can play that pitch."
+  past_the_string | "The string that it's locked on can't play that pitch."
+  note_is_silent  | "No string can play this note in this tuning."
+  nothing_to_undo | "There's nothing to undo."
+  nothing_to_redo | "There's nothing to redo."
+}
+
+pub fn Editor.new(take music: Piece) -> Editor {
+  claim result.score.music == music
+
+  Editor { cursor: music.notes.size, score: Score.new(music) }
+}
+
+pub fn Editor.notes(self) -> [Note] { @score.music.notes }
+pub fn Editor.tuning(self) -> Tuning { @score.music.tuning }
+
+pub fn Editor.selection(self) -> (Note, Grip)? {
+  if @cursor == 0 { return none }
+  (@notes()[@cursor - 1], @score.grips[@cursor - 1])
+}
+
+// The cursor stops at either end.
+pub fn Editor.move_cursor(edit self, by: Int) { @cursor = (@cursor + by).clamp(0, @notes().size) }
+
+// Adds a note after the cursor, in the octave that's nearest to the note there.
+pub fn Editor.enter(edit self, class: PitchClass) {
+  claim @cursor == old @cursor + 1 and @tuning() == old @tuning()
+  claim @notes()[..@cursor - 1] + @notes()[@cursor..] == old @notes()
+  claim @notes()[@cursor - 1].pitch % pitch.octave == class
+
+  neighbor = @notes().get(max(@cursor - 1, 0))
+  note = Note { pitch: @tuning().nearest(class, neighbor?.pitch else middle_c) }
+  @commit(Change { at: @cursor, count: 0, notes: [note], tuning: @tuning() })
+}
+
+pub fn Editor.remove(edit self) {
+  claim if succeeds {
+    @notes() == (old @notes())[..old @cursor - 1] + (old @notes())[old @cursor..]
+  }
+
+  if @cursor == 0 { fail Refusal.no_note }
+  @commit(Change { at: @cursor - 1, count: 1, notes: [], tuning: @tuning() })
+}
+
+pub fn Editor.transpose(edit self, semitones: Int) {
+  claim leaves_the_rest(self, old self)
+
+  (note, _) = @selection() else fail Refusal.no_note
+  changed = note.transposed(semitones, @tuning())
+    else fail if note.lock is none { Refusal.past_the_neck } else { Refusal.past_the_string }
+  @replace_selection(changed)
+}
+
+// This locks the note too, since otherwise it would go straight back to the easiest string.
+pub fn Editor.move_to_string(edit self, direction: Direction) {
+  claim leaves_the_rest(self, old self) and has_same_pitches(@notes(), old @notes())
+
+  (note, grip) = @selection() else fail Refusal.no_note
+  from = grip.spot else note.lock else fail Refusal.note_is_silent
+  moved = note.moved(from.string, direction, @tuning()) else fail Refusal.no_other_string
+  @replace_selection(moved)
+}
+
+// Locks the note at the spot that's shown, or unlocks it.
+pub fn Editor.toggle_lock(edit self) {
+  claim leaves_the_rest(self, old self) and has_same_pitches(@notes(), old @notes())
+
+  (note, grip) = @selection() else fail Refusal.no_note
+  if note.lock is none and grip.spot is none { fail Refusal.note_is_silent }
+  @replace_selection(Note { ..note, lock: if note.lock is none { grip.spot } else { none } })
+}
+
+pub fn Editor.undo(edit self) {
+  change = @undos.pop() else fail Refusal.nothing_to_undo
+  reversal = @apply(change.value)
+  @redos.push(Frozen.of(reversal))
+}
+
+pub fn Editor.redo(edit self) {
+  change = @redos.pop() else fail Refusal.nothing_to_redo
+  reversal = @apply(change.value)
+  @undos.push(Frozen.of(reversal))
+}
+
+fn Editor.replace_selection(edit self, note: Note) {
+  @commit(Change { at: @cursor - 1, count: 1, notes: [note], tuning: @tuning() })
+}
+
+fn Editor.commit(edit self, change: Change) {
+  reversal = @apply(change)
+  if reversal == change { return }  // Nothing changed, so there's nothing to undo.
+  @undos.push(Frozen.of(reversal))
+  @redos.clear()
+}
+
+// The cursor follows each change, so that an undo is seen even if it's far away.
+fn Editor.apply(edit self, change: Change) -> Change {
+  reversal = @score.apply(change)
+  @cursor = change.at + change.notes.size
+  reversal
+}
+
+// Only the selected note may differ.
+spec fn leaves_the_rest(after: Editor, before: Editor) -> Bool {
+  after.tuning() == before.tuning()
+    and after.notes().size == before.notes().size
+    and every at, note in before.notes() { at == before.cursor - 1 or after.notes()[at] == note }
+}
+
+spec fn has_same_pitches(after: [Note], before: [Note]) -> Bool {
+  after.size == before.size and every at, note in before { after[at].pitch == note.pitch }
+}

@@ -1,0 +1,45 @@
+// A piece together with its fingering, and the one way in which they change.
+import ./fingering
+import ./guitar { Tuning }
+import ./hand { Grip }
+import ./piece { Note, Piece }
+
+pub type Score { pub readonly music: Piece, pub readonly grips: List<Grip> }
+  // The fingering is never out of date.
+  claim fingering.is_best(@grips, @music)
+
+// Replaces `count` notes, starting at `at`, and sets the tuning. Undo keeps these and not whole
+// pieces, so that it costs little however long the melody is.
+pub data Change { at: Size, count: Size, notes: List<Note>, tuning: Tuning }
+
+pub fn Score.new(take music: Piece) -> Score {
+  claim result.music == music
+
+  Score { grips: fingering.best(music), music }
+}
+
+// Returns the change that undoes this one.
+pub fn Score.apply(edit self, change: Change) -> Change {
+  require change.at + change.count <= @music.notes.size
+  claim is_result(@music, old @music, change)
+  claim is_result(old @music, @music, result)
+
+  end = change.at + change.count
+  reversal = Change {
+    at: change.at,
+    count: change.notes.size,
+    notes: copy @music.notes[change.at..end],
+    tuning: @music.tuning,
+  }
+
+  notes = @music.notes[..change.at] + change.notes + @music.notes[end..]
+  self = Score.new(Piece { tuning: change.tuning, notes })
+  reversal
+}
+
+pub spec fn is_result(after: Piece, before: Piece, change: Change) -> Bool {
+  end = change.at + change.count
+  end <= before.notes.size
+    and after.tuning == change.tuning
+    and after.notes == before.notes[..change.at] + change.notes + before.notes[end..]
+}
