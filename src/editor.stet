@@ -1,7 +1,7 @@
 // What the guitarist can do to a piece. This module knows nothing about keys, screens or files.
 import ./guitar { Spot, Tuning }
 import ./hand { Grip }
-import ./piece { Direction, Note, Piece }
+import ./piece { Direction, Note, Piece, Settlement }
 import ./pitch { PitchClass }
 import ./score { Change, Score }
 
@@ -26,6 +26,9 @@ pub table Refusal | message: Str {
   past_the_neck   | "No string can play that pitch."
   past_the_string | "The string that it's locked on can't play that pitch."
   note_is_silent  | "No string can play this note in this tuning."
+  no_conflicts    | "There are no conflicts."
+  not_in_conflict | "This note isn't in conflict."
+  none_settled    | "That settles none of the conflicts."
   nothing_to_undo | "There's nothing to undo."
   nothing_to_redo | "There's nothing to redo."
 }
@@ -93,6 +96,49 @@ pub fn Editor.toggle_lock(edit self) {
   (note, grip) = @selection() else fail Refusal.no_note
   if note.lock is none and grip.spot is none { fail Refusal.note_is_silent }
   @replace_selection(Note { ..note, lock: if note.lock is none { grip.spot } else { none } })
+}
+
+// Selects the first note that the new tuning puts in conflict, if there is one.
+pub fn Editor.retune(edit self, tuning: Tuning) {
+  claim @tuning() == tuning and @notes() == old @notes()
+
+  @commit(Change { at: @cursor, count: 0, notes: [], tuning })
+  if @score.music.conflicts().first() is some(at) { @cursor = at + 1 }
+}
+
+// After the last conflict, this goes back to the first.
+pub fn Editor.select_next_conflict(edit self) {
+  conflicts = @score.music.conflicts()
+  next =
+    conflicts.first_where(at => at >= @cursor) else conflicts.first() else fail Refusal.no_conflicts
+  @cursor = next + 1
+}
+
+// Settles the selected note's conflict by locking it at the fret of its string that now sounds it.
+pub fn Editor.keep_string(edit self) {
+  claim leaves_the_rest(self, old self) and has_same_pitches(@notes(), old @notes())
+
+  (note, _) = @selection() else fail Refusal.no_note
+  if note.conflict(@tuning()) is none { fail Refusal.not_in_conflict }
+  if note.lock is none { fail Refusal.note_is_silent }
+  @replace_selection(note.settled(:keep_string, @tuning()) else fail Refusal.past_the_string)
+}
+
+// Settles every conflict that can be settled this way, as one step to undo. It then selects the
+// first that's left.
+pub fn Editor.settle_all(edit self, how: Settlement) {
+  claim @tuning() == old @tuning() and has_same_pitches(@notes(), old @notes())
+  claim every at, note in old @notes() {
+    if note.conflict(@tuning()) is none { @notes()[at] == note }
+  }
+
+  if @score.music.conflicts().is_empty() { fail Refusal.no_conflicts }
+  notes = @notes().map(note => note.settled(how, @tuning()) else note)
+  if notes == @notes() { fail Refusal.none_settled }
+
+  cursor = @cursor
+  @commit(Change { at: 0, count: notes.size, notes, tuning: @tuning() })
+  @cursor = if @score.music.conflicts().first() is some(at) { at + 1 } else { cursor }
 }
 
 pub fn Editor.undo(edit self) {

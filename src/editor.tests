@@ -65,6 +65,66 @@ test "undo takes the cursor to what it changed" {
   expect editor.names() == "C4 D4 E4" and editor.cursor == 3
 }
 
+fn tuned(string: guitar.StringNumber, by: Semitones) -> Tuning {
+  var tuning = guitar.standard
+  tuning.strings[6 - string] += by
+  tuning
+}
+
+// B3, C4 and D4 locked on string 2, and then an E4 that's locked on string 1.
+fn with_locks() -> Editor {
+  spots: List<Spot> =
+    [(2, 0), (2, 1), (2, 3), (1, 0)].map(((string, fret)) => Spot { string, fret })
+  notes = spots.map(spot => Note { pitch: guitar.standard.pitch_at(spot), lock: spot })
+  Editor.new(Piece { notes })
+}
+
+test "a new tuning refingers the unlocked notes" {
+  var editor = entered("cde")
+  editor.retune(tuned(2, -1))
+  expect editor.names() == "C4 D4 E4" and editor.frets() == [2, 4, 0]
+}
+
+test "a new tuning selects its first conflict, and tuning back clears them all" {
+  var editor = with_locks()
+  editor.retune(tuned(2, 1))
+  expect editor.score.music.conflicts() == [0, 1, 2] and editor.cursor == 1
+  for cursor in [2, 3, 1] {
+    editor.select_next_conflict()
+    expect editor.cursor == cursor
+  }
+
+  editor.retune(guitar.standard)
+  expect editor.score == with_locks().score
+  expect editor.select_next_conflict() fails :no_conflicts
+}
+
+test "a conflict is settled by keeping the string, moving or unlocking" {
+  var editor = with_locks()
+  editor.retune(tuned(2, 1))
+  expect editor.keep_string() fails :past_the_string
+  editor.move_to_string(:down)
+  editor.select_next_conflict()
+  editor.keep_string()
+  expect editor.keep_string() fails :not_in_conflict
+  editor.select_next_conflict()
+  editor.toggle_lock()
+  expect editor.frets() == [4, 0, 2, 0] and editor.notes()[2].lock is none
+}
+
+test "settling all at once leaves those that it can't settle, and is undone in one step" {
+  var editor = with_locks()
+  editor.retune(tuned(2, 1))
+  editor.settle_all(:keep_string)
+  expect editor.score.music.conflicts() == [0] and editor.cursor == 1
+  expect editor.settle_all(:keep_string) fails :none_settled
+
+  editor.undo()
+  expect editor.notes() == with_locks().notes()
+  editor.settle_all(:unlock)
+  expect editor.notes().map(note => note.lock is none) == [true, true, true, false]
+}
+
 type Semitones = Int where -12 <= it <= 12
 
 type Step =
@@ -74,6 +134,10 @@ type Step =
   | transpose(Semitones)
   | move(Direction)
   | toggle_lock
+  | retune(guitar.StringNumber, Semitones)
+  | next_conflict
+  | keep_string
+  | settle_all(Settlement)
   | undo
   | redo
 
@@ -85,14 +149,17 @@ fn Editor.perform(edit self, step: Step) {
     :transpose(by) => @transpose(by)
     :move(direction) => @move_to_string(direction)
     :toggle_lock => @toggle_lock()
+    :retune(string, by) => @retune(tuned(string, by))
+    :next_conflict => @select_next_conflict()
+    :keep_string => @keep_string()
+    :settle_all(how) => @settle_all(how)
     :undo => @undo()
     :redo => @redo()
   }
 }
 
 test "undo and redo agree with a list of whole versions" (steps: List<Step>) {
-  var editor = entered("cde")
-  editor = Editor.new(editor.score.music)
+  var editor = with_locks()
   var versions: List<Score> = [editor.score], current = 0
   for step in steps {
     before = copy editor

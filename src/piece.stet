@@ -27,6 +27,9 @@ pub fn Note.conflict(self, tuning: Tuning) -> Conflict? {
 
 // Returns the positions of the notes that can't be played, in order.
 pub fn Piece.conflicts(self) -> List<Size> {
+  claim every at in result { at < @notes.size }
+  claim every at, note in @notes { result.has(at) == (note.conflict(@tuning) is not none) }
+
   var found = List<Size>()
   for at, note in @notes {
     if note.conflict(@tuning) is not none { found.push(at) }
@@ -42,6 +45,22 @@ pub fn Note.locked_on(self, string: StringNumber, tuning: Tuning) -> Note? {
   }
 
   Note { pitch: @pitch, lock: try tuning.spot_on(string, @pitch) }
+}
+
+// The ways to settle a wrong lock without changing the note's pitch.
+pub type Settlement = keep_string | unlock
+
+// Returns none if the note has no wrong lock, or if it can't be settled this way.
+pub fn Note.settled(self, how: Settlement, tuning: Tuning) -> Note? {
+  claim if result is some(note) {
+    @conflict(tuning) is not none and note.pitch == @pitch and note.conflict(tuning) is none
+  }
+
+  some(:wrong_lock(spot)) = @conflict(tuning) else return none
+  match how {
+    :keep_string => @locked_on(spot.string, tuning)
+    :unlock => Note { pitch: @pitch }
+  }
 }
 
 // Up is toward string 1, as it is in tablature.
