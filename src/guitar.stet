@@ -25,6 +25,8 @@ pub fn Tuning.open_pitch(self, string: StringNumber) -> OpenPitch {
   @strings[string_count - string]
 }
 
+pub fn Tuning.names(self) -> Text { @strings.map(open => pitch.name(open)).join(" ") }
+
 pub fn Tuning.pitch_at(self, spot: Spot) -> Pitch { @open_pitch(spot.string) + spot.fret }
 
 // Returns where this string plays the pitch, if it can.

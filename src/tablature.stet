@@ -1,0 +1,96 @@
+// Lays out tablature as text, for the screen and for export alike. A staff has a row of note names,
+// a row for each string, and then rows for the finger and the hand's position.
+import ./guitar { Tuning, string_count }
+import ./hand { Grip }
+import ./pitch
+import ./score { Score }
+
+pub const name_row = 0  // Each string's row is its number.
+pub const finger_row = string_count + 1
+pub const hand_row = string_count + 2
+pub const staff_rows = string_count + 3
+
+pub type Row = Int where 0 <= it < staff_rows
+
+pub const label_width = 8
+pub const cell_width = 4
+
+const export_width = 80
+
+pub fn is_string(row: Row) -> Bool { 1 <= row <= string_count }
+
+// At least one, however narrow the page is.
+pub fn notes_per_staff(width: Int) -> Int { max((width - label_width - 1) / cell_width, 1) }
+
+// Returns what goes at the left of a row.
+pub fn label(row: Row, tuning: Tuning) -> Text {
+  if is_string(row) {
+    return "{pitch.name(tuning.open_pitch(row))} |-".pad_start(label_width)
+  }
+
+  title = match row {
+    tablature.finger_row => "finger"
+    tablature.hand_row => "hand"
+    else => "note"
+  }
+
+  title.pad_end(label_width)
+}
+
+// Returns what the note at `at` has in a row. The hand's position is only written where it changes,
+// and at the start of a staff.
+pub fn cell(current: Score, at: Size, row: Row, starts_staff: Bool, marks_locks: Bool) -> Text {
+  note = current.music.notes[at]
+  grip = current.grips[at]
+  text: Text = match row {
+    tablature.name_row => pitch.name(note.pitch)
+    tablature.finger_row => finger_mark(grip)
+    tablature.hand_row if starts_staff or current.grips[at - 1].position != grip.position =>
+      "{grip.position}"
+    tablature.hand_row => ""
+    else => match (grip.spot, note.lock) {
+      (some(spot), some(_)) if spot.string == row and marks_locks => "{spot.fret}*"
+      (some(spot), _) if spot.string == row => "{spot.fret}"
+      // A wrong lock's fret is left out, since someone might play it.
+      (none, some(lock)) if lock.string == row => "!*"
+      else => ""
+    }
+  }
+
+  text.pad_end(cell_width, if is_string(row) { '-' } else { ' ' })
+}
+
+fn finger_mark(grip: Grip) -> Text {
+  finger = grip.finger() else return "!"
+  if not grip.is_stretch() { "{finger}" } else if finger == 1 { "1<" } else { "4>" }
+}
+
+// Tablature with a conflict in it would be missing a note.
+pub data HasConflicts {}
+
+// Returns the whole piece as ASCII tablature.
+pub fn export(current: Score) -> Text {
+  claim fails == current.music.notes.any(note => note.conflict(current.music.tuning) is not none)
+
+  if not current.music.conflicts().is_empty() { fail HasConflicts {} }
+
+  var text = "Tuning: {current.music.tuning.names()}\n"
+  text.add("Fingers: 1 index to 4 little, 0 open string, < and > a stretch of one fret\n")
+  text.add("Hand: the fret that the index finger lies over\n")
+
+  count = current.music.notes.size
+  per_staff = notes_per_staff(export_width)
+  for first in 0..count by per_staff {
+    text.add("\n")
+    for row in 0..staff_rows {
+      var line = label(row, current.music.tuning)
+      for at in first..min(first + per_staff, count) {
+        line.add(cell(current, at, row, starts_staff: at == first, marks_locks: false))
+      }
+
+      text.add(if is_string(row) { "{line}|\n" } else { "{line.trim_end()}\n" })
+    }
+  }
+
+  text
+}
