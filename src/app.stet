@@ -1,13 +1,11 @@
-// The melody that's being entered.
-import ./guitar
-import ./pitch { Pitch, PitchClass }
+// The state of the interface.
+import ./editor { Editor }
+import ./piece { Piece }
 
-const middle_c = 60
-
-pub type App { pub readonly melody: List<Pitch> = [] }
-
-pub fn App.new() -> App { App {} }
-
-pub fn App.enter(edit self, class: PitchClass) {
-  @melody.push(guitar.standard.nearest(class, @melody.last() else middle_c))
+pub data App {
+  editor: Editor,
+  // What came of the last key. The next one clears it.
+  notice: Text = "",
 }
+
+pub fn App.new(take music: Piece) -> App { App { editor: Editor.new(music) } }

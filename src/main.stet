@@ -7,6 +7,7 @@ import screen_io { ScreenIo }
 import terminal
 import extra/term_ui as ui
 import ./app { App }
+import ./piece { Piece }
 import ./view
 
 // Works out where on a guitar's neck to play a melody.
@@ -15,10 +16,14 @@ data Options is cli.Cli {}
 // How long the program has to finish after a signal such as SIGTERM.
 const time_to_stop = 5s
 
+// Without the mouse, the terminal can still select tablature to copy. No key uses Alt, so a quick
+// key after Esc shouldn't be read as one.
+const screen_options = ui.Options { uses_mouse: false, uses_alt: false }
+
 // Takes over the terminal, runs the view until it ends, and then puts the terminal back.
 fn run_on_screen(edit app: App) -> ui.Ending {
   (ending, received) = terminal.full_screen(time_to_stop, screen => with ScreenIo = screen.io() {
-    ui.run(edit app, (edit draft, edit provider) => with ui.View = edit provider {
+    ui.run(edit app, screen_options, (edit draft, edit provider) => with ui.View = edit provider {
       view.show(edit draft)
     })
   })
@@ -30,7 +35,7 @@ fn run_on_screen(edit app: App) -> ui.Ending {
 
 fn main() -> u8 {
   _ = cli.read<Options>("fingering") catch e { return cli.report(e) }
-  var app = App.new()
+  var app = App.new(Piece {})
   ending = run_on_screen(edit app) catch e {
     return io.report(1, "fingering: can't use the terminal: {e}")
   }

@@ -1,16 +1,23 @@
-// What the screen shows, and what each key does.
+// Arranges the screen. This runs several times for each key, so only handlers change the state.
 import extra/term_ui as ui
 import ./app { App }
-import ./pitch
+import ./keys
+import ./staves
+import ./status
+import ./styles
+import ./tablature
 
 pub fn show(edit app: App) {
-  ui.on_event(event => {
-    :key(:char(letter), :plain) = event else return false
-    app.enter(pitch.class_of_letter(letter) else return false)
-    true
+  ui.with_size((columns, _) => {
+    keys.handle(edit app, tablature.notes_per_staff(columns))
+    ui.label(" {status.of_piece(app.editor)}", style: styles.title)
+    ui.canvas((edit frame) => staves.draw(edit frame, app.editor))
+    ui.label(status.of_selection(app.editor))
+    ui.label(app.notice, style: styles.notice)
+    ui.label(
+      "a-g note  +- semitone  [] octave  ↑↓ string  space lock  x delete",
+      style: styles.faint,
+    )
+    ui.label("u undo  r redo  q quit", style: styles.faint)
   })
-
-  ui.text("Melody: {app.melody.map(sound => pitch.name(sound)).join(" ")}")
-  if ui.is_pressed(:char('q'), help: "quit") { ui.quit() }
-  ui.key_help()
 }

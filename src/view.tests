@@ -1,11 +1,72 @@
 // A Session runs the view with no terminal.
+import extra/tui { Frame }
+import ./piece { Piece }
 
-// Returns the text on the screen after these keys are typed.
-fn screen_after(keys: Str) -> Text {
-  var app = App.new(), session = ui.Session.new((40, 10))
-  session.send_keys(keys)
-  frame = session.render((edit provider) => with ui.View = edit provider { show(edit app) })
-  frame.text()
+const up = "\x1b[A"
+const down = "\x1b[B"
+const right = "\x1b[C"
+const left = "\x1b[D"
+const home = "\x1b[H"
+const end = "\x1b[F"
+const page_up = "\x1b[5~"
+const page_down = "\x1b[6~"
+const backspace = "\x7f"
+
+fn frame_after(typed: Str, size: (Int, Int) = (80, 24)) -> Frame {
+  var state = App.new(Piece {}), session = ui.Session.new(size)
+  session.send_keys(typed, uses_alt: false)
+  session.render((edit provider) => with ui.View = edit provider { show(edit state) })
 }
 
-test "letters enter notes" { expect screen_after("cdeFg").contains("C4 D4 E4 F#4 G4") }
+fn screen_after(typed: Str) -> Text { frame_after(typed).text() }
+
+test "an empty screen says how to start" { expect screen_after("").contains("Type a to g") }
+
+test "letters fill in the tablature, with a string, a fret and a finger for each note" {
+  screen = screen_after("cdeFg")
+  expect screen.contains("note    C4  D4  E4  F#4 G4")
+  expect screen.contains("   E4 |---------0---2---3---")
+  expect screen.contains("   B3 |-1---3---------------")
+  expect screen.contains("finger  1   3   0   2   3")
+  expect screen.contains("5 notes, 0 shifts, 0 stretches")
+  expect screen.contains("Note 5, G4: string 1, fret 3, finger 3, hand at 1")
+}
+
+test "an arrow moves a note to another string and locks it, and Space unlocks it" {
+  screen = screen_after("cde{left}{down}")
+  expect screen.contains("G3 |-5---7*------") and screen.contains("hand at 5, locked")
+  expect screen_after("cde{left}{down}{up}").contains("B3 |-1---3*------")
+  expect screen_after("cde{left}{down} ") == screen_after("cde{left}")
+}
+
+test "the keys that change a pitch" {
+  expect screen_after("c+d-e]f[").contains("note    C#4 C#4 E5  F4")
+}
+
+test "Backspace selects the note before, and x the note after" {
+  expect screen_after("cde{left}{backspace}").contains("Note 1, C4")
+  expect screen_after("cde{left}x").contains("Note 2, E4")
+}
+
+test "u undoes, and r redoes" {
+  expect screen_after("cde{down}uu") == screen_after("cd")
+  expect screen_after("cde{down}uurr") == screen_after("cde{down}")
+}
+
+test "a refusal is explained until the next key" {
+  expect screen_after("e{up}").contains("No string in that direction")
+  expect screen_after("e{up}{right}") == screen_after("e")
+}
+
+test "the tablature follows the cursor through a long melody" {
+  melody = "a" + "cd".repeat(40) + "F"
+  expect screen_after("{melody}{home}{right}").contains("note    A3  C4")
+  expect screen_after("{melody}{home}{page_down}{page_down}{page_up}").contains("Note 17,")
+
+  frame = frame_after("{melody}{home}{end}")
+  expect ui.highlighted_text(frame).contains("F#4") and not frame.text().contains("A3")
+}
+
+test "a screen of any size can be drawn" (columns: u8, rows: u8) {
+  _ = frame_after("cde{down}]", (Int(columns), Int(rows)))
+}

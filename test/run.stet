@@ -29,7 +29,7 @@ fn main() {
   :started(child) = exec.start(program, options) else panic("it didn't start")
   terminal = Exec.stream(child, :input) else panic("it has no terminal")
   var screen = tui.Pane.new(80, 24, 0)
-  wait_for(terminal, edit screen, "Melody")
+  wait_for(terminal, edit screen, "Type a to g")
   terminal.add("c".bytes)
   wait_for(terminal, edit screen, "C4")
   terminal.add("q".bytes)

@@ -1,0 +1,44 @@
+// What each key does while the tablature has the keyboard.
+import extra/term_ui as ui
+import extra/tui
+import ./app { App }
+import ./pitch { octave }
+
+// `staff_size` is the number of notes on one staff.
+pub fn handle(edit app: App, staff_size: Int) {
+  ui.on_event(event => {
+    :key(key, :plain) = event else return false
+    app.notice.clear()
+    press(edit app, key, staff_size) catch refusal { app.notice = refusal.message }
+    true
+  })
+}
+
+fn press(edit app: App, key: tui.Key, staff_size: Int) {
+  edit editor = app.editor
+  match key {
+    :left => editor.move_cursor(-1)
+    :right => editor.move_cursor(1)
+    :page_up => editor.move_cursor(-staff_size)
+    :page_down => editor.move_cursor(staff_size)
+    :home => editor.move_cursor(-editor.cursor)
+    :end => editor.move_cursor(editor.notes().size)
+    :up => editor.move_to_string(:up)
+    :down => editor.move_to_string(:down)
+    :char(' ' | 'l') => editor.toggle_lock()
+    :char('+' | '=' | '#') => editor.transpose(1)
+    :char('-') => editor.transpose(-1)
+    :char(']') => editor.transpose(octave)
+    :char('[') => editor.transpose(-octave)
+    :backspace => editor.remove()
+    :delete | :char('x') => {
+      editor.remove()
+      editor.move_cursor(1)
+    }
+    :char('u') => editor.undo()
+    :char('r') => editor.redo()
+    :char('q') => ui.quit()
+    :char(letter) => if pitch.class_of_letter(letter) is some(class) { editor.enter(class) }
+    else => {}
+  }
+}
