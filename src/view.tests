@@ -67,6 +67,14 @@ test "the tablature follows the cursor through a long melody" {
   expect ui.highlighted_text(frame).contains("F#4") and not frame.text().contains("A3")
 }
 
+test "the fretboard follows the cursor, and is left out of a short screen" {
+  expect screen_after("cde").contains("E4  0╟")
+  expect screen_after("cde{left}").contains("B3   ╟─·┼─·┼─3┼")
+
+  short = frame_after("cde", (80, 14)).text()
+  expect short.contains("hand    1") and not short.contains("╟")
+}
+
 test "a screen of any size can be drawn" (columns: u8, rows: u8) {
   _ = frame_after("cde{down}]", (Int(columns), Int(rows)))
 }
