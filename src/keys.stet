@@ -3,6 +3,7 @@ import extra/term_ui as ui
 import extra/tui
 import ./app { App }
 import ./pitch { octave }
+import ./tuner { Tuner }
 
 // `staff_size` is the number of notes on one staff.
 pub fn handle(edit app: App, staff_size: Int) {
@@ -35,6 +36,11 @@ fn press(edit app: App, key: tui.Key, staff_size: Int) {
       editor.remove()
       editor.move_cursor(1)
     }
+    :char('t') => app.dialog = :tuning(Tuner { tuning: editor.tuning() })
+    :char('n') => editor.select_next_conflict()
+    :char('k') => editor.keep_string()
+    :char('K') => editor.settle_all(:keep_string)
+    :char('L') => editor.settle_all(:unlock)
     :char('u') => editor.undo()
     :char('r') => editor.redo()
     :char('q') => ui.quit()

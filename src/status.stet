@@ -11,11 +11,19 @@ pub fn of_piece(current: Editor) -> Text {
   }
 
   stretches = grips.count(grip => grip.is_stretch())
-  [
+  conflicts = current.score.music.conflicts().size
+  var counts: List<Text> = [
     grips.size.with_noun("note", "notes"),
     shifts.with_noun("shift", "shifts"),
     stretches.with_noun("stretch", "stretches"),
-  ].join(", ")
+  ]
+
+  // This comes first, where a narrow screen won't cut it off.
+  if conflicts > 0 {
+    counts.insert(0, conflicts.with_noun("CONFLICT", "CONFLICTS"))
+  }
+
+  counts.join(", ")
 }
 
 pub fn of_selection(current: Editor) -> Text {
@@ -25,12 +33,37 @@ pub fn of_selection(current: Editor) -> Text {
 
   (note, grip) = current.selection() else return "A note that you enter here goes before the first."
 
-  lock = if note.lock is none { "" } else { ", locked" }
-  "Note {current.cursor}, {pitch.name(note.pitch)}: {of_grip(grip)}{lock}"
+  heading = "Note {current.cursor}, {pitch.name(note.pitch)}"
+  match note.conflict(current.tuning()) {
+    some(:out_of_range) => "{heading}: no string can play it in this tuning"
+    some(:wrong_lock(spot)) => {
+      sound = pitch.name(current.tuning().pitch_at(spot))
+      "{heading}: locked at string {spot.string}, fret {spot.fret}, which now sounds {sound}"
+    }
+    none => "{heading}: {of_grip(grip)}{if note.lock is none { "" } else { ", locked" }}"
+  }
+}
+
+// Says how to settle the selected note's conflict, or else how to find one. It's empty if there
+// are none.
+pub fn advice(current: Editor) -> Text {
+  if current.selection() is some((note, _)) and note.conflict(current.tuning()) is some(conflict) {
+    if conflict is :out_of_range {
+      return "Conflict: [ or ] changes its octave, x deletes it, t retunes."
+    }
+
+    others = "↑↓ tries another string, space unlocks it."
+    return match note.settled(:keep_string, current.tuning())?.lock {
+      some(spot) => "Conflict: k moves it to fret {spot.fret}, {others}"
+      none => "Conflict: {others}"
+    }
+  }
+
+  if current.score.music.conflicts().is_empty() { "" } else { "Press n for the next conflict." }
 }
 
 fn of_grip(grip: Grip) -> Text {
-  (some(spot), some(finger)) = (grip.spot, grip.finger()) else return "can't be played"
+  (some(spot), some(finger)) = (grip.spot, grip.finger()) else panic("it's not in conflict")
   if spot.fret == 0 { return "string {spot.string} open, hand at {grip.position}" }
 
   stretch = if grip.is_stretch() { " stretched" } else { "" }

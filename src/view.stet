@@ -7,6 +7,7 @@ import ./staves
 import ./status
 import ./styles
 import ./tablature
+import ./tuner
 
 // On a shorter screen, the tablature comes first. Five rows are for the title, status and keys.
 const rows_for_fretboard = tablature.staff_rows + fretboard.rows + 1 + 5
@@ -14,7 +15,7 @@ const rows_for_fretboard = tablature.staff_rows + fretboard.rows + 1 + 5
 pub fn show(edit app: App) {
   ui.with_size((columns, rows) => {
     keys.handle(edit app, tablature.notes_per_staff(columns))
-    ui.label(" {status.of_piece(app.editor)}", style: styles.title)
+    show_title(app)
     ui.canvas((edit frame) => staves.draw(edit frame, app.editor))
     if rows >= rows_for_fretboard {
       ui.canvas(
@@ -23,12 +24,47 @@ pub fn show(edit app: App) {
       )
     }
 
-    ui.label(status.of_selection(app.editor))
-    ui.label(app.notice, style: styles.notice)
-    ui.label(
-      "a-g note  +- semitone  [] octave  ↑↓ string  space lock  x delete",
-      style: styles.faint,
-    )
-    ui.label("u undo  r redo  q quit", style: styles.faint)
+    show_status(app)
   })
+
+  show_dialog(edit app)
+}
+
+fn show_title(app: App) {
+  ui.row(gap: 2, padding: (1, 0), style: styles.title, () => {
+    ui.label(tuner.title(app.editor.tuning()), width: :fill)
+    ui.label(status.of_piece(app.editor))
+  })
+}
+
+fn show_status(app: App) {
+  ui.label(status.of_selection(app.editor))
+  if app.notice.is_empty() {
+    ui.label(status.advice(app.editor), style: styles.conflict)
+  } else {
+    ui.text(app.notice, style: styles.notice)
+  }
+
+  ui.column(style: styles.faint, () => {
+    ui.label(
+      if app.editor.score.music.conflicts().is_empty() {
+        "a-g note  A-G sharp  +- semitone  [] octave  ↑↓ string  space lock  x delete"
+      } else {
+        "n next conflict  K keep all on their strings  L unlock all in conflict"
+      }
+    )
+
+    ui.label("←→ cursor  t tuning  u undo  r redo  q quit")
+  })
+}
+
+fn show_dialog(edit app: App) {
+  match edit app.dialog {
+    none => {}
+    some(:tuning(draft)) => {
+      outcome = tuner.show(edit draft, app.editor.score.music) else return
+      if outcome is :accepted { app.editor.retune(draft.tuning) }
+      app.dialog = none
+    }
+  }
 }

@@ -10,6 +10,7 @@ const home = "\x1b[H"
 const end = "\x1b[F"
 const page_up = "\x1b[5~"
 const page_down = "\x1b[6~"
+const escape = "\x1b"
 const backspace = "\x7f"
 
 fn frame_after(typed: Str, size: (Int, Int) = (80, 24)) -> Frame {
@@ -75,6 +76,46 @@ test "the fretboard follows the cursor, and is left out of a short screen" {
   expect short.contains("hand    1") and not short.contains("╟")
 }
 
+// G2 is locked at the third fret of the low string, and followed by an A2.
+const locked_low_g = "g[ a"
+
+test "a tuning is chosen from a list or string by string, and Esc leaves it alone" {
+  expect screen_after("ct2\r").contains("Drop D") and screen_after("ct2\r").contains("D2 |-")
+  expect screen_after("ct{right}{up}{left}{down}\r").contains("D#2 A#2 D3 G3 B3 E4")
+  expect screen_after("ct2{escape}") == screen_after("c")
+  expect screen_after("ct2\ru") == screen_after("c")
+}
+
+test "a string's tuning stops at the lowest and the highest pitch" {
+  expect screen_after("t{"-".repeat(99)}{right}{"+".repeat(99)}\r").contains("C0 A7 D3")
+}
+
+test "a tuning that breaks a lock gives a warning, and then shows the conflict" {
+  expect screen_after("{locked_low_g}t2").contains("You'll have 1 conflict to settle.")
+
+  screen = screen_after("{locked_low_g}t2\r")
+  expect screen.contains("1 CONFLICT") and screen.contains("D2 |-!*--")
+  expect screen.contains("Note 1, G2: locked at string 6, fret 3, which now sounds F2")
+  expect screen.contains("k moves it to fret 5")
+}
+
+test "a conflict stays in sight until it's settled" {
+  expect screen_after("{locked_low_g}t2\r{right}").contains("Press n for the next conflict.")
+  expect screen_after("{locked_low_g}t2\r{right}n") == screen_after("{locked_low_g}t2\r")
+}
+
+test "each way of settling a conflict" {
+  (typed, line) = each(("k", "5*--"), ("K", "5*--"), (" ", "5---"), ("L", "5---"), ("u", "3*--"))
+  screen = screen_after("{locked_low_g}t2\r{typed}")
+  expect screen.contains("2 |-{line}") and not screen.contains("CONFLICT")
+}
+
+test "a note below the new tuning's range is kept, for the user to move up an octave" {
+  screen = screen_after("t2\rd[[t1\r")
+  expect screen.contains("Note 1, D2: no string can play it") and screen.contains("finger  !")
+  expect screen_after("t2\rd[[t1\r]") == screen_after("d[")
+}
+
 test "a screen of any size can be drawn" (columns: u8, rows: u8) {
-  _ = frame_after("cde{down}]", (Int(columns), Int(rows)))
+  _ = frame_after("cde{down}]t7\r{each("", "t")}", (Int(columns), Int(rows)))
 }
