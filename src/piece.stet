@@ -1,9 +1,11 @@
 // A piece is what the guitarist has decided: the tuning, the pitches and the locks. The fingering
 // and the conflicts aren't part of it, since they follow from those.
+import json { Json }
 import ./guitar { Spot, StringNumber, Tuning }
 import ./pitch { Pitch }
 
 pub data Piece { tuning: Tuning = guitar.standard, notes: List<Note> = [] }
+pub Piece is Json { is_saved = true }
 
 pub data Note { pitch: Pitch, lock: Spot? = none }
 

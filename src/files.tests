@@ -1,0 +1,56 @@
+import system { FakeDisk }
+import ./guitar { Spot }
+import ./piece { Note }
+
+with Fs, Disk, FileInfo, FileControl = FakeDisk.new()
+
+test "a piece is one line of JSON" {
+  notes: List<Note> = [Note { pitch: 60 }, Note { pitch: 62, lock: Spot { string: 3, fret: 7 } }]
+  expect encode(Piece { notes })
+    == `{"tuning":{"strings":[40,45,50,55,59,64]},`
+      + `"notes":[{"pitch":60},{"pitch":62,"lock":{"string":3,"fret":7}}]}`
+      + "\n"
+}
+
+test "a piece reads back, conflicts and all" (music: Piece) {
+  expect decode(encode(music)) == music
+}
+
+test "anything else is refused" {
+  contents = each(
+    "",
+    "shopping list",
+    `{"name":"another program's file"}`,
+    `{"notes":[{"pitch":128}]}`,
+    `{"notes":[{"pitch":60,"lock":{"string":7,"fret":0}}]}`,
+    `{"notes":[{"pitch":60,"lock":{"string":1,"fret":23}}]}`,
+    `{"tuning":{"strings":[40,45,50,55,59]}}`,
+    `{"tuning":{"strings":[40,45,50,55,59,106]}}`,
+  )
+
+  expect decode(contents) fails json.Error { .. }
+}
+
+test "a file is replaced only if this run knows what's in it, or is told to" {
+  var mine = TrackedFile.new("song"), theirs = TrackedFile.new("song")
+  expect mine.read() is none
+  mine.write("one", may_overwrite: false)
+  mine.write("two", may_overwrite: false)
+  expect theirs.write("three", may_overwrite: false) fails WouldOverwrite {}
+  expect theirs.read() == "two".bytes
+
+  theirs.write("three", may_overwrite: false)
+  expect mine.write("four", may_overwrite: false) fails WouldOverwrite {}
+  mine.write("four", may_overwrite: true)
+  expect Fs.files["song"] == "four"
+}
+
+test "a power cut during a save leaves the old piece or the new one" {
+  var file = TrackedFile.new("song")
+  file.write("old", may_overwrite: false)
+  Disk.power_loss_after = each(0..12)
+  var is_saved = true
+  file.write("new", may_overwrite: false) catch io.Error(_) { is_saved = false }
+  Disk.restart(each(0..10))
+  expect Fs.files["song"] == "new" or (not is_saved and Fs.files["song"] == "old")
+}
