@@ -43,7 +43,12 @@ fn press(edit app: App, key: tui.Key, staff_size: Int) {
     :char('L') => editor.settle_all(:unlock)
     :char('u') => editor.undo()
     :char('r') => editor.redo()
-    :char('q') => ui.quit()
+    :char('s') => app.save()
+    :char('q') => if app.has_unsaved_changes() {
+      app.dialog = :save_before_quitting
+    } else {
+      ui.quit()
+    }
     :char(letter) => if pitch.class_of_letter(letter) is some(class) { editor.enter(class) }
     else => {}
   }

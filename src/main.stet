@@ -1,4 +1,4 @@
-// fingering
+// fingering [PIECE]
 //
 // Runs the editor on the terminal until the user quits.
 import cli
@@ -7,11 +7,14 @@ import screen_io { ScreenIo }
 import terminal
 import extra/term_ui as ui
 import ./app { App }
-import ./piece { Piece }
 import ./view
 
 // Works out where on a guitar's neck to play a melody.
-data Options is cli.Cli {}
+data Options {
+  piece: cli.File?,  // the piece to open or create (default: melody.json)
+}
+
+Options is cli.Cli { piece as "PIECE" }
 
 // How long the program has to finish after a signal such as SIGTERM.
 const time_to_stop = 5s
@@ -34,13 +37,13 @@ fn run_on_screen(edit app: App) -> ui.Ending {
 }
 
 fn main() -> u8 {
-  _ = cli.read<Options>("fingering") catch e { return cli.report(e) }
-  var app = App.new(Piece {})
+  options = cli.read<Options>("fingering") catch e { return cli.report(e) }
+  path: Path = if options.piece is some(file) { file.path() } else { "melody.json" }
+  var app = App.open(path) catch e { return io.report(1, "fingering: can't open the piece: {e}") }
   ending = run_on_screen(edit app) catch e {
     return io.report(1, "fingering: can't use the terminal: {e}")
   }
 
-  // Save the user's work however it ended, but act on what they chose only after a quit.
   match ending {
     :quit => 0
     :interrupted => 130  // as a shell reports Ctrl-C

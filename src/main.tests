@@ -1,38 +1,124 @@
-// These tests run the real main on a fake terminal. Time is simulated, so waiting takes no time.
-import sockets { FakeSignals }
-import system { FakeEnv, FakeLog, FakeStdin, FakeStdout }
-import unix { FakeTerminal }
+// These tests run the real main on a simulated machine, with a terminal of 80 by 24.
+import extra/tui
+import server/scenarios {
+  HostProcess, becomes_true, read_file, run_command, start_command, write_file,
+}
+import ./files
 
-with Env = FakeEnv.new(),
-  Log = FakeLog.new(),
-  Signals = FakeSignals.new(),
-  Stdin = FakeStdin { input: [], stays_open: true },
-  Stdout, Console = FakeStdout.new(),
-  Terminal = FakeTerminal.new()
+const down = "\x1b[B"
 
-test "q quits, and the terminal is put back" {
-  // If the q were lost, the program would rightly keep running.
-  run_as_written()
-  Stdin.after(1s, "c")
-  Stdin.after(2s, "q")
-  expect main() == 0 and Terminal.mode is :normal
-  expect Stdout.out.contains("C4")
+fn on_machine(scene: fn()) { scenarios.run(main, autostart: false, scene) }
+
+fn start(arguments: Str) -> HostProcess { start_command(arguments, has_terminal: true) }
+
+fn screen(program: HostProcess) -> Text {
+  var pane = tui.Pane.new(80, 24, 0)
+  _ = pane.push(program.terminal_output().bytes)
+  pane.frame(0).text()
 }
 
-test "Ctrl-C isn't a success" {
-  run_as_written()
-  Stdin.after(1s, "\x03")
-  expect main() == 130
+// Types the keys, and waits for the screen to show the text.
+fn press(program: HostProcess, typed: Str, expected: Str) {
+  program.type_text(typed)
+  expect becomes_true(5s, () => screen(program).contains(expected))
 }
 
-test "the terminal is put back after SIGTERM" {
-  run_as_written()  // If the signal were lost, the program would rightly keep running.
-  Signals.after(1s, :term)
-  _ = main()
-  expect Terminal.mode is :normal and Signals.exit_signal == :term
+fn quit(program: HostProcess, typed: Str) {
+  program.type_text(typed)
+  expect program.wait_for_exit(5s) == 0
 }
 
-test "it says so if there's no terminal" {
-  Terminal.attached = false
-  expect main() == 1 and Log.lines.any(line => line.contains("can't use the terminal"))
+fn pitches_in(path: Str) -> List<Int> {
+  files.decode(read_file(path) else panic("there's no {path}")).notes.map(note => Int(note.pitch))
+}
+
+test "a saved piece opens again with its tuning, its locks and its conflicts" with scenarios {
+  on_machine(() => {
+    first = start("song.json")
+    press(first, "g[ cd{down}t2\r", "song.json (unsaved)")
+    press(first, "s", "Saved song.json.")
+    quit(first, "q")
+
+    second = start("song.json")
+    press(second, "", "D2 |-!*--")
+    expect screen(second).contains("Drop D") and screen(second).contains("1 CONFLICT")
+    expect screen(second).contains("string 5, fret 5") and screen(second).contains("locked")
+    expect not screen(second).contains("unsaved")
+  })
+}
+
+test "quitting with changes asks whether to save them" with scenarios {
+  on_machine(() => {
+    quit(start(""), "cuq")
+    quit(start(""), "cqn")
+    expect read_file("melody.json") is none
+
+    quit(start(""), "cq\x1bdqy")
+    expect pitches_in("melody.json") == [60, 62]
+  })
+}
+
+test "a save that fails says why, and doesn't quit" with scenarios {
+  on_machine(() => {
+    program = start("no-such-folder/song.json")
+    press(program, "cqy", "Not saved")
+    expect program.exit_code() is none and screen(program).contains("(unsaved)")
+  })
+}
+
+test "when two copies save one piece at once, the later one has to ask" with scenarios {
+  on_machine(() => {
+    (first, second) = (start("song.json"), start("song.json"))
+    press(first, "c", "1 note")
+    press(second, "d", "1 note")
+    first.type_text("s")
+    second.type_text("s")
+    expect becomes_true(5s, () => [first, second].any(each => screen(each).contains("Replace it?")))
+
+    is_first_later = screen(first).contains("Replace it?")
+    (later, earlier_pitch, later_pitch) = if is_first_later {
+      (first, 62, 60)
+    } else {
+      (second, 60, 62)
+    }
+
+    press(later, "ns", "Replace it?")
+    expect pitches_in("song.json") == [earlier_pitch]
+    press(later, "y", "Saved")
+    expect pitches_in("song.json") == [later_pitch]
+  })
+}
+
+test "a file that isn't a piece is left alone" with scenarios {
+  on_machine(() => {
+    write_file("list.txt", "eggs")
+    outcome = run_command("list.txt")
+    expect outcome.exit_code == 1 and outcome.stderr.contains("can't open")
+    expect read_file("list.txt") == "eggs"
+  })
+}
+
+test "Ctrl-C isn't a success" with scenarios {
+  on_machine(() => {
+    program = start("")
+    program.type_text("\x03")
+    expect program.wait_for_exit(5s) == 130
+  })
+}
+
+test "the terminal is put back after SIGTERM" with scenarios {
+  on_machine(() => {
+    program = start("")
+    press(program, "", "Type a to g")
+    program.signal(:term)
+    expect program.wait_for_exit(5s) == 128 + 15
+    expect not screen(program).contains("Type a to g")
+  })
+}
+
+test "it says so if there's no terminal" with scenarios {
+  on_machine(() => {
+    outcome = run_command("")
+    expect outcome.exit_code == 1 and outcome.stderr.contains("can't use the terminal")
+  })
 }

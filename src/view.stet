@@ -1,6 +1,7 @@
 // Arranges the screen. This runs several times for each key, so only handlers change the state.
 import extra/term_ui as ui
 import ./app { App }
+import ./dialogs
 import ./fretboard
 import ./keys
 import ./staves
@@ -27,12 +28,14 @@ pub fn show(edit app: App) {
     show_status(app)
   })
 
-  show_dialog(edit app)
+  dialogs.show(edit app)
 }
 
 fn show_title(app: App) {
   ui.row(gap: 2, padding: (1, 0), style: styles.title, () => {
-    ui.label(tuner.title(app.editor.tuning()), width: :fill)
+    mark = if app.has_unsaved_changes() { " (unsaved)" } else { "" }
+    ui.label("{app.piece_file.path.display()}{mark}", width: :fill)
+    ui.label(tuner.title(app.editor.tuning()))
     ui.label(status.of_piece(app.editor))
   })
 }
@@ -54,17 +57,6 @@ fn show_status(app: App) {
       }
     )
 
-    ui.label("←→ cursor  t tuning  u undo  r redo  q quit")
+    ui.label("←→ cursor  t tuning  u undo  r redo  s save  q quit")
   })
-}
-
-fn show_dialog(edit app: App) {
-  match edit app.dialog {
-    none => {}
-    some(:tuning(draft)) => {
-      outcome = tuner.show(edit draft, app.editor.score.music) else return
-      if outcome is :accepted { app.editor.retune(draft.tuning) }
-      app.dialog = none
-    }
-  }
 }

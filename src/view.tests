@@ -1,6 +1,8 @@
 // A Session runs the view with no terminal.
+import system { FakeDisk }
 import extra/tui { Frame }
-import ./piece { Piece }
+
+with Fs, Disk, FileInfo, FileControl = FakeDisk.new()
 
 const up = "\x1b[A"
 const down = "\x1b[B"
@@ -14,7 +16,7 @@ const escape = "\x1b"
 const backspace = "\x7f"
 
 fn frame_after(typed: Str, size: (Int, Int) = (80, 24)) -> Frame {
-  var state = App.new(Piece {}), session = ui.Session.new(size)
+  var state = App.open("song.json"), session = ui.Session.new(size)
   session.send_keys(typed, uses_alt: false)
   session.render((edit provider) => with ui.View = edit provider { show(edit state) })
 }

@@ -1,0 +1,44 @@
+// Shows whichever dialog is open. It takes every key until it's closed.
+import extra/term_ui as ui
+import ./app { App }
+import ./styles
+import ./tuner
+
+type Answer = yes | no | go_back
+
+pub fn show(edit app: App) {
+  match edit app.dialog {
+    none => {}
+    some(:tuning(draft)) => {
+      outcome = tuner.show(edit draft, app.editor.score.music) else return
+      if outcome is :accepted { app.editor.retune(draft.tuning) }
+      app.dialog = none
+    }
+    some(:save_before_quitting) => {
+      answer = ask(edit app, "Quit", "Save your changes first?") else return
+      if answer is :yes { app.save() }
+
+      // If the save failed, the user stays to see why.
+      if answer is :no or not app.has_unsaved_changes() { ui.quit() }
+    }
+    some(:replace_piece) => {
+      question = "Something else has changed {app.piece_file.path.display()}.\nReplace it?"
+      if ask(edit app, "Save", question) == :yes { app.save(may_overwrite: true) }
+    }
+  }
+}
+
+// Closes the dialog once there's an answer.
+fn ask(edit app: App, title: Str, question: Str) -> Answer? {
+  var answer: Answer? = none
+  ui.dialog(title, title, gap: 1, () => {
+    ui.text(question)
+    ui.label("y yes  n no  Esc go back", style: styles.faint)
+    if ui.is_pressed(:char('y')) { answer = :yes }
+    if ui.is_pressed(:char('n')) { answer = :no }
+    if ui.is_pressed(:escape) { answer = :go_back }
+  })
+
+  if answer is not none { app.dialog = none }
+  answer
+}
