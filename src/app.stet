@@ -3,13 +3,15 @@ import io
 import ./editor { Editor }
 import ./files { TrackedFile, WouldOverwrite }
 import ./piece { Piece }
+import ./tablature
 import ./tuner { Tuner }
 
-pub type Dialog = tuning(Tuner) | save_before_quitting | replace_piece
+pub type Dialog = tuning(Tuner) | save_before_quitting | replace_piece | replace_export
 
 pub data App {
   editor: Editor,
   piece_file: TrackedFile,
+  export_file: TrackedFile,
   // The piece as it was opened or last saved.
   saved: Frozen<Piece>,
   dialog: Dialog? = none,
@@ -21,7 +23,15 @@ pub data App {
 pub fn App.open(take path: Path) -> App {
   var piece_file = TrackedFile.new(path)
   music = if piece_file.read() is some(contents) { files.decode(contents) } else { Piece {} }
-  App { editor: Editor.new(music), piece_file, saved: Frozen.of(music) }
+  export_file = TrackedFile.new("./{stem(piece_file.path)}.tab.txt")
+  App { editor: Editor.new(music), piece_file, export_file, saved: Frozen.of(music) }
+}
+
+// Returns a file's name without its folder or its extension.
+fn stem(path: Path) -> Text {
+  name = (path.name() else return "melody").bytes.utf8_lossy()
+  (before, _) = name.cut_last('.')
+  if before.is_empty() { name } else { before }
 }
 
 pub fn App.has_unsaved_changes(self) -> Bool { @editor.score.music != @saved.value }
@@ -39,3 +49,24 @@ pub fn App.save(edit self, may_overwrite: Bool = false) {
   @saved = Frozen.of(@editor.score.music)
   @notice = "Saved {@piece_file.path.display()}."
 }
+
+pub fn App.export(edit self, may_overwrite: Bool = false) {
+  text = tablature.export(@editor.score) catch tablature.HasConflicts {} {
+    @notice = "Settle the conflicts before you export. Press n to find them."
+    return
+  }
+
+  @export_file.write(text, may_overwrite) catch e {
+    match e {
+      WouldOverwrite(_) => @dialog = :replace_export
+      io.Error(reason) => @notice = "Not exported: {reason}"
+    }
+
+    return
+  }
+
+  @notice = "Exported {@export_file.path.display()}."
+}
+
+expect stem("songs/ode.json") == "ode" and stem("ode") == "ode" and stem("op.9.json") == "op.9"
+expect stem(".ode") == ".ode"

@@ -25,6 +25,10 @@ pub fn show(edit app: App) {
       question = "Something else has changed {app.piece_file.path.display()}.\nReplace it?"
       if ask(edit app, "Save", question) == :yes { app.save(may_overwrite: true) }
     }
+    some(:replace_export) => {
+      question = "There's already a {app.export_file.path.display()}.\nReplace it?"
+      if ask(edit app, "Export", question) == :yes { app.export(may_overwrite: true) }
+    }
   }
 }
 

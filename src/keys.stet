@@ -44,6 +44,7 @@ fn press(edit app: App, key: tui.Key, staff_size: Int) {
     :char('u') => editor.undo()
     :char('r') => editor.redo()
     :char('s') => app.save()
+    :char('w') => app.export()
     :char('q') => if app.has_unsaved_changes() {
       app.dialog = :save_before_quitting
     } else {

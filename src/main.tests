@@ -89,6 +89,29 @@ test "when two copies save one piece at once, the later one has to ask" with sce
   })
 }
 
+test "an export asks before it replaces a file that it didn't write" with scenarios {
+  on_machine(() => {
+    write_file("ode.tab.txt", "my own notes")
+    program = start("songs/ode.json")
+    press(program, "cdw", "Replace it?")
+    press(program, "ne", "3 notes")
+    expect read_file("ode.tab.txt") == "my own notes"
+
+    press(program, "wy", "Exported ./ode.tab.txt.")
+    press(program, "f", "4 notes")
+    press(program, "w", "Exported")
+    expect (read_file("ode.tab.txt") else "").contains("E4 |---------0---1---|")
+    expect screen(program).contains("(unsaved)")
+  })
+}
+
+test "nothing is exported while there's a conflict" with scenarios {
+  on_machine(() => {
+    press(start(""), "g[ t2\rw", "Settle the conflicts")
+    expect read_file("melody.tab.txt") is none
+  })
+}
+
 test "a file that isn't a piece is left alone" with scenarios {
   on_machine(() => {
     write_file("list.txt", "eggs")
