@@ -68,5 +68,21 @@ pub fn App.export(edit self, may_overwrite: Bool = false) {
   @notice = "Exported {@export_file.path.display()}."
 }
 
+// Saves the piece under a new name, for when the program has to end and can't ask. The user may not
+// have wanted these changes, so the piece's own file is left alone.
+pub fn App.rescue(self) -> Path {
+  contents = files.encode(@editor.score.music)
+  var number = 1
+  loop {
+    path: Path = "./{stem(@piece_file.path)}.unsaved-{number}.json"
+    io.save_new(path, contents) catch io.Error { reason: :exists, .. } {
+      number += 1
+      continue
+    }
+
+    return path
+  }
+}
+
 expect stem("songs/ode.json") == "ode" and stem("ode") == "ode" and stem("op.9.json") == "op.9"
 expect stem(".ode") == ".ode"

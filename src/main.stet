@@ -7,6 +7,7 @@ import screen_io { ScreenIo }
 import terminal
 import extra/term_ui as ui
 import ./app { App }
+import ./files
 import ./view
 
 // Works out where on a guitar's neck to play a melody.
@@ -36,16 +37,30 @@ fn run_on_screen(edit app: App) -> ui.Ending {
   ending
 }
 
+fn keep_unsaved_work(app: App) {
+  if not app.has_unsaved_changes() { return }
+  path = app.rescue() catch e {
+    Log.line("fingering: can't save your changes, so here they are: {e}")
+    return Console.print(files.encode(app.editor.score.music).trim_end())
+  }
+
+  Log.line("fingering: your unsaved changes are in {path}")
+}
+
 fn main() -> u8 {
   options = cli.read<Options>("fingering") catch e { return cli.report(e) }
   path: Path = if options.piece is some(file) { file.path() } else { "melody.json" }
   var app = App.open(path) catch e { return io.report(1, "fingering: can't open the piece: {e}") }
   ending = run_on_screen(edit app) catch e {
+    keep_unsaved_work(app)
     return io.report(1, "fingering: can't use the terminal: {e}")
   }
 
   match ending {
     :quit => 0
-    :interrupted => 130  // as a shell reports Ctrl-C
+    :interrupted => {
+      keep_unsaved_work(app)
+      130  // as a shell reports Ctrl-C
+    }
   }
 }

@@ -121,11 +121,36 @@ test "a file that isn't a piece is left alone" with scenarios {
   })
 }
 
-test "Ctrl-C isn't a success" with scenarios {
+test "Ctrl-C isn't a success, and keeps unsaved changes in a new file each time" with scenarios {
   on_machine(() => {
-    program = start("")
-    program.type_text("\x03")
-    expect program.wait_for_exit(5s) == 130
+    for typed in ["cs", "d", "e"] {
+      program = start("song.json")
+      program.type_text("{typed}\x03")
+      expect program.wait_for_exit(5s) == 130
+    }
+
+    expect pitches_in("song.json") == [60]
+    expect pitches_in("song.unsaved-1.json") == [60, 62]
+    expect pitches_in("song.unsaved-2.json") == [60, 64]
+  })
+}
+
+test "so does a hangup" with scenarios {
+  on_machine(() => {
+    program = start("song.json")
+    press(program, "c", "1 note")
+    program.signal(:hup)
+    expect program.wait_for_exit(5s) == 128 + 1
+    expect pitches_in("song.unsaved-1.json") == [60]
+  })
+}
+
+test "changes that can't be saved anywhere are printed" with scenarios {
+  on_machine(() => {
+    scenarios.main_host().edit_disk(disk => disk.free_bytes = 0)
+    program = start("song.json")
+    press(program, "cs", "Not saved")
+    press(program, "\x03", `"notes":[{"pitch":60}]`)
   })
 }
 
