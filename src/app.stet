@@ -6,7 +6,7 @@ import ./piece { Piece }
 import ./tablature
 import ./tuner { Tuner }
 
-pub type Dialog = tuning(Tuner) | save_before_quitting | replace_piece | replace_export
+pub type Dialog = help | tuning(Tuner) | save_before_quitting | replace_piece | replace_export
 
 pub data App {
   editor: Editor,

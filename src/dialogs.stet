@@ -1,6 +1,7 @@
 // Shows whichever dialog is open. It takes every key until it's closed.
 import extra/term_ui as ui
 import ./app { App }
+import ./help
 import ./styles
 import ./tuner
 
@@ -9,6 +10,7 @@ type Answer = yes | no | go_back
 pub fn show(edit app: App) {
   match edit app.dialog {
     none => {}
+    some(:help) => if help.show() { app.dialog = none }
     some(:tuning(draft)) => {
       outcome = tuner.show(edit draft, app.editor.score.music) else return
       if outcome is :accepted { app.editor.retune(draft.tuning) }

@@ -43,6 +43,7 @@ fn press(edit app: App, key: tui.Key, staff_size: Int) {
     :char('L') => editor.settle_all(:unlock)
     :char('u') => editor.undo()
     :char('r') => editor.redo()
+    :char('?') => app.dialog = :help
     :char('s') => app.save()
     :char('w') => app.export()
     :char('q') => if app.has_unsaved_changes() {

@@ -57,6 +57,6 @@ fn show_status(app: App) {
       }
     )
 
-    ui.label("←→ cursor  t tuning  u undo  r redo  s save  w export  q quit")
+    ui.label("←→ cursor  t tuning  u undo  r redo  s save  w export  ? help  q quit")
   })
 }

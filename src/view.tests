@@ -118,6 +118,27 @@ test "a note below the new tuning's range is kept, for the user to move up an oc
   expect screen_after("t2\rd[[t1\r]") == screen_after("d[")
 }
 
+test "the help fits the screen, and keys don't reach the melody behind it" {
+  screen = screen_after("?")
+  expect screen.contains("enter a note") and screen.contains("under the hand")
+  expect not screen.contains("…")
+  expect screen_after("c?de{escape}") == screen_after("c")
+}
+
+// These leave out q and the keys that write files.
+const editing_keys = "cdeFgab+-[] xurt123nkKL?\r\x1b"
+
+test "no keys make the view panic" (choices: List<u8>) {
+  var typed = ""
+  arrows = [up, down, left, right, home, end, backspace]
+  for choice in choices {
+    at = Int(choice) % (editing_keys.size + arrows.size)
+    typed.add(if at < arrows.size { arrows[at] } else { editing_keys[at - arrows.size..][..1] })
+  }
+
+  _ = frame_after(typed)
+}
+
 test "a screen of any size can be drawn" (columns: u8, rows: u8) {
-  _ = frame_after("cde{down}]t7\r{each("", "t")}", (Int(columns), Int(rows)))
+  _ = frame_after("cde{down}]t7\r{each("", "t", "?", "q")}", (Int(columns), Int(rows)))
 }

@@ -1,0 +1,42 @@
+// The dialog that lists the keys and explains the marks.
+import extra/term_ui as ui
+import ./styles
+
+const entries: List<(Text, Text)> = [
+  ("a-g  A-G", "enter a note after the cursor, or its sharp"),
+  ("+ -  ] [", "raise or lower it by a semitone, or by an octave"),
+  ("← →", "move the cursor, as do Home, End, PgUp and PgDn"),
+  ("↑ ↓", "move the note to another string, and lock it there"),
+  ("space  l", "lock the note where it is, or unlock it"),
+  ("x  Backspace", "delete the note"),
+  ("t", "change the tuning"),
+  ("n", "go to the next conflict"),
+  ("k  K", "keep this conflict, or all, on its string at a new fret"),
+  ("L", "unlock all the notes that are in conflict"),
+  ("u  r", "undo, redo"),
+  ("s  w  q", "save the piece, export the tablature, quit"),
+  ("", ""),
+  ("7*  !", "a locked note, a conflict"),
+  ("1<  4>", "the index finger stretches back, the little one forward"),
+  ("hand", "the fret that the index finger lies over"),
+  ("o  ·", "on the neck: the same pitch, the frets under the hand"),
+]
+
+// Returns true when it's closed.
+pub fn show() -> Bool {
+  var is_closed = false
+  ui.dialog("help", "Help (Esc closes it)", width: :fixed(74), () => {
+    for (keys, meaning) in entries {
+      ui.row(() => {
+        ui.label(keys, style: styles.strong, width: :fixed(14))
+        ui.label(meaning)
+      })
+    }
+
+    if ui.is_pressed(:escape) or ui.is_pressed(:char('?')) or ui.is_pressed(:char('q')) {
+      is_closed = true
+    }
+  })
+
+  is_closed
+}
