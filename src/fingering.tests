@@ -27,6 +27,11 @@ test "it starts up the neck to spare a leap later" {
   expect fingered(melody([60, 62, 64, 67, 72, 76])) == "5/15/4 4/12/1 4/14/3 3/12/1 2/13/2 1/12/1"
 }
 
+test "Für Elise isn't played over the guitar's body just to save a shift" {
+  opening = melody([76, 75, 76, 75, 76, 71, 74, 72, 69, 60, 64, 69, 71, 64, 68, 71, 72])
+  expect best(opening).all(grip => grip.position <= 12)
+}
+
 test "a lock refingers the notes on both sides of it" {
   var music = melody([60, 62, 64])
   music.notes[1].lock = Spot { string: 3, fret: 7 }

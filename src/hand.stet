@@ -36,6 +36,8 @@ const per_fret_shifted = 20
 const to_stretch = 30
 const to_hop = 20  // One finger plays two notes in a row, in different spots.
 const per_string_skipped = 10
+const to_reach_over_body = 20
+const last_position_on_neck = 12
 
 // These are for comfort, and are small so that they mostly just break ties.
 const for_open_string_up_the_neck = 3
@@ -57,6 +59,7 @@ fn to_hold(grip: Grip) -> Int {
   var total = 0
   if grip.is_stretch() { total += to_stretch }
   if grip.is_open() and grip.position > last_open_position { total += for_open_string_up_the_neck }
+  if grip.position > last_position_on_neck { total += to_reach_over_body }
   if grip.finger() == 4 { total += for_little_finger }
   if grip.position > last_low_position { total += for_high_position }
   total

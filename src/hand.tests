@@ -22,6 +22,7 @@ test "the weights of the movements are those in the README" {
   expect effort(start, grip(2, 2, 2)) == 20      // The first finger hops.
   expect effort(start, grip(2, 6, 4)) == 2 * 10  // Two strings are skipped.
   expect effort(grip(1, 3, 0), grip(1, 2, 0)) == 0
+  expect effort(none, grip(13, 3, 13)) - effort(none, grip(12, 3, 12)) == 20  // Over the body.
 }
 
 test "and so are those for comfort" {
