@@ -132,12 +132,13 @@ pub fn Editor.settle_all(edit self, how: Settlement) {
     if note.conflict(@tuning()) is none { @notes()[at] == note }
   }
 
-  if @score.music.conflicts().is_empty() { fail Refusal.no_conflicts }
-  notes = @notes().map(note => note.settled(how, @tuning()) else note)
-  if notes == @notes() { fail Refusal.none_settled }
+  conflicts = @score.music.conflicts()
+  (some(first), some(last)) = (conflicts.min(), conflicts.max()) else fail Refusal.no_conflicts
+  notes = @notes()[first..last + 1].map(note => note.settled(how, @tuning()) else note)
+  if notes == @notes()[first..last + 1] { fail Refusal.none_settled }
 
   cursor = @cursor
-  @commit(Change { at: 0, count: notes.size, notes, tuning: @tuning() })
+  @commit(Change { at: first, count: notes.size, notes, tuning: @tuning() })
   @cursor = if @score.music.conflicts().first() is some(at) { at + 1 } else { cursor }
 }
 

@@ -120,7 +120,7 @@ test "settling all at once leaves those that it can't settle, and is undone in o
   expect editor.settle_all(:keep_string) fails :none_settled
 
   editor.undo()
-  expect editor.notes() == with_locks().notes()
+  expect editor.notes() == with_locks().notes() and editor.cursor == 3
   editor.settle_all(:unlock)
   expect editor.notes().map(note => note.lock is none) == [true, true, true, false]
 }
