@@ -62,6 +62,7 @@ pub fn Editor.enter(edit self, class: PitchClass) {
 }
 
 pub fn Editor.remove(edit self) {
+  claim if fails { @notes() == old @notes() }
   claim if succeeds {
     @notes() == (old @notes())[..old @cursor - 1] + (old @notes())[old @cursor..]
   }
@@ -91,6 +92,11 @@ pub fn Editor.move_to_string(edit self, direction: Direction) {
 
 // Locks the note at the spot that's shown, or unlocks it.
 pub fn Editor.toggle_lock(edit self) {
+  // Locking a note never moves it.
+  claim if succeeds and (old self).selection() is some((note, grip)) and note.lock is none {
+    grip.spot is not none and @score.grips[@cursor - 1].spot == grip.spot
+  }
+
   claim leaves_the_rest(self, old self) and has_same_pitches(@notes(), old @notes())
 
   (note, grip) = @selection() else fail Refusal.no_note

@@ -1,6 +1,6 @@
 // A piece together with its fingering, and the one way in which they change.
 import ./fingering
-import ./guitar { Tuning }
+import ./guitar { Spot, Tuning }
 import ./hand { Grip }
 import ./piece { Note, Piece }
 
@@ -35,6 +35,18 @@ pub fn Score.apply(edit self, change: Change) -> Change {
   notes = @music.notes[..change.at] + change.notes + @music.notes[end..]
   self = Score.new(Piece { tuning: change.tuning, notes })
   reversal
+}
+
+// The harm that mustn't happen, in terms of the guitar and not of the search's own rules: a wrong
+// pitch is shown, a locked note is shown somewhere else, or a note that could be played isn't.
+pub proof fn shows_what_was_asked_for(score: Score, at: Size, anywhere: Spot) {
+  require at < score.music.notes.size
+  claim match (score.grips[at].spot, score.music.notes[at], score.music.tuning.strings) {
+    (some(shown), note, strings) => strings[6 - shown.string] + shown.fret == note.pitch
+      and (note.lock is none or note.lock == shown)
+    (none, note, strings) => strings[6 - anywhere.string] + anywhere.fret != note.pitch
+      or (note.lock is not none and note.lock != anywhere)
+  }
 }
 
 pub spec fn is_result(after: Piece, before: Piece, change: Change) -> Bool {
