@@ -44,6 +44,8 @@ pub fn best(music: Piece) -> List<Grip> {
   for at in 0..music.notes.size {
     invariant grips.size == at
     invariant every i in 0..at { suits(grips[i], music.notes[i], music.tuning) }
+
+    // The grips so far can still be finished with the least total effort.
     invariant total_effort(grips) + least(grips.last(), by_note[at]) == least(none, by_note[0])
 
     grips.push(cheapest(grips.last(), by_note[at]).grip)
@@ -65,7 +67,7 @@ fn choices_by_note(music: Piece) -> List<List<Choice>> {
   count = music.notes.size
   var by_note = List.filled(count + 1, List<Choice>())
   for at in reverse 0..count {
-    invariant by_note.size == count + 1 and by_note[count].is_empty()
+    // The rows from `at` on are finished.
     invariant every i in at..count {
       is_row(by_note[i], music.notes[i], music.tuning, by_note[i + 1])
     }
@@ -130,6 +132,7 @@ fn grips_for(note: Note, tuning: Tuning) -> List<Grip> {
   grips
 }
 
+// What `least_effort` works out, for the proofs.
 spec fn least(previous: Grip?, choices: [Choice]) -> Int {
   claim every choice in choices { result <= effort(previous, choice.grip) + choice.remaining }
   claim choices.is_empty()

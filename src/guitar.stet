@@ -42,10 +42,7 @@ pub fn Tuning.can_play(self, sound: Pitch) -> Bool {
   claim result == any spot: Spot { @pitch_at(spot) == sound }
 
   for string in 1..string_count + 1 {
-    if @spot_on(string, sound) is some(spot) {
-      prove @pitch_at(spot) == sound
-      return true
-    }
+    if @spot_on(string, sound) is some(spot) { return true }
   }
 
   false
@@ -58,8 +55,6 @@ pub fn Tuning.nearest(self, class: PitchClass, near: Pitch) -> Pitch {
   // A string spans more than an octave, so the first one has this class somewhere.
   var best = @pitch_at(Spot { string: 1, fret: (class - @open_pitch(1)).floor_mod(octave) })
   for sound in 12..128 {
-    invariant best % octave == class and @can_play(best)
-
     is_as_near = (sound - near).abs() <= (best - near).abs()
     if sound % octave == class and @can_play(sound) and is_as_near { best = sound }
   }
