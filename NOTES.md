@@ -15,3 +15,21 @@
    unlocked or dropped until I settle it.
 5. Undo gives me back exactly what I had.
 6. What I save comes back as I saved it, and no work is lost or overwritten without my being asked.
+
+## Other rules
+- The guitar has six strings and 22 frets. A string can be tuned to anything from C0 to A7.
+- Notes are named with sharps, never flats, and at the pitch that sounds, so the low E is E2.
+- The first note goes in the octave nearest to middle C. A letter never enters a note that the
+  tuning can't play, and of two octaves that are as near, it takes the higher.
+- Changing a locked note's pitch slides it along its string, still locked. A change of pitch is
+  refused if it would put a playable note in conflict.
+- Of two fingerings that weigh the same, the one that starts nearer the nut is chosen.
+- A piece can be saved with conflicts in it. The rest of it is still fingered, as if the hand waited
+  through those notes.
+- Undo has no limit, and covers the tuning too. It isn't saved with the piece.
+- With no file named, the piece is melody.json. A file that isn't a piece is refused and left alone.
+- A save or an export asks before it replaces contents that this run didn't read or write.
+- Quitting with unsaved changes asks whether to save them. After Ctrl-C or a signal they're written
+  to a new file in the current folder, such as ode.unsaved-1.json, or printed if that fails.
+- Pasted text is ignored if the terminal marks it as a paste, so that it can't run commands.
+- On a screen of under 23 rows, the fretboard is left out.
