@@ -125,10 +125,17 @@ test "the help fits the screen, and keys don't reach the melody behind it" {
   expect screen_after("c?de{escape}") == screen_after("c")
 }
 
+test "a paste doesn't run commands" {
+  expect screen_after("c\x1b[200~xdeq\x1b[201~") == screen_after("c")
+}
+
 // These leave out q and the keys that write files.
 const editing_keys = "cdeFgab+-[] xurt123nkKL?\r\x1b"
 
-test "no keys make the view panic" (choices: List<u8>) {
+// Each key refingers the whole melody, so thousands of them are slow. test/long_piece.py has size.
+type Choices = List<u8> where it.size <= 200
+
+test "no keys make the view panic" (choices: Choices) {
   var typed = ""
   arrows = [up, down, left, right, home, end, backspace]
   for choice in choices {
