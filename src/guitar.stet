@@ -29,6 +29,11 @@ pub fn Tuning.names(self) -> Text { @strings.map(open => pitch.name(open)).join(
 
 pub fn Tuning.pitch_at(self, spot: Spot) -> Pitch { @open_pitch(spot.string) + spot.fret }
 
+// The pitch is somewhere between the open string and its last fret.
+pub spec fn Tuning.has_on(self, string: StringNumber, sound: Int) -> Bool {
+  0 <= sound - @open_pitch(string) <= last_fret
+}
+
 // Returns where this string plays the pitch, if it can.
 pub fn Tuning.spot_on(self, string: StringNumber, sound: Pitch) -> Spot? {
   claim every spot: Spot {
@@ -51,6 +56,12 @@ pub fn Tuning.can_play(self, sound: Pitch) -> Bool {
 // Returns the playable pitch of this class that's closest to `near`, or the higher one in a tie.
 pub fn Tuning.nearest(self, class: PitchClass, near: Pitch) -> Pitch {
   claim result % octave == class and @can_play(result)
+  claim every other: Pitch {
+    if other % octave == class and @can_play(other) {
+      (result - near).abs() < (other - near).abs()
+        or ((result - near).abs() == (other - near).abs() and result >= other)
+    }
+  }
 
   // A string spans more than an octave, so the first one has this class somewhere.
   var best = @pitch_at(Spot { string: 1, fret: (class - @open_pitch(1)).floor_mod(octave) })

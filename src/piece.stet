@@ -21,6 +21,8 @@ pub spec fn may_play(note: Note, tuning: Tuning, spot: Spot) -> Bool {
 
 pub fn Note.conflict(self, tuning: Tuning) -> Conflict? {
   claim (result is none) == any spot: Spot { may_play(self, tuning, spot) }
+  claim (result == :out_of_range) == not tuning.can_play(@pitch)
+  claim if result is some(:wrong_lock(spot)) { @lock == spot }
 
   if not tuning.can_play(@pitch) { return :out_of_range }
   if @lock is some(spot) and tuning.pitch_at(spot) != @pitch { return :wrong_lock(spot) }
@@ -30,6 +32,7 @@ pub fn Note.conflict(self, tuning: Tuning) -> Conflict? {
 // Returns the positions of the notes that can't be played, in order.
 pub fn Piece.conflicts(self) -> List<Size> {
   claim every at in result { at < @notes.size }
+  claim result.is_sorted()
   claim every at, note in @notes { result.has(at) == (note.conflict(@tuning) is not none) }
 
   var found = List<Size>()
@@ -40,10 +43,16 @@ pub fn Piece.conflicts(self) -> List<Size> {
   found
 }
 
+// The note is locked on this string, at the fret that sounds it.
+pub spec fn Note.is_locked_on(self, string: StringNumber, tuning: Tuning) -> Bool {
+  @lock is some(spot) and spot.string == string and tuning.pitch_at(spot) == @pitch
+}
+
 // Returns this note locked on a string, if that string can play it.
 pub fn Note.locked_on(self, string: StringNumber, tuning: Tuning) -> Note? {
+  claim (result is not none) == tuning.has_on(string, @pitch)
   claim if result is some(note) {
-    note.pitch == @pitch and note.lock?.string == string and note.conflict(tuning) is none
+    note.pitch == @pitch and note.is_locked_on(string, tuning) and note.conflict(tuning) is none
   }
 
   Note { pitch: @pitch, lock: try tuning.spot_on(string, @pitch) }
@@ -52,11 +61,29 @@ pub fn Note.locked_on(self, string: StringNumber, tuning: Tuning) -> Note? {
 // The ways to settle a wrong lock without changing the note's pitch.
 pub type Settlement = keep_string | unlock
 
+pub spec fn Note.can_settle(self, how: Settlement, tuning: Tuning) -> Bool {
+  some(lock) = @lock else return false
+  tuning.pitch_at(lock) != @pitch and match how {
+    :keep_string => tuning.has_on(lock.string, @pitch)
+    :unlock => tuning.can_play(@pitch)
+  }
+}
+
+pub spec fn is_settled(after: Note, before: Note, how: Settlement, tuning: Tuning) -> Bool {
+  after.pitch == before.pitch and match how {
+    :keep_string => before.lock is some(lock) and after.is_locked_on(lock.string, tuning)
+    :unlock => after.lock is none
+  }
+}
+
 // Returns none if the note has no wrong lock, or if it can't be settled this way.
 pub fn Note.settled(self, how: Settlement, tuning: Tuning) -> Note? {
   claim if result is some(note) {
     @conflict(tuning) is not none and note.pitch == @pitch and note.conflict(tuning) is none
   }
+
+  claim (result is not none) == @can_settle(how, tuning)
+  claim if result is some(note) { is_settled(note, self, how, tuning) }
 
   some(:wrong_lock(spot)) = @conflict(tuning) else return none
   match how {
@@ -71,14 +98,66 @@ pub table Direction | step: Int {
   down              | 1
 }
 
+// This compares the strings' numbers, so that it doesn't depend on `step`.
+pub spec fn is_past(string: StringNumber, from: StringNumber, direction: Direction) -> Bool {
+  match direction {
+    :up => string < from
+    :down => string > from
+  }
+}
+
+pub spec fn Note.can_move(self, from: StringNumber, direction: Direction, tuning: Tuning) -> Bool {
+  any string: StringNumber {
+    is_past(string, from, direction) and tuning.has_on(string, @pitch)
+  }
+}
+
+// The note is locked on a string past `from`, and no string that could play it was skipped.
+pub spec fn Note.is_on_next_string(
+  self,
+  from: StringNumber,
+  direction: Direction,
+  tuning: Tuning,
+) -> Bool {
+  some(lock) = @lock else return false
+  tuning.pitch_at(lock) == @pitch
+    and is_past(lock.string, from, direction)
+    and every skipped: StringNumber {
+      if is_past(skipped, from, direction) and is_past(lock.string, skipped, direction) {
+        not tuning.has_on(skipped, @pitch)
+      }
+    }
+}
+
 // Returns this note locked on the next string past `from` that can play it.
 pub fn Note.moved(self, from: StringNumber, direction: Direction, tuning: Tuning) -> Note? {
   claim if result is some(note) { note.pitch == @pitch and note.conflict(tuning) is none }
+  claim (result is not none) == @can_move(from, direction, tuning)
+  claim if result is some(note) { note.is_on_next_string(from, direction, tuning) }
 
   var string = from
   loop {
+    // No string that has been tried can play it.
+    invariant not is_past(from, string, direction)
+    invariant every tried: StringNumber {
+      if is_past(tried, from, direction) and not is_past(tried, string, direction) {
+        not tuning.has_on(tried, @pitch)
+      }
+    }
+
     string = try StringNumber.of(string + direction.step)
     if @locked_on(string, tuning) is some(note) { return note }
+  }
+}
+
+// The new pitch has to be playable, on the same string if the note is locked, unless the old one is
+// out of range too.
+pub spec fn Note.can_transpose(self, semitones: Int, tuning: Tuning) -> Bool {
+  sound = @pitch + semitones
+  if not 12 <= sound <= 127 { return false }
+  not tuning.can_play(@pitch) or match @lock {
+    some(lock) => tuning.has_on(lock.string, sound)
+    none => tuning.can_play(sound)
   }
 }
 
@@ -88,6 +167,9 @@ pub fn Note.transposed(self, semitones: Int, tuning: Tuning) -> Note? {
   claim if result is some(note) {
     note.pitch == @pitch + semitones and note.lock?.string == @lock?.string
   }
+
+  claim (result is not none) == @can_transpose(semitones, tuning)
+  claim if result is some(note) and tuning.can_play(@pitch) { note.conflict(tuning) is none }
 
   note = Note { pitch: try Pitch.of(@pitch + semitones), lock: @lock }
   if @lock is some(spot) and note.locked_on(spot.string, tuning) is some(slid) { return slid }
