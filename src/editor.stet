@@ -1,7 +1,7 @@
 // What the guitarist can do to a piece. This module knows nothing about keys, screens or files.
-import ./guitar { Spot, Tuning }
+import ./guitar { Spot, StringNumber, Tuning }
 import ./hand { Grip }
-import ./piece { Direction, Note, Piece, Settlement }
+import ./piece { Direction, Note, Piece, Settlement, is_settled }
 import ./pitch { PitchClass }
 import ./score { Change, Score }
 
@@ -48,13 +48,18 @@ pub fn Editor.selection(self) -> (Note, Grip)? {
 }
 
 // The cursor stops at either end.
-pub fn Editor.move_cursor(edit self, by: Int) { @cursor = (@cursor + by).clamp(0, @notes().size) }
+pub fn Editor.move_cursor(edit self, by: Int) {
+  claim only_moves_cursor(self, old self)
+
+  @cursor = (@cursor + by).clamp(0, @notes().size)
+}
 
 // Adds a note after the cursor, in the octave that's nearest to the note there.
 pub fn Editor.enter(edit self, class: PitchClass) {
   claim @cursor == old @cursor + 1 and @tuning() == old @tuning()
   claim @notes()[..@cursor - 1] + @notes()[@cursor..] == old @notes()
-  claim @notes()[@cursor - 1].pitch % pitch.octave == class
+  claim @selected().pitch % pitch.octave == class
+  claim @selected().lock is none and @tuning().can_play(@selected().pitch)
 
   neighbor = @notes().get(max(@cursor - 1, 0))
   note = Note { pitch: @tuning().nearest(class, neighbor?.pitch else middle_c) }
@@ -62,7 +67,9 @@ pub fn Editor.enter(edit self, class: PitchClass) {
 }
 
 pub fn Editor.remove(edit self) {
-  claim if fails { @notes() == old @notes() }
+  claim fails == (old @cursor == 0)
+  claim if fails { self == old self }
+  claim @tuning() == old @tuning()
   claim if succeeds {
     @notes() == (old @notes())[..old @cursor - 1] + (old @notes())[old @cursor..]
   }
@@ -72,7 +79,16 @@ pub fn Editor.remove(edit self) {
 }
 
 pub fn Editor.transpose(edit self, semitones: Int) {
+  claim succeeds == old (@cursor > 0 and @selected().can_transpose(semitones, @tuning()))
+  claim if fails { self == old self }
   claim leaves_the_rest(self, old self)
+  claim if succeeds {
+    @selected().pitch == old @selected().pitch + semitones
+      and @selected().lock?.string == old @selected().lock?.string
+  }
+
+  // A note that could be played still can be.
+  claim if old @shown_spot() is not none { @shown_spot() is not none }
 
   (note, _) = @selection() else fail Refusal.no_note
   changed = note.transposed(semitones, @tuning())
@@ -82,7 +98,15 @@ pub fn Editor.transpose(edit self, semitones: Int) {
 
 // This locks the note too, since otherwise it would go straight back to the easiest string.
 pub fn Editor.move_to_string(edit self, direction: Direction) {
+  claim succeeds
+    == old (@shown_string() is some(string) and @selected().can_move(string, direction, @tuning()))
+  claim if fails { self == old self }
   claim leaves_the_rest(self, old self) and has_same_pitches(@notes(), old @notes())
+  claim if succeeds {
+    old @shown_string() is some(string)
+      and @selected().is_on_next_string(string, direction, @tuning())
+      and @shown_spot() == @selected().lock
+  }
 
   (note, grip) = @selection() else fail Refusal.no_note
   from = grip.spot else note.lock else fail Refusal.note_is_silent
@@ -92,12 +116,19 @@ pub fn Editor.move_to_string(edit self, direction: Direction) {
 
 // Locks the note at the spot that's shown, or unlocks it.
 pub fn Editor.toggle_lock(edit self) {
-  // Locking a note never moves it.
-  claim if succeeds and (old self).selection() is some((note, grip)) and note.lock is none {
-    grip.spot is not none and @score.grips[@cursor - 1].spot == grip.spot
+  claim succeeds == (old @shown_string() is not none)
+  claim if fails { self == old self }
+  claim leaves_the_rest(self, old self) and has_same_pitches(@notes(), old @notes())
+  claim if succeeds {
+    (@selected().lock is none) == (old @selected().lock is not none)
   }
 
-  claim leaves_the_rest(self, old self) and has_same_pitches(@notes(), old @notes())
+  // Locking a note never moves it.
+  claim if succeeds and (old self).selection() is some((note, grip)) and note.lock is none {
+    grip.spot is not none
+      and @score.grips[@cursor - 1].spot == grip.spot
+      and @selected().lock == grip.spot
+  }
 
   (note, grip) = @selection() else fail Refusal.no_note
   if note.lock is none and grip.spot is none { fail Refusal.note_is_silent }
@@ -107,6 +138,7 @@ pub fn Editor.toggle_lock(edit self) {
 // Selects the first note that the new tuning puts in conflict, if there is one.
 pub fn Editor.retune(edit self, tuning: Tuning) {
   claim @tuning() == tuning and @notes() == old @notes()
+  claim if @has_conflicts() { @is_at_conflict() }
 
   @commit(Change { at: @cursor, count: 0, notes: [], tuning })
   if @score.music.conflicts().first() is some(at) { @cursor = at + 1 }
@@ -114,6 +146,10 @@ pub fn Editor.retune(edit self, tuning: Tuning) {
 
 // After the last conflict, this goes back to the first.
 pub fn Editor.select_next_conflict(edit self) {
+  claim succeeds == @has_conflicts()
+  claim if succeeds { @is_at_conflict() } else { self == old self }
+  claim only_moves_cursor(self, old self)
+
   conflicts = @score.music.conflicts()
   next =
     conflicts.first_where(at => at >= @cursor) else conflicts.first() else fail Refusal.no_conflicts
@@ -122,7 +158,12 @@ pub fn Editor.select_next_conflict(edit self) {
 
 // Settles the selected note's conflict by locking it at the fret of its string that now sounds it.
 pub fn Editor.keep_string(edit self) {
+  claim succeeds == old (@cursor > 0 and @selected().can_settle(:keep_string, @tuning()))
+  claim if fails { self == old self }
   claim leaves_the_rest(self, old self) and has_same_pitches(@notes(), old @notes())
+  claim if succeeds {
+    is_settled(@selected(), old @selected(), :keep_string, @tuning())
+  }
 
   (note, _) = @selection() else fail Refusal.no_note
   if note.conflict(@tuning()) is none { fail Refusal.not_in_conflict }
@@ -133,10 +174,22 @@ pub fn Editor.keep_string(edit self) {
 // Settles every conflict that can be settled this way, as one step to undo. It then selects the
 // first that's left.
 pub fn Editor.settle_all(edit self, how: Settlement) {
+  claim succeeds == any note in old @notes() { note.can_settle(how, @tuning()) }
+  claim if fails { self == old self }
   claim @tuning() == old @tuning() and has_same_pitches(@notes(), old @notes())
   claim every at, note in old @notes() {
     if note.conflict(@tuning()) is none { @notes()[at] == note }
   }
+
+  claim every at, note in old @notes() {
+    if note.can_settle(how, @tuning()) {
+      is_settled(@notes()[at], note, how, @tuning())
+    } else {
+      @notes()[at] == note
+    }
+  }
+
+  claim if succeeds and @has_conflicts() { @is_at_conflict() }
 
   conflicts = @score.music.conflicts()
   (some(first), some(last)) = (conflicts.min(), conflicts.max()) else fail Refusal.no_conflicts
@@ -178,9 +231,38 @@ fn Editor.apply(edit self, change: Change) -> Change {
   reversal
 }
 
-// Only the selected note may differ.
+spec fn Editor.selected(self) -> Note {
+  require @cursor > 0
+
+  @notes()[@cursor - 1]
+}
+
+// Where the selected note is played. It's none for a conflict, or if no note is selected.
+spec fn Editor.shown_spot(self) -> Spot? {
+  if @cursor == 0 { none } else { @score.grips[@cursor - 1].spot }
+}
+
+// The string that the selected note is drawn on. For a conflict, that's its lock's.
+spec fn Editor.shown_string(self) -> StringNumber? {
+  if @cursor == 0 { none } else { (@shown_spot() else @selected().lock)?.string }
+}
+
+spec fn Editor.has_conflicts(self) -> Bool {
+  any note in @notes() { note.conflict(@tuning()) is not none }
+}
+
+spec fn Editor.is_at_conflict(self) -> Bool {
+  @cursor > 0 and @selected().conflict(@tuning()) is not none
+}
+
+spec fn only_moves_cursor(after: Editor, before: Editor) -> Bool {
+  after.score == before.score and after.undos == before.undos and after.redos == before.redos
+}
+
+// Only the selected note may differ, and it stays selected.
 spec fn leaves_the_rest(after: Editor, before: Editor) -> Bool {
   after.tuning() == before.tuning()
+    and after.cursor == before.cursor
     and after.notes().size == before.notes().size
     and every at, note in before.notes() { at == before.cursor - 1 or after.notes()[at] == note }
 }
