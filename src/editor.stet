@@ -3,7 +3,7 @@ import ./guitar { Spot, StringNumber, Tuning }
 import ./hand { Grip }
 import ./piece { Direction, Note, Piece, Settlement, is_settled }
 import ./pitch { PitchClass }
-import ./score { Change, Score }
+import ./score { Change, Score, is_result }
 
 // The first note of a piece goes in the octave that's nearest to this.
 const middle_c = 60
@@ -16,8 +16,12 @@ pub type Editor {
   // These are Frozen because the whole Editor is copied for each key.
   undos: List<Frozen<Change>> = [],
   redos: List<Frozen<Change>> = [],
+  // The whole pieces that undo and redo lead to, with the nearest last. They're never stored.
+  past: ProofOnly<List<Piece>> = proof_only([]),
+  future: ProofOnly<List<Piece>> = proof_only([]),
 }
   claim @cursor <= @score.music.notes.size
+  claim leads_through(@undos, @past, @score.music) and leads_through(@redos, @future, @score.music)
 
 // Why an edit wasn't made. A refused edit changes nothing.
 pub table Refusal | message: Str {
@@ -35,6 +39,7 @@ pub table Refusal | message: Str {
 
 pub fn Editor.new(take music: Piece) -> Editor {
   claim result.score.music == music
+  claim result.past.is_empty() and result.future.is_empty()
 
   Editor { cursor: music.notes.size, score: Score.new(music) }
 }
@@ -56,6 +61,7 @@ pub fn Editor.move_cursor(edit self, by: Int) {
 
 // Adds a note after the cursor, in the octave that's nearest to the note there.
 pub fn Editor.enter(edit self, class: PitchClass) {
+  claim is_one_step(self, old self)
   claim @cursor == old @cursor + 1 and @tuning() == old @tuning()
   claim @notes()[..@cursor - 1] + @notes()[@cursor..] == old @notes()
   claim @selected().pitch % pitch.octave == class
@@ -67,6 +73,7 @@ pub fn Editor.enter(edit self, class: PitchClass) {
 }
 
 pub fn Editor.remove(edit self) {
+  claim is_one_step(self, old self)
   claim fails == (old @cursor == 0)
   claim if fails { self == old self }
   claim @tuning() == old @tuning()
@@ -79,6 +86,7 @@ pub fn Editor.remove(edit self) {
 }
 
 pub fn Editor.transpose(edit self, semitones: Int) {
+  claim is_one_step(self, old self)
   claim succeeds == old (@cursor > 0 and @selected().can_transpose(semitones, @tuning()))
   claim if fails { self == old self }
   claim leaves_the_rest(self, old self)
@@ -98,6 +106,7 @@ pub fn Editor.transpose(edit self, semitones: Int) {
 
 // This locks the note too, since otherwise it would go straight back to the easiest string.
 pub fn Editor.move_to_string(edit self, direction: Direction) {
+  claim is_one_step(self, old self)
   claim succeeds
     == old (@shown_string() is some(string) and @selected().can_move(string, direction, @tuning()))
   claim if fails { self == old self }
@@ -116,6 +125,7 @@ pub fn Editor.move_to_string(edit self, direction: Direction) {
 
 // Locks the note at the spot that's shown, or unlocks it.
 pub fn Editor.toggle_lock(edit self) {
+  claim is_one_step(self, old self)
   claim succeeds == (old @shown_string() is not none)
   claim if fails { self == old self }
   claim leaves_the_rest(self, old self) and has_same_pitches(@notes(), old @notes())
@@ -137,6 +147,7 @@ pub fn Editor.toggle_lock(edit self) {
 
 // Selects the first note that the new tuning puts in conflict, if there is one.
 pub fn Editor.retune(edit self, tuning: Tuning) {
+  claim is_one_step(self, old self)
   claim @tuning() == tuning and @notes() == old @notes()
   claim if @has_conflicts() { @is_at_conflict() }
 
@@ -158,6 +169,7 @@ pub fn Editor.select_next_conflict(edit self) {
 
 // Settles the selected note's conflict by locking it at the fret of its string that now sounds it.
 pub fn Editor.keep_string(edit self) {
+  claim is_one_step(self, old self)
   claim succeeds == old (@cursor > 0 and @selected().can_settle(:keep_string, @tuning()))
   claim if fails { self == old self }
   claim leaves_the_rest(self, old self) and has_same_pitches(@notes(), old @notes())
@@ -174,6 +186,7 @@ pub fn Editor.keep_string(edit self) {
 // Settles every conflict that can be settled this way, as one step to undo. It then selects the
 // first that's left.
 pub fn Editor.settle_all(edit self, how: Settlement) {
+  claim is_one_step(self, old self)
   claim succeeds == any note in old @notes() { note.can_settle(how, @tuning()) }
   claim if fails { self == old self }
   claim @tuning() == old @tuning() and has_same_pitches(@notes(), old @notes())
@@ -202,14 +215,30 @@ pub fn Editor.settle_all(edit self, how: Settlement) {
 }
 
 pub fn Editor.undo(edit self) {
+  claim fails == (old @past).is_empty()
+  claim if fails { self == old self }
+  claim if succeeds {
+    @past + [@score.music] == old @past and @future == old @future + [old @score.music]
+  }
+
   change = @undos.pop() else fail Refusal.nothing_to_undo
-  reversal = @apply(change.value)
+  @future = proof_only(@future + [@score.music])
+  @past = proof_only(@past[..@past.size - 1])
+  reversal = apply(edit @score, edit @cursor, change.value)
   @redos.push(Frozen.of(reversal))
 }
 
 pub fn Editor.redo(edit self) {
+  claim fails == (old @future).is_empty()
+  claim if fails { self == old self }
+  claim if succeeds {
+    @future + [@score.music] == old @future and @past == old @past + [old @score.music]
+  }
+
   change = @redos.pop() else fail Refusal.nothing_to_redo
-  reversal = @apply(change.value)
+  @past = proof_only(@past + [@score.music])
+  @future = proof_only(@future[..@future.size - 1])
+  reversal = apply(edit @score, edit @cursor, change.value)
   @undos.push(Frozen.of(reversal))
 }
 
@@ -218,17 +247,40 @@ fn Editor.replace_selection(edit self, note: Note) {
 }
 
 fn Editor.commit(edit self, change: Change) {
-  reversal = @apply(change)
+  claim is_result(@score.music, old @score.music, change)
+    and @cursor == change.at + change.notes.size
+  claim is_one_step(self, old self)
+
+  spec before = @score.music
+  reversal = apply(edit @score, edit @cursor, change)
   if reversal == change { return }  // Nothing changed, so there's nothing to undo.
   @undos.push(Frozen.of(reversal))
   @redos.clear()
+  @past = proof_only(@past + [before])
+  @future = proof_only([])
 }
 
 // The cursor follows each change, so that an undo is seen even if it's far away.
-fn Editor.apply(edit self, change: Change) -> Change {
-  reversal = @score.apply(change)
-  @cursor = change.at + change.notes.size
+fn apply(edit current: Score, edit cursor: Size, change: Change) -> Change {
+  reversal = current.apply(change)
+  cursor = change.at + change.notes.size
   reversal
+}
+
+// Making the changes from last to first, starting at `music`, gives each of the versions in turn.
+spec fn leads_through(changes: [Frozen<Change>], versions: [Piece], music: Piece) -> Bool {
+  changes.size == versions.size and every at in 0..changes.size {
+    is_result(versions[at], versions.get(at + 1) else music, changes[at].value)
+  }
+}
+
+// An edit that changed the piece is one step to undo, and one that didn't leaves the history alone.
+spec fn is_one_step(after: Editor, before: Editor) -> Bool {
+  if after.score.music == before.score.music {
+    after.past == before.past and after.future == before.future
+  } else {
+    after.past == before.past + [before.score.music] and after.future.is_empty()
+  }
 }
 
 spec fn Editor.selected(self) -> Note {
@@ -256,7 +308,7 @@ spec fn Editor.is_at_conflict(self) -> Bool {
 }
 
 spec fn only_moves_cursor(after: Editor, before: Editor) -> Bool {
-  after.score == before.score and after.undos == before.undos and after.redos == before.redos
+  after.score == before.score and after.past == before.past and after.future == before.future
 }
 
 // Only the selected note may differ, and it stays selected.
