@@ -1,4 +1,6 @@
 // What the guitarist can do to a piece. This module knows nothing about keys, screens or files.
+must not panic
+
 import ./guitar { Spot, StringNumber, Tuning }
 import ./hand { Grip }
 import ./piece { Direction, Note, Piece, Settlement, is_settled }
@@ -54,9 +56,10 @@ pub fn Editor.selection(self) -> (Note, Grip)? {
 
 // The cursor stops at either end.
 pub fn Editor.move_cursor(edit self, by: Int) {
+  claim @cursor == min(max(old @cursor + by, 0), @notes().size)
   claim only_moves_cursor(self, old self)
 
-  @cursor = (@cursor + by).clamp(0, @notes().size)
+  @cursor += by.clamp(-@cursor, @notes().size - @cursor)
 }
 
 // Adds a note after the cursor, in the octave that's nearest to the note there.
@@ -243,10 +246,13 @@ pub fn Editor.redo(edit self) {
 }
 
 fn Editor.replace_selection(edit self, note: Note) {
+  require @cursor > 0
+
   @commit(Change { at: @cursor - 1, count: 1, notes: [note], tuning: @tuning() })
 }
 
 fn Editor.commit(edit self, change: Change) {
+  require change.at + change.count <= @notes().size
   claim is_result(@score.music, old @score.music, change)
     and @cursor == change.at + change.notes.size
   claim is_one_step(self, old self)
@@ -262,6 +268,8 @@ fn Editor.commit(edit self, change: Change) {
 
 // The cursor follows each change, so that an undo is seen even if it's far away.
 fn apply(edit current: Score, edit cursor: Size, change: Change) -> Change {
+  require change.at + change.count <= current.music.notes.size
+
   reversal = current.apply(change)
   cursor = change.at + change.notes.size
   reversal

@@ -63,6 +63,7 @@ pub fn best(music: Piece) -> List<Grip> {
 // The result ends with an empty list, which stands for the end of the piece.
 fn choices_by_note(music: Piece) -> List<List<Choice>> {
   claim is_table(result, music)
+  claim every row in result { is_within(row, music.notes.size) }
 
   count = music.notes.size
   var by_note = List.filled(count + 1, List<Choice>())
@@ -72,6 +73,8 @@ fn choices_by_note(music: Piece) -> List<List<Choice>> {
       is_row(by_note[i], music.notes[i], music.tuning, by_note[i + 1])
     }
 
+    invariant every row in by_note { is_within(row, count - at) }
+
     by_note[at] = choices_for(music.notes[at], music.tuning, by_note[at + 1])
   }
 
@@ -79,6 +82,7 @@ fn choices_by_note(music: Piece) -> List<List<Choice>> {
 }
 
 fn choices_for(note: Note, tuning: Tuning, next: [Choice]) -> List<Choice> {
+  proved require is_within(next, max_notes)
   claim is_row(result, note, tuning, next)
 
   grips_for(note, tuning).map(grip => Choice { grip, remaining: least_effort(grip, next) })
@@ -86,6 +90,7 @@ fn choices_for(note: Note, tuning: Tuning, next: [Choice]) -> List<Choice> {
 
 // Returns the least effort that the rest of the piece takes, if it goes on with one of `choices`.
 fn least_effort(previous: Grip?, choices: [Choice]) -> Int {
+  proved require is_within(choices, max_notes)
   claim result == least(previous, choices)
 
   if choices.is_empty() { return 0 }
@@ -96,16 +101,17 @@ fn least_effort(previous: Grip?, choices: [Choice]) -> Int {
 // A tie goes to the earlier choice.
 fn cheapest(previous: Grip?, choices: [Choice]) -> Choice {
   require not choices.is_empty()
+  proved require is_within(choices, max_notes)
   claim choices.has(result)
   claim effort(previous, result.grip) + result.remaining == least(previous, choices)
 
-  choices.min_by(choice => effort(previous, choice.grip) + choice.remaining)
-    else panic("there's a choice")
+  choices.min_by(choice => effort(previous, choice.grip) + choice.remaining) else never
 }
 
 // Lists the grips from the nut upward, so that a tie goes to the lower position.
 fn grips_for(note: Note, tuning: Tuning) -> List<Grip> {
   claim every grip: Grip { result.has(grip) == suits(grip, note, tuning) }
+  claim not result.is_empty()
 
   var grips = List<Grip>()
   is_in_conflict = note.conflict(tuning) is not none
@@ -129,7 +135,30 @@ fn grips_for(note: Note, tuning: Tuning) -> List<Grip> {
     }
   }
 
+  proof has_a_grip(note, tuning)
   grips
+}
+
+// The hand can reach every fret, and can wait through a conflict.
+proof fn has_a_grip(note: Note, tuning: Tuning) {
+  claim any grip: Grip { suits(grip, note, tuning) }
+
+  prove every spot: Spot {
+    if may_play(note, tuning, spot) {
+      suits(Grip { position: spot.fret.clamp(1, hand.last_position), spot }, note, tuning)
+    }
+  }
+
+  prove if note.conflict(tuning) is not none {
+    suits(Grip { position: 1, spot: none }, note, tuning)
+  }
+}
+
+const max_notes = 1 << 48  // No List is longer.
+
+// No choice has more effort remaining than this many notes could take, so the sums can't overflow.
+spec fn is_within(choices: [Choice], notes: Int) -> Bool {
+  every choice in choices { 0 <= choice.remaining <= notes * hand.max_effort }
 }
 
 // What `least_effort` works out, for the proofs.
@@ -152,6 +181,7 @@ spec fn is_row(choices: [Choice], note: Note, tuning: Tuning, next: [Choice]) ->
   every choice in choices {
     suits(choice.grip, note, tuning) and choice.remaining == least(choice.grip, next)
   }
+    and not choices.is_empty()
     and every grip: Grip {
       if suits(grip, note, tuning) {
         any choice in choices { choice.grip == grip }

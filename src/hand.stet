@@ -46,7 +46,8 @@ const for_high_position = 1
 const last_open_position = 4
 const last_low_position = 7
 
-pub type Effort = Int where 0 <= it <= 1000
+pub const max_effort = 1000
+pub type Effort = Int where 0 <= it <= max_effort
 
 // Returns how much movement it takes to play a note with this grip, after the one before it. The
 // hand starts wherever the first note needs it.

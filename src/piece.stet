@@ -171,7 +171,7 @@ pub fn Note.transposed(self, semitones: Int, tuning: Tuning) -> Note? {
   claim (result is not none) == @can_transpose(semitones, tuning)
   claim if result is some(note) and tuning.can_play(@pitch) { note.conflict(tuning) is none }
 
-  note = Note { pitch: try Pitch.of(@pitch + semitones), lock: @lock }
+  note = Note { pitch: try Pitch.of(try semitones.checked_add(@pitch)), lock: @lock }
   if @lock is some(spot) and note.locked_on(spot.string, tuning) is some(slid) { return slid }
   if note.conflict(tuning) is none or not tuning.can_play(@pitch) { note } else { none }
 }
