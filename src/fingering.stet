@@ -205,6 +205,11 @@ proof fn nothing_beats_the_table(music: Piece, by_note: [List<Choice>], start: [
   claim least(none, by_note[0]) <= total_effort(start) + least(start.last(), by_note[start.size])
 
   if start.size > 0 {
-    nothing_beats_the_table(music, by_note, start[..start.size - 1])
+    at = start.size - 1
+    nothing_beats_the_table(music, by_note, start[..at])
+
+    // The last grip is one of its note's choices, so the best of those is no worse.
+    prove least(start[..at].last(), by_note[at])
+      <= effort(start[..at].last(), start[at]) + least(start[at], by_note[at + 1])
   }
 }

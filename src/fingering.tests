@@ -86,6 +86,10 @@ test "it's as good as trying every fingering" (a: Drawn, b: Drawn, c: Drawn) {
   ways = music.notes.map(note => every_grip(note, music.tuning))
   grips = best(music)
   expect grips.size == 3 and [0, 1, 2].all(at => ways[at].has(grips[at]))
-  expect effort(none, grips[0]) + effort(grips[0], grips[1]) + effort(grips[1], grips[2])
-    == least_by_trying_all(none, ways)
+  total = effort(none, grips[0]) + effort(grips[0], grips[1]) + effort(grips[1], grips[2])
+  expect total == least_by_trying_all(none, ways)
+
+  // A tie goes to the fingering that starts nearer the nut.
+  nearer = ways[0].filter(grip => grip.position < grips[0].position)
+  expect nearer.all(grip => effort(none, grip) + least_by_trying_all(grip, ways[1..]) > total)
 }

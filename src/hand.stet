@@ -15,15 +15,30 @@ pub data Grip { position: Position, spot: Spot? }
 
 // The first finger can stretch one fret back, and the fourth one fret forward.
 pub fn reaches(position: Position, fret: Fret) -> Bool {
+  claim result == (fret == 0 or fret - position is -1 | 0 | 1 | 2 | 3 | 4)
+
   fret == 0 or position - 1 <= fret <= position + 4
 }
 
 pub fn Grip.finger(self) -> Finger? {
+  claim (result is none) == (@spot is none)
+  claim if @spot is some(spot) and reaches(@position, spot.fret) {
+    result is some(finger) and match finger {
+      0 => spot.fret == 0
+      1 => spot.fret > 0 and spot.fret - @position is -1 | 0
+      2 => spot.fret - @position == 1
+      3 => spot.fret - @position == 2
+      4 => spot.fret - @position is 3 | 4
+    }
+  }
+
   spot = try @spot
   if spot.fret == 0 { 0 } else { (spot.fret - @position + 1).clamp(1, 4) }
 }
 
 pub fn Grip.is_stretch(self) -> Bool {
+  claim result == (@spot is some(spot) and spot.fret > 0 and spot.fret - @position is not 0..=3)
+
   @spot is some(spot) and spot.fret > 0 and not @position <= spot.fret <= @position + 3
 }
 
@@ -78,4 +93,44 @@ fn to_move_fingers(before: Grip, after: Grip) -> Int {
   skipped = max((to.string - from.string).abs() - 1, 0)
   hops = from != to and to.fret > 0 and before.finger() == after.finger()
   skipped * per_string_skipped + if hops { to_hop } else { 0 }
+}
+
+pub proof fn weights_are_as_listed(before: Grip, after: Grip) {
+  claim effort(none, after) == listed_for_note(after)
+  claim effort(before, after) == listed_for_note(after) + listed_between(before, after)
+}
+
+// These two are README.md's table of weights. They don't use the constants above, on purpose.
+spec fn listed_for_note(grip: Grip) -> Int {
+  times(30, grip.is_stretch())
+    + times(20, grip.position > 12)
+    + times(3, grip.spot?.fret == 0 and grip.position > 4)
+    + times(1, grip.finger() == 4)
+    + times(1, grip.position > 7)
+}
+
+spec fn listed_between(before: Grip, after: Grip) -> Int {
+  frets = (after.position - before.position).abs()
+  shift = times(if before.spot?.fret == 0 { 30 } else { 60 }, frets > 0) + 20 * frets
+  (some(from), some(to)) = (before.spot, after.spot) else return shift
+  strings_apart = (to.string - from.string).abs()
+  shift
+    + times(20, from != to and before.finger() != 0 and before.finger() == after.finger())
+    + times(10 * (strings_apart - 1), strings_apart > 1)
+}
+
+spec fn times(weight: Int, applies: Bool) -> Int {
+  if applies { weight } else { 0 }
+}
+
+// The harm that mustn't happen, whatever the weights are: the search is offered a leap for free,
+// even by way of an open string or a conflict, or prefers a longer leap to a shorter one.
+pub proof fn no_leap_is_free(before: Grip, after: Grip) {
+  claim if before.position != after.position { effort(before, after) > effort(none, after) }
+}
+
+pub proof fn a_longer_leap_never_weighs_less(near: Grip, far: Grip, after: Grip) {
+  require (near.position - after.position).abs() < (far.position - after.position).abs()
+  require near.spot?.string == far.spot?.string and near.finger() == far.finger()
+  claim effort(near, after) <= effort(far, after)
 }
