@@ -42,3 +42,10 @@ test "each letter names its own note, and its capital is a semitone higher" {
 
   expect class_of_letter('h') is none
 }
+
+test "every pitch has its own letter, sharp and octave" {
+  sound = each(12..128)
+  letter = "CCDDEFFGGAAB"[sound % 12..][..1]
+  sharp = if sound % 12 is 1 | 3 | 6 | 8 | 10 { "#" } else { "" }
+  expect name(sound) == "{letter}{sharp}{(sound - 12) / 12}"
+}

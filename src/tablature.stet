@@ -61,6 +61,20 @@ pub fn cell(current: Score, at: Size, row: Row, starts_staff: Bool, marks_locks:
 }
 
 fn finger_mark(grip: Grip) -> Text {
+  claim match grip.spot {
+    none => result == "!"
+    some(spot) if spot.fret == 0 => result == "0"
+    some(spot) => match spot.fret - grip.position {
+      -1 => result == "1<"
+      0 => result == "1"
+      1 => result == "2"
+      2 => result == "3"
+      3 => result == "4"
+      4 => result == "4>"
+      else => not hand.reaches(grip.position, spot.fret)
+    }
+  }
+
   finger = grip.finger() else return "!"
   if not grip.is_stretch() { "{finger}" } else if finger == 1 { "1<" } else { "4>" }
 }

@@ -1,5 +1,7 @@
 import ./guitar { Spot }
 import ./piece { Note, Piece }
+import ./reading
+import ./samples
 
 test "a short piece, with a lock, a stretch and a shift" {
   notes: List<Note> = [
@@ -58,4 +60,22 @@ test "playing the export sounds the melody, in any tuning" (tuning: Tuning, spot
   text = export(Score.new(Piece { tuning, notes }))
   expect pitches_read_from(text) == notes.map(note => Int(note.pitch))
   expect text.is_ascii() and text.lines().all(line => line.size <= 80)
+}
+
+test "each staff of the export gives every note's name, spot, finger and hand" (seed: u64) {
+  current = Score.new(samples.playable(seed, each(0, 1, 17, 18, 60)))
+  staves = export(current).split_text("\n\n").list()[1..]
+  expect staves.flat_map(staff => reading.read_staff(staff.lines()))
+    == reading.expected(current, marks_locks: false)
+}
+
+test "a staff starts with the hand's position, even if it hasn't moved" {
+  text = export(Score.new(Piece { notes: List.filled(40, Note { pitch: 60 }) }))
+  expect text.lines().filter(line => line.starts_with("hand"))
+    == ["hand    1", "hand    1", "hand    1"]
+}
+
+test "the export's heading names the piece's own tuning" {
+  tuning = Tuning { strings: [38, 45, 50, 55, 57, 62] }
+  expect export(Score.new(Piece { tuning })).starts_with("Tuning: D2 A2 D3 G3 A3 D4\n")
 }

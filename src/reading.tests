@@ -1,0 +1,74 @@
+// Reads tablature from its text, for the tests of the screen and of the export.
+import ./hand { Grip }
+import ./pitch
+import ./score { Score }
+
+// All that a staff says of one note. Each mark is a string's number, its name, and what's on it.
+pub data Reading { name: Text, marks: List<(Int, Text, Text)>, finger: Text, hand: Text }
+
+// Returns each word after a line's label, by its column.
+fn words_of(line: Str) -> Map<Int, Text> {
+  var words = Map<Int, Text>(), start = 8
+  for column in 8..line.size {
+    if line[column] is ' ' | '-' { start = column + 1 } else { words[start] = line[start..=column] }
+  }
+
+  words
+}
+
+// Reads one staff without looking at those before it, as someone who has turned a page would.
+pub fn read_staff(lines: [Str]) -> List<Reading> {
+  expect lines.size == 9
+  expect lines[0].starts_with("note")
+    and lines[7].starts_with("finger")
+    and lines[8].starts_with("hand")
+
+  // A string's line ends with the edge of the staff.
+  rows = lines.map(line => words_of(if line.contains("|-") { line[..line.size - 1] } else { line }))
+  expect rows.all(row => row.all((column, _) => rows[0].has(column)))
+
+  var readings = List<Reading>(), hand = ""
+  for column, name in rows[0] {
+    var marks = List<(Int, Text, Text)>()
+    for string in 1..=6 {
+      if rows[string].get(column) is some(mark) {
+        marks.push((string, lines[string][..5].trim(), mark))
+      }
+    }
+
+    if rows[8].get(column) is some(position) { hand = position }
+    readings.push(Reading { name, marks, finger: rows[7].get(column) else "", hand })
+  }
+
+  readings
+}
+
+// Returns what the tablature of this score should say.
+pub fn expected(current: Score, marks_locks: Bool) -> List<Reading> {
+  List.filled_by(current.grips.size, at => {
+    (note, grip) = (current.music.notes[at], current.grips[at])
+    var marks = List<(Int, Text, Text)>()
+    if (grip.spot else note.lock) is some(spot) {
+      fret: Text = if grip.spot is none { "!" } else { "{spot.fret}" }
+      lock = if marks_locks and note.lock is not none { "*" } else { "" }
+      open = pitch.name(current.music.tuning.strings[6 - spot.string])
+      marks.push((spot.string, open, "{fret}{lock}"))
+    }
+
+    Reading {
+      name: pitch.name(note.pitch),
+      marks,
+      finger: finger_of(grip),
+      hand: "{grip.position}",
+    }
+  })
+}
+
+fn finger_of(grip: Grip) -> Text {
+  spot = grip.spot else return "!"
+  if spot.fret == 0 {
+    "0"
+  } else {
+    ["1<", "1", "2", "3", "4", "4>"][spot.fret - grip.position + 1]
+  }
+}

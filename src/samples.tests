@@ -1,0 +1,18 @@
+// Random pieces for the tests of what's shown. Generated lists are too short to fill several
+// staves.
+import random
+import ./guitar { Spot }
+import ./piece { Note, Piece }
+
+// Each string is within a tone of standard, the notes cover the neck, and a third are locked.
+pub fn playable(seed: u64, count: Size) -> Piece {
+  var rng = random.new(seed), music = Piece {}
+  for edit open in music.tuning.strings { open += rng.below(5) - 2 }
+  for _ in 0..count {
+    spot = Spot { string: rng.below(6) + 1, fret: rng.below(23) }
+    lock = if rng.below(3) == 0 { spot } else { none }
+    music.notes.push(Note { pitch: music.tuning.pitch_at(spot), lock })
+  }
+
+  music
+}
