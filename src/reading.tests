@@ -24,7 +24,8 @@ pub fn read_staff(lines: [Str]) -> List<Reading> {
     and lines[8].starts_with("hand")
 
   // A string's line ends with the edge of the staff.
-  rows = lines.map(line => words_of(if line.contains("|-") { line[..line.size - 1] } else { line }))
+  rows =
+    lines.map(line => words_of(if line.starts_with(" ") { line[..line.size - 1] } else { line }))
   expect rows.all(row => row.all((column, _) => rows[0].has(column)))
 
   var readings = List<Reading>(), hand = ""

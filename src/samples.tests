@@ -16,3 +16,10 @@ pub fn playable(seed: u64, count: Size) -> Piece {
 
   music
 }
+
+// Retuning a string afterward puts some of the locks, and perhaps some pitches, in conflict.
+pub fn with_conflicts(seed: u64, count: Size) -> Piece {
+  var music = playable(seed, count)
+  music.tuning.strings[Int(seed % 6)] += 1
+  music
+}

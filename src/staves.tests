@@ -1,0 +1,66 @@
+import ./piece { Piece }
+import ./reading { Reading }
+import ./samples
+
+fn drawn(current: Editor, columns: Int, rows: Int) -> Frame {
+  var frame = Frame.new((columns, rows))
+  draw(edit frame, current)
+  frame
+}
+
+fn with_cursor(music: Piece, cursor: Int) -> Editor {
+  var current = Editor.new(music)
+  current.move_cursor(cursor - current.cursor)
+  current
+}
+
+fn staves_in(frame: Frame) -> List<List<Reading>> {
+  frame.text().trim_end().split_text("\n\n").map(staff => reading.read_staff(staff.lines()))
+}
+
+// Counts the notes on the screen up to and including the one whose name is highlighted.
+fn highlighted_number(frame: Frame) -> Int? {
+  var number = 0
+  for runs in frame.runs() {
+    if runs.is_empty() or not runs[0].text.starts_with("note") { continue }
+    for run in runs {
+      number += run.text.words().filter(word => word != "note").size
+      if run.style.reverse { return number }
+    }
+  }
+
+  none
+}
+
+type Columns = Int where 13 <= it <= 140  // The narrowest has room for one note.
+type Rows = Int where 9 <= it <= 50       // The shortest has room for one staff.
+type Count = Int where 1 <= it <= 120
+
+test "the staves show the notes around the cursor, with none left out" (
+  seed: u64,
+  count: Count,
+  columns: Columns,
+  rows: Rows,
+) {
+  var current = Editor.new(samples.with_conflicts(seed, count))
+  whole = reading.expected(current.score, marks_locks: true)
+  for cursor in [1, Int(seed % u64(count)) + 1, count] {
+    current.move_cursor(cursor - current.cursor)
+    frame = drawn(current, columns, rows)
+    first = cursor - (highlighted_number(frame) else panic("the cursor is on the screen"))
+
+    room = (columns - 9) / 4 * ((rows + 1) / 10)
+    expect staves_in(frame).flat_map(staff => staff) == whole[first..].first_items(room)
+    expect first == 0 or count > room
+  }
+}
+
+test "one staff carries on from another, and marks where there's more" {
+  current = with_cursor(samples.playable(1, 12), 0)
+  whole = reading.expected(current.score, marks_locks: true)
+  frame = drawn(current, 29, 29)
+  expect staves_in(frame) == [copy whole[..5], copy whole[5..10], copy whole[10..]]
+
+  lines = frame.text().lines()
+  expect [1, 11, 21].map(row => "{lines[row][6..7]}{lines[row][28..]}") == ["|>", "<>", "<|"]
+}
