@@ -1,7 +1,7 @@
 // Draws the neck, with the hand as it is at the cursor.
 import extra/tui { Frame, Style }
 import ./editor { Editor }
-import ./guitar { Spot, Tuning, last_fret, string_count }
+import ./guitar { Fret, Spot, Tuning, last_fret, string_count }
 import ./hand { Grip }
 import ./pitch
 import ./styles
@@ -15,12 +15,21 @@ const inlays = [3, 5, 7, 9, 12, 15, 17, 19, 21]
 // The frets that fit on the screen, and how many columns each takes.
 data Window { first: Int, last: Int, fret_width: Int }
 
-// On a narrow screen, the window follows the hand.
-fn Window.new(columns: Int, position: hand.Position) -> Window {
+// On a narrow screen, the window follows the hand, as far as it can without hiding `marked`. That's
+// the selected note's fret or its wrong lock's, and may be 0, which is always in sight.
+fn Window.new(columns: Int, position: hand.Position, marked: Fret) -> Window {
+  claim 1 <= result.first <= result.last <= last_fret
+  claim marked == 0 or result.first <= marked <= result.last
+  claim if columns >= 75 { result.first == 1 and result.last == last_fret }
+  claim if columns >= 12 {
+    nut_column + 1 + (result.last - result.first + 1) * result.fret_width <= columns
+  }
+
   room = columns - nut_column - 1
   fret_width = (room / last_fret).clamp(3, 6)
   count = (room / fret_width).clamp(1, last_fret)
-  first = (position + 2 - count / 2).clamp(1, last_fret - count + 1)
+  var first = (position + 2 - count / 2).clamp(1, last_fret - count + 1)
+  if marked > 0 { first = first.clamp(marked - count + 1, marked) }
   Window { first, last: first + count - 1, fret_width }
 }
 
@@ -34,7 +43,12 @@ fn Window.put(self, edit frame: Frame, fret: Int, row: Int, text: Str, style: St
 
 pub fn draw(edit frame: Frame, current: Editor) {
   selection = current.selection()
-  window = Window.new(frame.columns, if selection is some((_, grip)) { grip.position } else { 1 })
+  window = match selection {
+    some((note, grip)) =>
+      Window.new(frame.columns, grip.position, (grip.spot else note.lock)?.fret else 0)
+    none => Window.new(frame.columns, position: 1, marked: 0)
+  }
+
   draw_neck(edit frame, window, current.tuning())
   (note, grip) = selection else return
 
