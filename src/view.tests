@@ -88,6 +88,12 @@ test "a tuning is chosen from a list or string by string, and Esc leaves it alon
   expect screen_after("ct2\ru") == screen_after("c")
 }
 
+test "the tuning dialog starts from the piece's tuning, and highlights the string that it tunes" {
+  expect screen_after("ct2\rt\r") == screen_after("ct2\r")
+  expect screen_after("t5\rt").contains("> 5  Open D           D2 A2 D3 F#3 A3 D4")
+  expect ui.highlighted_text(frame_after("t{right}{right}{right}{up}")).contains("G#3")
+}
+
 test "a string's tuning stops at the lowest and the highest pitch" {
   expect screen_after("t{"-".repeat(99)}{right}{"+".repeat(99)}\r").contains("C0 A7 D3")
 }
