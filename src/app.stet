@@ -1,5 +1,6 @@
 // The state of the interface, and the actions that use files.
 import io
+import json
 import ./editor { Editor }
 import ./files { TrackedFile, WouldOverwrite }
 import ./piece { Piece }
@@ -21,6 +22,8 @@ pub data App {
 
 // If there's no such file, the piece is empty, and nothing is written until it's saved.
 pub fn App.open(take path: Path) -> App {
+  claim if succeeds { result.is_saved() }
+
   var piece_file = TrackedFile.new(path)
   music = if piece_file.read() is some(contents) { files.decode(contents) } else { Piece {} }
   export_file = TrackedFile.new("./{stem(piece_file.path)}.tab.txt")
@@ -34,9 +37,28 @@ fn stem(path: Path) -> Text {
   if before.is_empty() { name } else { before }
 }
 
-pub fn App.has_unsaved_changes(self) -> Bool { @editor.score.music != @saved.value }
+pub fn App.has_unsaved_changes(self) -> Bool {
+  claim result == not @is_saved()
+
+  @editor.score.music != @saved.value
+}
+
+// The tuning, the pitches and the locks are all as they were opened or last saved.
+pub spec fn App.is_saved(self) -> Bool {
+  @editor.tuning() == @saved.tuning and @editor.notes() == @saved.notes
+}
 
 pub fn App.save(edit self, may_overwrite: Bool = false) {
+  claim @editor == old @editor
+  claim before TrackedFile.write(file, contents, forced) {
+    identical(file, old @piece_file)
+      and json.means_as_saved(contents, old @editor.score.music)
+      and forced == may_overwrite
+  }
+
+  // The piece counts as saved only once it has been written.
+  claim if TrackedFile.write returned _ { @is_saved() } else { @saved == old @saved }
+
   @piece_file.write(files.encode(@editor.score.music), may_overwrite) catch e {
     match e {
       WouldOverwrite(_) => @dialog = :replace_piece
@@ -51,6 +73,11 @@ pub fn App.save(edit self, may_overwrite: Bool = false) {
 }
 
 pub fn App.export(edit self, may_overwrite: Bool = false) {
+  claim @editor == old @editor and @saved == old @saved
+  claim before TrackedFile.write(file, _, forced) {
+    identical(file, old @export_file) and forced == may_overwrite
+  }
+
   text = tablature.export(@editor.score) catch tablature.HasConflicts {} {
     @notice = "Settle the conflicts before you export. Press n to find them."
     return
@@ -71,6 +98,9 @@ pub fn App.export(edit self, may_overwrite: Bool = false) {
 // Saves the piece under a new name, for when the program has to end and can't ask. The user may not
 // have wanted these changes, so the piece's own file is left alone.
 pub fn App.rescue(self) -> Path {
+  claim before io.save_new(_, contents) { json.means_as_saved(contents, @editor.score.music) }
+  claim if succeeds { io.save_new returned _ }
+
   contents = files.encode(@editor.score.music)
   var number = 1
   loop {

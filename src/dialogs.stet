@@ -1,6 +1,7 @@
 // Shows whichever dialog is open. It takes every key until it's closed.
 import extra/term_ui as ui
 import ./app { App }
+import ./files { TrackedFile }
 import ./help
 import ./styles
 import ./tuner
@@ -8,6 +9,20 @@ import ./tuner
 type Answer = yes | no | go_back
 
 pub fn show(edit app: App) {
+  // Changes are dropped, or a file is replaced, only on the user's answer to that question.
+  claim before ui.quit() {
+    old app.dialog is some(:save_before_quitting)
+      and ((old app).is_saved() or TrackedFile.write returned _ or ask returned some(:no))
+  }
+
+  claim before App.save(_, may_overwrite) {
+    ask returned some(:yes) and if may_overwrite { old app.dialog is some(:replace_piece) }
+  }
+
+  claim before App.export(_, _) {
+    ask returned some(:yes) and old app.dialog is some(:replace_export)
+  }
+
   match edit app.dialog {
     none => {}
     some(:help) => if help.show() { app.dialog = none }

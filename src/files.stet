@@ -18,6 +18,9 @@ pub fn decode(contents: [u8]) -> Piece {
   json.decode_saved<Piece>(contents)
 }
 
+// Rule 6 in NOTES.md: every piece that's saved opens again, and is the same piece.
+pub proof fn reads_back(music: Piece) { claim decode(encode(music)) == music }
+
 // A file, and what it held when this run last read or wrote it.
 pub type TrackedFile { pub readonly path: Path, known: Frozen<List<u8>>? = none }
 

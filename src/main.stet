@@ -7,8 +7,17 @@ import screen_io { ScreenIo }
 import terminal
 import extra/term_ui as ui
 import ./app { App }
-import ./files
+import ./dialogs
+import ./files { TrackedFile }
+import ./keys
 import ./view
+
+// These keep a later change from getting around the claims on quitting, saving and exporting.
+claim never uses ui.quit except [keys.press, dialogs.show]
+claim never uses App.save except [keys.press, dialogs.show]
+claim never uses App.export except [keys.press, dialogs.show]
+claim never uses TrackedFile.write except [App.save, App.export]
+claim never uses files except [files.read, TrackedFile.write, io.save_new]
 
 // Works out where on a guitar's neck to play a melody.
 data Options {
@@ -38,6 +47,8 @@ fn run_on_screen(edit app: App) -> ui.Ending {
 }
 
 fn keep_unsaved_work(app: App) {
+  claim app.is_saved() or App.rescue returned _ or Console.print called
+
   if not app.has_unsaved_changes() { return }
   path = app.rescue() catch e {
     Log.line("fingering: can't save your changes, so here they are: {e}")
@@ -48,6 +59,9 @@ fn keep_unsaved_work(app: App) {
 }
 
 fn main() -> u8 {
+  claim after run_on_screen(_) returned :interrupted { keep_unsaved_work called }
+  claim after run_on_screen(_) failed _ { keep_unsaved_work called }
+
   options = cli.read<Options>("fingering") catch e { return cli.report(e) }
   path: Path = if options.piece is some(file) { file.path() } else { "melody.json" }
   var app = App.open(path) catch e { return io.report(1, "fingering: can't open the piece: {e}") }
