@@ -29,6 +29,8 @@
 - Undo has no limit, and covers the tuning too. It isn't saved with the piece.
 - With no file named, the piece is melody.json. A file that isn't a piece is refused and left alone.
 - A save or an export asks before it replaces contents that this run didn't read or write.
+- If saving changes fails, the file may hold either version. So the piece counts as unsaved until a
+  save works, even if I undo those changes.
 - Quitting with unsaved changes asks whether to save them. After Ctrl-C or a signal they're written
   to a new file in the current folder, such as ode.unsaved-1.json, or printed if that fails.
 - Pasted text is ignored if the terminal marks it as a paste, so that it can't run commands.

@@ -13,8 +13,8 @@ pub data App {
   editor: Editor,
   piece_file: TrackedFile,
   export_file: TrackedFile,
-  // The piece as it was opened or last saved.
-  saved: Frozen<Piece>,
+  // The piece as it was opened or last saved, or none if a failed save has left that in doubt.
+  saved: Frozen<Piece>?,
   dialog: Dialog? = none,
   // What came of the last key. The next one clears it.
   notice: Text = "",
@@ -40,12 +40,12 @@ fn stem(path: Path) -> Text {
 pub fn App.has_unsaved_changes(self) -> Bool {
   claim result == not @is_saved()
 
-  @editor.score.music != @saved.value
+  not (@saved is some(saved) and saved.value == @editor.score.music)
 }
 
 // The tuning, the pitches and the locks are all as they were opened or last saved.
 pub spec fn App.is_saved(self) -> Bool {
-  @editor.tuning() == @saved.tuning and @editor.notes() == @saved.notes
+  @saved is some(saved) and @editor.tuning() == saved.tuning and @editor.notes() == saved.notes
 }
 
 pub fn App.save(edit self, may_overwrite: Bool = false) {
@@ -57,12 +57,22 @@ pub fn App.save(edit self, may_overwrite: Bool = false) {
   }
 
   // The piece counts as saved only once it has been written.
-  claim if TrackedFile.write returned _ { @is_saved() } else { @saved == old @saved }
+  claim if TrackedFile.write returned _ {
+    @is_saved()
+  } else {
+    @saved == old @saved or @saved is none
+  }
+
+  claim if TrackedFile.write failed io.Error and not old @is_saved() { @saved is none }
 
   @piece_file.write(files.encode(@editor.score.music), may_overwrite) catch e {
     match e {
       WouldOverwrite(_) => @dialog = :replace_piece
-      io.Error(reason) => @notice = "Not saved: {reason}"
+      io.Error(reason) => {
+        // A write can fail after the file has been replaced, so undoing may no longer match it.
+        if @has_unsaved_changes() { @saved = none }
+        @notice = "Not saved: {reason}"
+      }
     }
 
     return

@@ -58,6 +58,123 @@ test "quitting with changes asks whether to save them" with scenarios {
   })
 }
 
+// Each of these keys changes a saved C4 D4 in just one way.
+fn one_kind_of_change() -> Text { each("t2\r", " ", down, "+", "x", "e", "u") }
+
+test "every kind of change is unsaved work, even to the tuning or a lock alone" with scenarios {
+  change = one_kind_of_change()
+  on_machine(() => {
+    quit(start("expected.json"), "cd{change}sq")
+
+    asked = start("asked.json")
+    press(asked, "cds{change}q", "Save your changes first?")
+    expect screen(asked).contains("(unsaved)")
+    quit(asked, "y")
+    expect read_file("asked.json") == read_file("expected.json")
+
+    stopped = start("stopped.json")
+    stopped.type_text("cds{change}\x03")
+    expect stopped.wait_for_exit(5s) == 130
+    expect read_file("stopped.unsaved-1.json") == read_file("expected.json")
+    expect read_file("stopped.json") != read_file("expected.json")
+  })
+}
+
+test "only y, n and Esc answer a question, and Ctrl-C there still keeps the work" with scenarios {
+  on_machine(() => {
+    program = start("song.json")
+    press(program, "cqq\r xd", "Save your changes first?")
+    program.type_text("\x03")
+    expect program.wait_for_exit(5s) == 130
+    expect read_file("song.json") is none and pitches_in("song.unsaved-1.json") == [60]
+  })
+}
+
+test "saving on the way out asks before it replaces another's file, and stays if not"
+    with scenarios {
+  refusal = each("n", "\x1b")
+  on_machine(() => {
+    program = start("song.json")
+    press(program, "c", "1 note")
+    write_file("song.json", "theirs")
+    press(program, "qy", "Replace it?")
+    press(program, "{refusal}d", "2 notes")
+    expect read_file("song.json") == "theirs" and screen(program).contains("(unsaved)")
+  })
+}
+
+test "a piece that was opened is saved again without a question" with scenarios {
+  on_machine(() => {
+    quit(start("song.json"), "csq")
+    quit(start("song.json"), "dsesq")
+    expect pitches_in("song.json") == [60, 62, 64]
+  })
+}
+
+test "a piece that can't be read isn't taken for a new one" with scenarios {
+  on_machine(() => {
+    write_file("songs/ode.json", "\{}")
+    outcome = run_command("songs")
+    expect outcome.exit_code == 1 and outcome.stderr.contains("can't open")
+  })
+}
+
+test "a failing disk never loses the old piece, or lets the editor quit without the new one"
+    with scenarios {
+  on_machine(() => {
+    write_file("song.json", `{"notes":[{"pitch":60}]}`)
+    program = start("song.json")
+    press(program, "d", "2 notes")
+    simulate(only: [:error], () => {
+      program.type_text("qy")
+      _ = program.wait_for_exit(60s)
+    })
+
+    if program.exit_code() is none {
+      expect screen(program).contains("Not saved") and screen(program).contains("(unsaved)")
+      expect pitches_in("song.json") is [60] | [60, 62]
+    } else {
+      expect program.exit_code() == 0 and pitches_in("song.json") == [60, 62]
+    }
+  })
+}
+
+// A save can fail after the new file has taken the old one's place, as when the folder's sync
+// fails.
+test "undoing after a failed save doesn't pass for saved if the file has changed" with scenarios {
+  on_machine(() => {
+    write_file("song.json", `{"notes":[{"pitch":60}]}`)
+    program = start("song.json")
+    press(program, "d", "2 notes")
+    simulate(only: [:error], () => {
+      program.type_text("s")
+      expect becomes_true(
+        5s,
+        () => ["Saved", "Not saved"].any(text => screen(program).contains(text)),
+      )
+    })
+
+    press(program, "u", "1 note")
+    expect screen(program).contains("(unsaved)") or pitches_in("song.json") == [60]
+  })
+}
+
+test "a failed save of no changes leaves nothing to ask about" with scenarios {
+  on_machine(() => {
+    program = start("no-such-folder/song.json")
+    press(program, "s", "Not saved")
+    quit(program, "q")
+  })
+}
+
+test "an export that fails says so" with scenarios {
+  on_machine(() => {
+    scenarios.main_host().edit_disk(disk => disk.free_bytes = 0)
+    press(start("song.json"), "cw", "Not exported")
+    expect read_file("song.tab.txt") is none
+  })
+}
+
 test "a save that fails says why, and doesn't quit" with scenarios {
   on_machine(() => {
     program = start("no-such-folder/song.json")
@@ -141,6 +258,16 @@ test "so does a hangup" with scenarios {
     press(program, "c", "1 note")
     program.signal(:hup)
     expect program.wait_for_exit(5s) == 128 + 1
+    expect pitches_in("song.unsaved-1.json") == [60]
+  })
+}
+
+test "so does the end of the keyboard's input" with scenarios {
+  on_machine(() => {
+    program = start("song.json")
+    press(program, "c", "1 note")
+    program.close_input()
+    expect program.wait_for_exit(5s) is not none
     expect pitches_in("song.unsaved-1.json") == [60]
   })
 }
