@@ -327,6 +327,6 @@ spec fn leaves_the_rest(after: Editor, before: Editor) -> Bool {
     and every at, note in before.notes() { at == before.cursor - 1 or after.notes()[at] == note }
 }
 
-spec fn has_same_pitches(after: [Note], before: [Note]) -> Bool {
+pub spec fn has_same_pitches(after: [Note], before: [Note]) -> Bool {
   after.size == before.size and every at, note in before { after[at].pitch == note.pitch }
 }

@@ -2,6 +2,7 @@
 import extra/term_ui as ui
 import extra/tui
 import ./app { App }
+import ./editor { has_same_pitches }
 import ./pitch { octave }
 import ./tuner { Tuner }
 
@@ -20,6 +21,12 @@ fn press(edit app: App, key: tui.Key, staff_size: Int) {
   claim before ui.quit() { (old app).is_saved() }
   claim before App.save(_, may_overwrite) { not may_overwrite }
   claim before App.export(_, may_overwrite) { not may_overwrite }
+
+  // Rules 1, 3 and 4 in NOTES.md: only the keys that are meant for it change a pitch, a lock or the
+  // tuning.
+  claim changes_melody(key) or has_same_pitches(app.editor.notes(), old app.editor.notes())
+  claim changes_melody(key) or changes_locks(key) or app.editor.notes() == old app.editor.notes()
+  claim key is :char('u' | 'r') or app.editor.tuning() == old app.editor.tuning()
 
   edit editor = app.editor
   match key {
@@ -59,4 +66,14 @@ fn press(edit app: App, key: tui.Key, staff_size: Int) {
     :char(letter) => if pitch.class_of_letter(letter) is some(class) { editor.enter(class) }
     else => {}
   }
+}
+
+spec fn changes_melody(key: tui.Key) -> Bool {
+  key is :backspace
+    | :delete
+    | :char('a'..='g' | 'A'..='G' | '+' | '=' | '#' | '-' | ']' | '[' | 'x' | 'u' | 'r')
+}
+
+spec fn changes_locks(key: tui.Key) -> Bool {
+  key is :up | :down | :char(' ' | 'l' | 'k' | 'K' | 'L')
 }

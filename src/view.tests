@@ -14,6 +14,7 @@ const page_up = "\x1b[5~"
 const page_down = "\x1b[6~"
 const escape = "\x1b"
 const backspace = "\x7f"
+const delete = "\x1b[3~"
 
 fn frame_after(typed: Str, size: (Int, Int) = (80, 24)) -> Frame {
   var state = App.open("song.json"), session = ui.Session.new(size)
@@ -51,6 +52,17 @@ test "Backspace selects the note before, and x the note after" {
   expect screen_after("cde{left}x").contains("Note 2, E4")
 }
 
+test "a key that has a twin does the same as it" {
+  (key, twin) = each(("l", " "), ("=", "+"), ("#", "+"), (delete, "x"))
+  expect screen_after("cde{left}{key}") == screen_after("cde{left}{twin}")
+  expect screen_after("cde{left}{key}") != screen_after("cde{left}")
+}
+
+test "a key with Ctrl doesn't act as its letter" {
+  expect screen_after("c\x04\x05\x18\x15") == screen_after("c")
+  expect screen_after("ct\x04\x1b[1;5A\r") == screen_after("c")
+}
+
 test "u undoes, and r redoes" {
   expect screen_after("cde{down}uu") == screen_after("cd")
   expect screen_after("cde{down}uurr") == screen_after("cde{down}")
@@ -76,6 +88,10 @@ test "the fretboard follows the cursor, and is left out of a short screen" {
 
   short = frame_after("cde", (80, 14)).text()
   expect short.contains("hand    1") and not short.contains("╟")
+  expect not frame_after("cde", (80, 22)).text().contains("╟")
+
+  shortest = frame_after("cde", (80, 23)).text()
+  expect shortest.contains("hand    1") and shortest.contains("E2   ╟")
 }
 
 // G2 is locked at the third fret of the low string, and followed by an A2.
@@ -116,6 +132,14 @@ test "each way of settling a conflict" {
   (typed, line) = each(("k", "5*--"), ("K", "5*--"), (" ", "5---"), ("L", "5---"), ("u", "3*--"))
   screen = screen_after("{locked_low_g}t2\r{typed}")
   expect screen.contains("2 |-{line}") and not screen.contains("CONFLICT")
+}
+
+test "k settles only the selected conflict, and K and L settle them all" {
+  two_conflicts = "g[ F t2\r"
+  expect screen_after(two_conflicts).contains("D2 |-!*--!*--")
+  expect screen_after("{two_conflicts}k").contains("D2 |-5*--!*--")
+  expect screen_after("{two_conflicts}K").contains("D2 |-5*--4*--")
+  expect screen_after("{two_conflicts}L").contains("D2 |-5---4---")
 }
 
 test "a note below the new tuning's range is kept, for the user to move up an octave" {
