@@ -15,7 +15,13 @@ program.type(" t6\rKcuswq")
 assert program.wait_for_exit() == 0
 
 with open("long.json") as file:
-    assert [note["pitch"] for note in json.load(file)["notes"]] == pitches
+    piece = json.load(file)
+assert [note["pitch"] for note in piece["notes"]] == pitches
+
+# The program survives a panic by dropping that key, so check that each edit was made.
+assert piece["tuning"]["strings"] == [39, 44, 49, 54, 58, 63]
+lock = piece["notes"][-1]["lock"]
+assert piece["tuning"]["strings"][6 - lock["string"]] + lock["fret"] == pitches[-1]
 
 with open("long.tab.txt") as file:
     assert sum(len(line.split()) - 1 for line in file if line.startswith("finger")) == len(pitches)

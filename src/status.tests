@@ -1,0 +1,47 @@
+import ./guitar { Spot }
+import ./piece { Note, Piece }
+import ./reading
+import ./samples
+
+fn locked(sound: pitch.Pitch, string: guitar.StringNumber, fret: guitar.Fret) -> Note {
+  Note { pitch: sound, lock: Spot { string, fret } }
+}
+
+test "the counts are those of the tablature" (seed: u64) {
+  current = Editor.new(samples.with_conflicts(seed, 30))
+  readings = reading.expected(current.score, marks_locks: true)
+  conflicts = readings.count(each => each.finger == "!")
+  shifts = readings.chunks_by(each => each.hand).size - 1
+  stretches = readings.count(each => each.finger is "1<" | "4>")
+
+  counts = of_piece(current).words().filter_map(word => word.to_int())
+  expect counts[counts.size - 3..] == [30, shifts, stretches]
+  expect of_piece(current).starts_with("{conflicts} CONFLICT") == (conflicts > 0)
+}
+
+test "the selected note is described as it's played" {
+  (notes, description) = each(
+    ([locked(41, 6, 1), locked(64, 1, 0)], "Note 2, E4: string 1 open, hand at 1, locked"),
+    ([locked(41, 6, 1), Note { pitch: 43 }], "Note 2, G2: string 6, fret 3, finger 3, hand at 1"),
+    (
+      [locked(49, 6, 9), locked(54, 6, 14)],
+      "Note 2, F#3: string 6, fret 14, finger 4 stretched, hand at 10, locked",
+    ),
+  )
+
+  expect of_selection(Editor.new(Piece { notes: copy notes[..] })) == description
+}
+
+test "the advice on a conflict offers k only if the string can play the note" {
+  (note, expected) = each(
+    (
+      locked(65, 1, 0),
+      "Conflict: k moves it to fret 1, ↑↓ tries another string, space unlocks it.",
+    ),
+    (locked(63, 1, 0), "Conflict: ↑↓ tries another string, space unlocks it."),
+    (locked(38, 6, 0), "Conflict: [ or ] changes its octave, x deletes it, t retunes."),
+    (locked(64, 1, 0), ""),
+  )
+
+  expect advice(Editor.new(Piece { notes: [note] })) == expected
+}
