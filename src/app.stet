@@ -84,8 +84,12 @@ pub fn App.save(edit self, may_overwrite: Bool = false) {
 
 pub fn App.export(edit self, may_overwrite: Bool = false) {
   claim @editor == old @editor and @saved == old @saved
-  claim before TrackedFile.write(file, _, forced) {
-    identical(file, old @export_file) and forced == may_overwrite
+  claim before TrackedFile.write(file, contents, forced) {
+    identical(file, old @export_file)
+      and forced == may_overwrite
+      and any tablature.export(exported) returned text {
+        exported == old @editor.score and contents == text.bytes
+      }
   }
 
   text = tablature.export(@editor.score) catch tablature.HasConflicts {} {

@@ -9,6 +9,10 @@ import ./tuner
 type Answer = yes | no | go_back
 
 pub fn show(edit app: App) {
+  // No dialog changes a pitch or a lock, and a tuning is only changed when it's accepted.
+  claim app.editor.notes() == old app.editor.notes()
+  claim tuner.show returned some(:accepted) or app.editor == old app.editor
+
   // Changes are dropped, or a file is replaced, only on the user's answer to that question.
   claim before ui.quit() {
     old app.dialog is some(:save_before_quitting)

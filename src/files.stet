@@ -41,7 +41,16 @@ const longest_wait = 2s
 
 // After a crash, the file has the old contents or the new, and never a part.
 pub fn TrackedFile.write(edit self, contents: [u8], may_overwrite: Bool) {
+  claim if succeeds { io.update returned _ and @has_seen(contents) } else { @known == old @known }
+
   io.update(@path, wait: longest_wait, on_disk => {
+    claim if succeeds { result == contents }
+    claim fails
+      == (not may_overwrite
+        and on_disk is some(found)
+        and found != contents
+        and not @has_seen(found))
+
     if on_disk is some(found) and not may_overwrite and found != contents and not @knows(found) {
       fail WouldOverwrite {}
     }
@@ -55,3 +64,6 @@ pub fn TrackedFile.write(edit self, contents: [u8], may_overwrite: Bool) {
 fn TrackedFile.knows(self, contents: [u8]) -> Bool {
   @known is some(known) and known.value == contents
 }
+
+// The claims use this and not `knows`, so that a slip there can't change them too.
+spec fn TrackedFile.has_seen(self, contents: [u8]) -> Bool { @known?.value == contents }

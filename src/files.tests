@@ -45,6 +45,14 @@ test "a file is replaced only if this run knows what's in it, or is told to" {
   expect Fs.files["song"] == "four"
 }
 
+test "a change by someone else is noticed even if it keeps the file's size" {
+  var file = TrackedFile.new("song")
+  file.write("pitch 60", may_overwrite: false)
+  io.save("song", "pitch 62")
+  expect file.write("pitch 64", may_overwrite: false) fails WouldOverwrite {}
+  expect Fs.files["song"] == "pitch 62"
+}
+
 test "a power cut during a save leaves the old piece or the new one" {
   var file = TrackedFile.new("song")
   file.write("old", may_overwrite: false)
