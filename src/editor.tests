@@ -14,6 +14,15 @@ test "each note goes in the octave nearest to the one before it" {
   expect entered("cbagFgc").names() == "C4 B3 A3 G3 F#3 G3 C4"
 }
 
+test "a note that's inserted goes near its neighbor, and not near the last note" {
+  var editor = entered("cegce")
+  editor.move_cursor(-4)
+  editor.enter(2)
+  editor.move_cursor(-99)
+  editor.enter(11)
+  expect editor.names() == "B3 C4 D4 E4 G4 C5 E5"
+}
+
 test "notes are entered and removed at the cursor, even before the first" {
   var editor = entered("ce")
   editor.move_cursor(-1)
@@ -55,6 +64,7 @@ test "an impossible edit is refused with its reason" {
   editor = Editor.new(Piece { notes: [Note { pitch: 38 }] })
   expect editor.toggle_lock() fails :note_is_silent
   expect editor.move_to_string(:up) fails :note_is_silent
+  expect editor.keep_string() fails :note_is_silent
 }
 
 test "undo takes the cursor to what it changed" {

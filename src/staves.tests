@@ -1,4 +1,5 @@
-import ./piece { Piece }
+import ./guitar { Spot }
+import ./piece { Note, Piece }
 import ./reading { Reading }
 import ./samples
 
@@ -63,4 +64,16 @@ test "one staff carries on from another, and marks where there's more" {
 
   lines = frame.text().lines()
   expect [1, 11, 21].map(row => "{lines[row][6..7]}{lines[row][28..]}") == ["|>", "<>", "<|"]
+}
+
+test "a lock and a conflict have their own colors" {
+  notes: List<Note> = [
+    Note { pitch: 67 },
+    Note { pitch: 69, lock: Spot { string: 1, fret: 5 } },
+    Note { pitch: 69, lock: Spot { string: 1, fret: 6 } },
+  ]
+
+  runs = drawn(with_cursor(Piece { notes }, 0), 80, 9).runs()[1]
+  expect ["3", "5*", "!*"].filter_map(mark => runs.first_where(run => run.text == mark)?.style)
+    == [styles.strong, styles.locked, styles.conflict]
 }
