@@ -138,7 +138,6 @@ pub fn Note.moved(self, from: StringNumber, direction: Direction, tuning: Tuning
   var string = from
   loop {
     // No string that has been tried can play it.
-    invariant not is_past(from, string, direction)
     invariant every tried: StringNumber {
       if is_past(tried, from, direction) and not is_past(tried, string, direction) {
         not tuning.has_on(tried, @pitch)
