@@ -13,6 +13,9 @@ pub fn show(edit app: App) {
   claim app.editor.notes() == old app.editor.notes()
   claim tuner.show returned some(:accepted) or app.editor == old app.editor
 
+  // Only a save makes the piece count as saved.
+  claim App.save called or app.saved == old app.saved
+
   // Changes are dropped, or a file is replaced, only on the user's answer to that question.
   claim before ui.quit() {
     old app.dialog is some(:save_before_quitting)

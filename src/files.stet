@@ -31,6 +31,12 @@ pub fn TrackedFile.new(take path: Path) -> TrackedFile { TrackedFile { path } }
 
 // Returns none if there's no such file.
 pub fn TrackedFile.read(edit self) -> List<u8>? {
+  claim if succeeds and result is some(found) {
+    io.read returned found and @has_seen(found)
+  } else {
+    @known == old @known
+  }
+
   contents = io.read(@path) catch io.Error { reason: :missing, .. } { return none }
   @known = Frozen.of(copy contents)
   contents

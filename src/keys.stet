@@ -19,6 +19,7 @@ pub fn handle(edit app: App, staff_size: Int) {
 fn press(edit app: App, key: tui.Key, staff_size: Int) {
   // No key loses work or overwrites someone else's by itself. That takes an answer in a dialog.
   claim before ui.quit() { (old app).is_saved() }
+  claim App.save called or app.saved == old app.saved
   claim before App.save(_, may_overwrite) { not may_overwrite }
   claim before App.export(_, may_overwrite) { not may_overwrite }
 

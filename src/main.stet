@@ -10,9 +10,11 @@ import ./app { App }
 import ./dialogs
 import ./files { TrackedFile }
 import ./keys
+import ./score { Score }
 import ./view
 
-// These keep a later change from getting around the claims on quitting, saving and exporting.
+// These keep a later change from getting around the claims on keys, dialogs and files.
+claim never uses Score.apply except [keys.press, dialogs.show]
 claim never uses ui.quit except [keys.press, dialogs.show]
 claim never uses App.save except [keys.press, dialogs.show]
 claim never uses App.export except [keys.press, dialogs.show]
