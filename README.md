@@ -70,23 +70,62 @@ For comfort, an open string counts 3 with the hand past fret 4. A note counts 1 
 finger, and 1 with the hand past fret 7.
 
 ## What's proved
-These hold for every melody, tuning and set of locks. They're about operations that finish: that the
-program doesn't crash is only tested.
+These hold for every melody, tuning and set of locks, in operations that finish.
+
+**The fingering**
 - The string and fret that are chosen for a note sound its pitch, and are its lock if it has one. A
   note goes without them, and is listed as a conflict, exactly when there's no such spot.
 - No other fingering of the whole melody that keeps your locks has a lower total weight. That's so
   after every edit, undo and change of tuning.
-- Changing the tuning changes no pitch and no lock. Locking a note doesn't move it. Moving, locking
-  and settling change no pitch. An edit to one note leaves the others' pitches and locks alone, and
-  settling all conflicts leaves alone the notes that have none.
-- The step that's made for undoing an edit gives back exactly the piece from before it.
-- A saved piece that opens again is the piece that was saved.
+- The weights are those above, and no shift is free, even past an open string or a conflict. Each
+  chosen fret is in the hand's reach, and gets the finger and the stretch mark that go with it.
+
+Drawing all that on the screen, and laying it out in an export, are only tested.
+
+**Editing**
+- Moving a note locks it on the next string that can play it. Locking a note locks it at the spot
+  that it had. Settling a conflict locks the note on its own string, or unlocks it, as you asked.
+  None of these changes a pitch.
+- Raising or lowering a note changes it by just that much, keeps a lock on its string, and never
+  puts a playable note in conflict. A new note is the one asked for, in an octave that's playable.
+- An edit to one note leaves the tuning and the others' pitches and locks alone. Settling all
+  conflicts settles each that it can, and changes no other note.
+- Changing the tuning changes no pitch and no lock, and selects a conflict if there is one.
+- An edit is refused only if there's no note for it, or the guitar can't play what it asks for, or
+  there's nothing that it could settle. A refused edit changes nothing.
+- Each edit that changes the piece is one step to undo. Undo and redo give back exactly those
+  versions, in order.
+- Fingering, editing, undo and redo never panic, short of running out of memory.
+- Only the keys for notes, locks, undo and redo change a pitch or a lock, and no dialog does.
+
+Which of those keys makes which edit, and which octave a new note goes in, are only tested.
+
+**Your work**
+- The text that's saved for a piece always reads back, as that same piece.
+- A piece counts as saved only if its tuning, pitches and locks are all as they were opened or last
+  written. `q` quits only then, or when you answer no to saving.
+- A save or an export refuses to replace contents that it hasn't seen, unless you answer yes to that
+  question. The only other file that the program writes is a new one, for unsaved work.
+- If the editor is interrupted with unsaved work, it writes the piece to that file, or else falls
+  back on printing.
 - An export is refused exactly when there's a conflict.
 
+These stop at the calls to Stet's libraries for files and the terminal, and take your answer to a
+question as given.
+
 ## What's only tested
-- That the weights and the hand's reach are as described here, and which finger is named for a fret.
-- The keys, the screen and the exported text, which a test reads back into pitches.
-- That an edit is refused only when it should be, and that undo and redo take their steps in order.
-- That every saved piece opens, that a power cut during a save leaves the old piece or the new one,
-  that you're asked before someone else's file is replaced, and that unsaved work outlasts Ctrl-C.
+- The keys, the dialogs and the status lines, and the notes of each listed tuning.
+- The staves, the fretboard and the export. Tests read their text back into notes, frets, fingers
+  and hand positions, for random pieces, tunings and sizes of screen. All that's proved there is
+  that the ranges of notes and frets that are chosen for drawing include the selected note.
+- That of two equal fingerings, the one that starts nearer the nut is chosen.
+- That opening, saving and exporting reach the disk, that a power cut or a failing disk leaves the
+  old piece or the new one, and that if two copies save at once, the later one has to ask.
+- That Ctrl-C, a signal and the end of the input count as interruptions, and that what's printed
+  then is the piece.
+- That drawing and the file handling don't panic.
 - Speed. An edit takes about 7 ms for each thousand notes, and a script runs a piece of 20,000.
+
+## What's checked as it runs
+A file is checked as it's opened, and refused if it has an unknown field, or a pitch, a string or a
+fret that's out of range.
