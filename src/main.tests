@@ -1,4 +1,5 @@
 // These tests run the real main on a simulated machine, with a terminal of 80 by 24.
+import sim
 import extra/tui
 import server/scenarios {
   HostProcess, becomes_true, read_file, run_command, start_command, write_file,
@@ -6,6 +7,9 @@ import server/scenarios {
 import ./files
 
 const down = "\x1b[B"
+
+// A simulation resumes each of a save's many waits late, which mustn't add up to a test's deadline.
+const scheduling_delay = 10ms
 
 fn on_machine(scene: fn()) { scenarios.run(main, autostart: false, scene) }
 
@@ -125,6 +129,7 @@ test "a failing disk never loses the old piece, or lets the editor quit without 
     write_file("song.json", `{"notes":[{"pitch":60}]}`)
     program = start("song.json")
     press(program, "d", "2 notes")
+    sim.set_max_delay(scheduling_delay)
     simulate(only: [:error], () => {
       program.type_text("qy")
       _ = program.wait_for_exit(60s)
@@ -146,6 +151,7 @@ test "undoing after a failed save doesn't pass for saved if the file has changed
     write_file("song.json", `{"notes":[{"pitch":60}]}`)
     program = start("song.json")
     press(program, "d", "2 notes")
+    sim.set_max_delay(scheduling_delay)
     simulate(only: [:error], () => {
       program.type_text("s")
       expect becomes_true(
