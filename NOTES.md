@@ -32,7 +32,8 @@
 - If saving changes fails, the file may hold either version. So the piece counts as unsaved until a
   save works, even if I undo those changes.
 - Quitting with unsaved changes asks whether to save them. After Ctrl-C or a signal they're written
-  to a new file in the current folder, such as ode.unsaved-1.json, or printed if that fails.
+  to a new file in the current folder, such as ode.unsaved-1.json, or printed if that fails. A
+  signal doesn't wait for keys that the program hasn't come to yet.
 - Pasted text is ignored if the terminal marks it as a paste, so that it can't run commands.
 - On a screen of under 23 rows, the fretboard is left out. Under 75 columns it shows just the frets
   around the hand, but always the selected note's, or its lock's if it's in conflict.

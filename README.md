@@ -121,8 +121,8 @@ question as given.
 - That of two equal fingerings, the one that starts nearer the nut is chosen.
 - That opening, saving and exporting reach the disk, that a power cut or a failing disk leaves the
   old piece or the new one, and that if two copies save at once, the later one has to ask.
-- That Ctrl-C, a signal and the end of the input count as interruptions, and that what's printed
-  then is the piece.
+- That Ctrl-C, a signal and the end of the input count as interruptions, that a signal is obeyed in
+  time even with many keys waiting, and that what's printed then is the piece.
 - That drawing and the file handling don't panic.
 - Speed. An edit takes about 7 ms for each thousand notes, and a script runs a piece of 20,000.
 

@@ -32,8 +32,9 @@ Options is cli.Cli { piece as "PIECE" }
 const time_to_stop = 5s
 
 // Without the mouse, the terminal can still select tablature to copy. No key uses Alt, so a quick
-// key after Esc shouldn't be read as one.
-const screen_options = ui.Options { uses_mouse: false, uses_alt: false }
+// key after Esc shouldn't be read as one. A signal is only noticed between reads, so keys are read
+// one at a time, or a backlog of them could use up `time_to_stop` before the work is kept.
+const screen_options = ui.Options { uses_mouse: false, uses_alt: false, leaves_type_ahead: true }
 
 // Takes over the terminal, runs the view until it ends, and then puts the terminal back.
 fn run_on_screen(edit app: App) -> ui.Ending {
