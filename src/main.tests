@@ -165,6 +165,35 @@ test "undoing after a failed save doesn't pass for saved if the file has changed
   })
 }
 
+test "a piece whose file was replaced is unsaved once I've declined to write over that"
+    with scenarios {
+  (before, after) = each(("", "n"), ("", "\x1b"), ("e", "nu"))
+  on_machine(() => {
+    program = start("song.json")
+    press(program, "cds", "Saved")
+    write_file("song.json", "theirs")
+    press(program, "{before}s", "Replace it?")
+    press(program, "{after}q", "Save your changes first?")
+    program.type_text("\x03")
+    expect program.wait_for_exit(5s) == 130
+    expect pitches_in("song.unsaved-1.json") == [60, 62] and read_file("song.json") == "theirs"
+  })
+}
+
+test "a piece whose file is gone is unsaved if it can't be saved again" with scenarios {
+  on_machine(() => {
+    program = start("song.json")
+    press(program, "cds", "Saved")
+    scenarios.main_host().edit_disk(disk => {
+      disk.files.retain((name, _) => not name.ends_with("song.json"))
+      disk.free_bytes = 0
+    })
+
+    press(program, "s", "Not saved")
+    press(program, "q", "Save your changes first?")
+  })
+}
+
 test "a failed save of no changes leaves nothing to ask about" with scenarios {
   on_machine(() => {
     program = start("no-such-folder/song.json")
