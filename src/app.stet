@@ -63,7 +63,11 @@ pub fn App.save(edit self, may_overwrite: Bool = false) {
     @saved == old @saved or @saved is none
   }
 
-  claim if TrackedFile.write failed io.Error and not old @is_saved() { @saved is none }
+  // Whatever stopped it, nothing then vouches for the file, so no undo can pass for saved either.
+  // Only a blank piece with no changes has nothing to lose.
+  claim TrackedFile.write returned _
+    or @saved is none
+    or (old @is_saved() and @editor.score.music == Piece {})
 
   @piece_file.write(files.encode(@editor.score.music), may_overwrite) catch e {
     match e {
