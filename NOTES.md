@@ -29,8 +29,8 @@
 - Undo has no limit, and covers the tuning too. It isn't saved with the piece.
 - With no file named, the piece is melody.json. A file that isn't a piece is refused and left alone.
 - A save or an export asks before it replaces contents that this run didn't read or write.
-- If saving changes fails, the file may hold either version. So the piece counts as unsaved until a
-  save works, even if I undo those changes.
+- If a save fails, or I don't let it replace the file, the piece counts as unsaved until a save
+  works, even if it has no changes or I undo them. Only a blank piece with no changes doesn't.
 - Quitting with unsaved changes asks whether to save them. After Ctrl-C or a signal they're written
   to a new file in the current folder, such as ode.unsaved-1.json, or printed if that fails. A
   signal doesn't wait for keys that the program hasn't come to yet.

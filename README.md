@@ -103,7 +103,8 @@ Which of those keys makes which edit, and which octave a new note goes in, are o
 **Your work**
 - The text that's saved for a piece always reads back, as that same piece.
 - A piece counts as saved only if its tuning, pitches and locks are all as they were opened or last
-  written. `q` quits only then, or when you answer no to saving.
+  written. After a save that doesn't write, it's unsaved, unless it's blank and has no changes. `q`
+  quits only if it's saved, or when you answer no to saving.
 - A save or an export refuses to replace contents that it hasn't seen, unless you answer yes to that
   question. The only other file that the program writes is a new one, for unsaved work.
 - If the editor is interrupted with unsaved work, it writes the piece to that file, or else falls

@@ -13,7 +13,7 @@ pub data App {
   editor: Editor,
   piece_file: TrackedFile,
   export_file: TrackedFile,
-  // The piece as it was opened or last saved, or none if a failed save has left that in doubt.
+  // The piece as it was opened or last saved, or none once a save has failed or stopped to ask.
   saved: Frozen<Piece>?,
   dialog: Dialog? = none,
   // What came of the last key. The next one clears it.
@@ -70,13 +70,11 @@ pub fn App.save(edit self, may_overwrite: Bool = false) {
     or (old @is_saved() and @editor.score.music == Piece {})
 
   @piece_file.write(files.encode(@editor.score.music), may_overwrite) catch e {
+    // The file may be gone, or hold something else, or have been replaced before the write failed.
+    if @has_unsaved_changes() or @editor.score.music != Piece {} { @saved = none }
     match e {
       WouldOverwrite(_) => @dialog = :replace_piece
-      io.Error(reason) => {
-        // A write can fail after the file has been replaced, so undoing may no longer match it.
-        if @has_unsaved_changes() { @saved = none }
-        @notice = "Not saved: {reason}"
-      }
+      io.Error(reason) => @notice = "Not saved: {reason}"
     }
 
     return

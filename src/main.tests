@@ -194,7 +194,7 @@ test "a piece whose file is gone is unsaved if it can't be saved again" with sce
   })
 }
 
-test "a failed save of no changes leaves nothing to ask about" with scenarios {
+test "a failed save of a blank piece leaves nothing to ask about" with scenarios {
   on_machine(() => {
     program = start("no-such-folder/song.json")
     press(program, "s", "Not saved")
