@@ -107,6 +107,17 @@ test "saving on the way out asks before it replaces another's file, and stays if
   })
 }
 
+test "saving on the way out quits once it has replaced another's file" with scenarios {
+  on_machine(() => {
+    program = start("song.json")
+    press(program, "c", "1 note")
+    write_file("song.json", "theirs")
+    press(program, "qy", "Replace it?")
+    quit(program, "y")
+    expect pitches_in("song.json") == [60]
+  })
+}
+
 test "a piece that was opened is saved again without a question" with scenarios {
   on_machine(() => {
     quit(start("song.json"), "csq")
