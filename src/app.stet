@@ -7,7 +7,12 @@ import ./piece { Piece }
 import ./tablature
 import ./tuner { Tuner }
 
-pub type Dialog = help | tuning(Tuner) | save_before_quitting | replace_piece | replace_export
+pub type Dialog =
+  | help
+  | tuning(Tuner)
+  | save_before_quitting
+  | replace_piece(is_quitting: Bool)
+  | replace_export
 
 pub data App {
   editor: Editor,
@@ -73,7 +78,7 @@ pub fn App.save(edit self, may_overwrite: Bool = false) {
     // The file may be gone, or hold something else, or have been replaced before the write failed.
     if @has_unsaved_changes() or @editor.score.music != Piece {} { @saved = none }
     match e {
-      WouldOverwrite(_) => @dialog = :replace_piece
+      WouldOverwrite(_) => @dialog = :replace_piece(is_quitting: false)
       io.Error(reason) => @notice = "Not saved: {reason}"
     }
 

@@ -18,12 +18,17 @@ pub fn show(edit app: App) {
 
   // Changes are dropped, or a file is replaced, only on the user's answer to that question.
   claim before ui.quit() {
-    old app.dialog is some(:save_before_quitting)
-      and ((old app).is_saved() or TrackedFile.write returned _ or ask returned some(:no))
+    match old app.dialog {
+      some(:save_before_quitting) =>
+        (old app).is_saved() or TrackedFile.write returned _ or ask returned some(:no)
+      some(:replace_piece(is_quitting)) =>
+        is_quitting and ((old app).is_saved() or TrackedFile.write returned _)
+      else => false
+    }
   }
 
   claim before App.save(_, may_overwrite) {
-    ask returned some(:yes) and if may_overwrite { old app.dialog is some(:replace_piece) }
+    ask returned some(:yes) and if may_overwrite { old app.dialog is some(:replace_piece(_)) }
   }
 
   claim before App.export(_, _) {
@@ -41,13 +46,17 @@ pub fn show(edit app: App) {
     some(:save_before_quitting) => {
       answer = ask(edit app, "Quit", "Save your changes first?") else return
       if answer is :yes { app.save() }
+      if edit app.dialog is some(:replace_piece(is_quitting)) { is_quitting = true }
 
       // If the save failed, the user stays to see why.
       if answer is :no or not app.has_unsaved_changes() { ui.quit() }
     }
-    some(:replace_piece) => {
+    some(:replace_piece(is_quitting)) => {
+      quits_if_saved = is_quitting
       question = "Something else has changed {app.piece_file.path.display()}.\nReplace it?"
-      if ask(edit app, "Save", question) == :yes { app.save(may_overwrite: true) }
+      if ask(edit app, "Save", question) != :yes { return }
+      app.save(may_overwrite: true)
+      if quits_if_saved and not app.has_unsaved_changes() { ui.quit() }
     }
     some(:replace_export) => {
       question = "There's already a {app.export_file.path.display()}.\nReplace it?"
