@@ -16,8 +16,8 @@ const escape = "\x1b"
 const backspace = "\x7f"
 const delete = "\x1b[3~"
 
-fn frame_after(typed: Str, size: (Int, Int) = (80, 24)) -> Frame {
-  var state = App.open("song.json"), session = ui.Session.new(size)
+fn frame_after(typed: Str, size: (Int, Int) = (80, 24), name: Str = "song") -> Frame {
+  var state = App.open("./{name}.json"), session = ui.Session.new(size)
   session.send_keys(typed, uses_alt: false)
   session.render((edit provider) => with ui.View = edit provider { show(edit state) })
 }
@@ -121,6 +121,11 @@ test "a tuning that breaks a lock gives a warning, and then shows the conflict" 
   expect screen.contains("1 CONFLICT") and screen.contains("D2 |-!*--")
   expect screen.contains("Note 1, G2: locked at string 6, fret 3, which now sounds F2")
   expect screen.contains("k moves it to fret 5")
+}
+
+test "the title says that a piece is unsaved, beside a tuning of my own and a conflict" {
+  screen = frame_after("{locked_low_g}t{down}\r", name: "greensleeves").text()
+  expect screen.contains("(unsaved)") and screen.contains("1 CONFLICT")
 }
 
 test "a conflict stays in sight until it's settled" {
