@@ -128,6 +128,20 @@ test "the title says that a piece is unsaved, beside a tuning of my own and a co
   expect screen.contains("(unsaved)") and screen.contains("1 CONFLICT")
 }
 
+type NameSize = Int where 1 <= it <= 100
+type TitleColumns = Int where 40 <= it <= 160
+
+test "the title shows its warnings on 40 columns or more, whatever else is in it" (
+  name_size: NameSize,
+  columns: TitleColumns,
+) {
+  tuning = each("2", "7", down, "6{down}{down}{down}")
+  frame = frame_after("{locked_low_g}t{tuning}\r", (columns, 24), "n".repeat(name_size))
+  title = frame.text().lines()[0]
+  expect title.contains("(unsaved)") and title.contains("1 CONFLICT") and title.contains("./n")
+  expect columns < name_size + 90 or title.contains(".json (unsaved)")
+}
+
 test "a conflict stays in sight until it's settled" {
   expect screen_after("{locked_low_g}t2\r{right}").contains("Press n for the next conflict.")
   expect screen_after("{locked_low_g}t2\r{right}n") == screen_after("{locked_low_g}t2\r")
