@@ -35,5 +35,7 @@
   to a new file in the current folder, such as ode.unsaved-1.json, or printed if that fails. A
   signal doesn't wait for keys that the program hasn't come to yet.
 - Pasted text is ignored if the terminal marks it as a paste, so that it can't run commands.
+- A crowded title cuts the file's name, then leaves out the tuning, and then cuts the counts. From 40
+  columns up it always shows "(unsaved)" and that there are conflicts.
 - On a screen of under 23 rows, the fretboard is left out. Under 75 columns it shows just the frets
   around the hand, but always the selected note's, or its lock's if it's in conflict.

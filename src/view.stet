@@ -1,5 +1,6 @@
 // Arranges the screen. This runs several times for each key, so only handlers change the state.
 import extra/term_ui as ui
+import extra/tui
 import ./app { App }
 import ./dialogs
 import ./fretboard
@@ -16,7 +17,7 @@ const rows_for_fretboard = tablature.staff_rows + fretboard.rows + 1 + 5
 pub fn show(edit app: App) {
   ui.with_size((columns, rows) => {
     keys.handle(edit app, tablature.notes_per_staff(columns))
-    show_title(app)
+    show_title(app, columns)
     ui.canvas((edit frame) => staves.draw(edit frame, app.editor))
     if rows >= rows_for_fretboard {
       ui.canvas(
@@ -31,12 +32,26 @@ pub fn show(edit app: App) {
   dialogs.show(edit app)
 }
 
-fn show_title(app: App) {
-  ui.row(gap: 2, padding: (1, 0), style: styles.title, () => {
-    mark = if app.has_unsaved_changes() { " (unsaved)" } else { "" }
-    ui.label("{app.piece_file.path.display()}{mark}", width: :fill)
-    ui.label(tuner.title(app.editor.tuning()))
-    ui.label(status.of_piece(app.editor))
+// What's kept of the file's name, however crowded the title is.
+const shortest_name = 8
+
+// The name is cut to make room. Then the tuning is left out, since each staff shows it, and then
+// the counts are cut. The mark for unsaved work always stays.
+fn show_title(app: App, columns: Size) {
+  name = "{app.piece_file.path.display()}"
+  mark = if app.has_unsaved_changes() { " (unsaved)" } else { "" }
+  tuning = "  {tuner.title(app.editor.tuning())}"
+  counts = "  {status.of_piece(app.editor)}"
+
+  room = columns - 2 - mark.size - counts.size  // There's a column of padding at each end.
+  shows_tuning = room - tuning.size >= shortest_name
+  room_for_name = if shows_tuning { room - tuning.size } else { max(room, shortest_name) }
+  ui.row(padding: (1, 0), style: styles.title, () => {
+    ui.label(name, width: :fixed(min(tui.display_width(name), room_for_name)))
+    ui.label(mark, width: :fixed(mark.size))
+    ui.spacer()
+    if shows_tuning { ui.label(tuning) }
+    ui.label(counts)
   })
 }
 
