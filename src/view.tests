@@ -94,6 +94,10 @@ test "the fretboard follows the cursor, and is left out of a short screen" {
   expect shortest.contains("hand    1") and shortest.contains("E2   ╟")
 }
 
+test "a terminal that's split in half still shows the fingers" {
+  expect frame_after("cde", (80, 12)).text().contains("finger  1   3   0")
+}
+
 // G2 is locked at the third fret of the low string, and followed by an A2.
 const locked_low_g = "g[ a"
 
