@@ -98,6 +98,13 @@ test "a terminal that's split in half still shows the fingers" {
   expect frame_after("cde", (80, 12)).text().contains("finger  1   3   0")
 }
 
+test "a whole staff and the status are shown on any screen that has the 12 rows for them" {
+  rows = each(12..=60)
+  screen = frame_after("cde", (each(40, 80), rows)).text()
+  expect screen.contains("note    C4") and screen.contains("hand    1")
+  expect screen.contains("Note 3, E4") and screen.contains("u undo") == (rows >= 14)
+}
+
 // G2 is locked at the third fret of the low string, and followed by an A2.
 const locked_low_g = "g[ a"
 
