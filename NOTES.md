@@ -39,3 +39,4 @@
   columns up it always shows "(unsaved)" and that there are conflicts.
 - On a screen of under 23 rows, the fretboard is left out. Under 75 columns it shows just the frets
   around the hand, but always the selected note's, or its lock's if it's in conflict.
+- Under 14 rows the list of keys is left out too. A whole staff needs a screen of 12.

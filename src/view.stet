@@ -11,8 +11,10 @@ import ./styles
 import ./tablature
 import ./tuner
 
-// On a shorter screen, the tablature comes first. Five rows are for the title, status and keys.
-const rows_for_fretboard = tablature.staff_rows + fretboard.rows + 1 + 5
+// On a shorter screen, the tablature comes first. The title and the status take three rows, and the
+// keys take two.
+const rows_for_keys = tablature.staff_rows + 3 + 2
+const rows_for_fretboard = rows_for_keys + fretboard.rows + 1
 
 pub fn show(edit app: App) {
   ui.with_size((columns, rows) => {
@@ -27,6 +29,7 @@ pub fn show(edit app: App) {
     }
 
     show_status(app)
+    if rows >= rows_for_keys { show_keys(app) }
   })
 
   dialogs.show(edit app)
@@ -62,7 +65,9 @@ fn show_status(app: App) {
   } else {
     ui.text(app.notice, style: styles.notice)
   }
+}
 
+fn show_keys(app: App) {
   ui.column(style: styles.faint, () => {
     ui.label(
       if app.editor.score.music.conflicts().is_empty() {
