@@ -32,6 +32,12 @@ test "Für Elise isn't played over the guitar's body just to save a shift" {
   expect best(opening).all(grip => grip.position <= 12)
 }
 
+test "a long melody isn't given a shift for the sake of comfort" {
+  ode: List<Pitch> = [64, 64, 65, 67, 67, 65, 64, 62, 60, 60, 62, 64, 64, 62, 62]
+  grips = best(melody([76] + List.filled(6, ode).flat_map(verse => verse)))
+  expect grips.all(grip => grip.position == grips[0].position and not grip.is_stretch())
+}
+
 test "a lock refingers the notes on both sides of it" {
   var music = melody([60, 62, 64])
   music.notes[1].lock = Spot { string: 3, fret: 7 }
