@@ -32,6 +32,18 @@ pub spec fn is_best(grips: [Grip], music: Piece) -> Bool {
   }
 }
 
+// Rule 2 in NOTES.md, by README.md's table of movements and not by what the search adds up.
+pub proof fn nothing_moves_less(music: Piece, chosen: [Grip], other: List<Grip>) {
+  require is_best(chosen, music), is_fingering(other, music)
+  claim total_movement(chosen) <= total_movement(other)
+}
+
+spec fn total_movement(grips: [Grip]) -> Int {
+  last = grips.last() else return 0
+  earlier = grips[..grips.size - 1]
+  total_movement(earlier) + hand.listed_movement(earlier.last(), last)
+}
+
 // A way to play a note, and the least effort that all of the later notes then take.
 data Choice { grip: Grip, remaining: Int }
 

@@ -96,15 +96,19 @@ fn to_move_fingers(before: Grip, after: Grip) -> Int {
 }
 
 pub proof fn weights_are_as_listed(before: Grip, after: Grip) {
-  claim effort(none, after) == listed_for_note(after)
-  claim effort(before, after) == listed_for_note(after) + listed_between(before, after)
+  claim effort(none, after) == listed_movement(none, after) + listed_discomfort(after)
+  claim effort(before, after) == listed_movement(before, after) + listed_discomfort(after)
 }
 
-// These two are README.md's table of weights. They don't use the constants above, on purpose.
-spec fn listed_for_note(grip: Grip) -> Int {
+// These are README.md's weights. They don't use the constants above, on purpose.
+pub spec fn listed_movement(previous: Grip?, grip: Grip) -> Int {
   times(30, grip.is_stretch())
     + times(20, grip.position > 12)
-    + times(3, grip.spot?.fret == 0 and grip.position > 4)
+    + if previous is some(before) { listed_between(before, grip) } else { 0 }
+}
+
+pub spec fn listed_discomfort(grip: Grip) -> Int {
+  times(3, grip.spot?.fret == 0 and grip.position > 4)
     + times(1, grip.finger() == 4)
     + times(1, grip.position > 7)
 }
