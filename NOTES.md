@@ -23,7 +23,7 @@
   tuning can't play, and of two octaves that are as near, it takes the higher.
 - Changing a locked note's pitch slides it along its string, still locked. A change of pitch is
   refused if it would put a playable note in conflict.
-- Of two fingerings that weigh the same, the one that starts nearer the nut is chosen.
+- Of two fingerings that are equal in movement and comfort, the one that starts nearer the nut is chosen.
 - A piece can be saved with conflicts in it. The rest of it is still fingered, as if the hand waited
   through those notes.
 - Undo has no limit, and covers the tuning too. It isn't saved with the piece.

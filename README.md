@@ -66,8 +66,9 @@ Press `k` to keep it on its string at the new fret, ↑ or ↓ for another strin
 | Each note with the hand past fret 12, over the body | 20 |
 | Each string that's skipped between two notes | 10 |
 
-For comfort, an open string counts 3 with the hand past fret 4. A note counts 1 for the little
-finger, and 1 with the hand past fret 7.
+Comfort only decides between fingerings whose movement weighs the same. For that, an open string
+counts 3 with the hand past fret 4, and a note counts 1 for the little finger and 1 with the hand
+past fret 7.
 
 ## What's proved
 These hold for every melody, tuning and set of locks, in operations that finish.
@@ -75,8 +76,8 @@ These hold for every melody, tuning and set of locks, in operations that finish.
 **The fingering**
 - The string and fret that are chosen for a note sound its pitch, and are its lock if it has one. A
   note goes without them, and is listed as a conflict, exactly when there's no such spot.
-- No other fingering of the whole melody that keeps your locks has a lower total weight. That's so
-  after every edit, undo and change of tuning.
+- No other fingering of the whole melody that keeps your locks takes less movement, or as much
+  movement with more comfort. That's so after every edit, undo and change of tuning.
 - The weights are those above, and no shift is free, even past an open string or a conflict. Each
   chosen fret is in the hand's reach, and gets the finger and the stretch mark that go with it.
 

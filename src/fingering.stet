@@ -4,7 +4,7 @@
 // it. So this works back from the last note, finding for every grip the least effort that the rest
 // of the piece takes after it. Then it goes forward, and picks the best grip for each note.
 import ./guitar { Spot, Tuning }
-import ./hand { Grip, effort }
+import ./hand { Grip, effort, max_notes }
 import ./piece { Note, Piece, may_play }
 
 // The grip plays the note where it may be played. It's silent only if there's no such spot.
@@ -32,11 +32,28 @@ pub spec fn is_best(grips: [Grip], music: Piece) -> Bool {
   }
 }
 
-// Rule 2 in NOTES.md, by README.md's table of movements and not by what the search adds up.
+// Rule 2 in NOTES.md, by README.md's weights and not by what the search adds up. Comfort only
+// breaks a tie, however long the piece is.
 pub proof fn nothing_moves_less(music: Piece, chosen: [Grip], other: List<Grip>) {
   require is_best(chosen, music), is_fingering(other, music)
   claim total_movement(chosen) <= total_movement(other)
+  claim if total_movement(chosen) == total_movement(other) {
+    total_discomfort(chosen) <= total_discomfort(other)
+  }
+
+  effort_has_two_parts(chosen)
+  effort_has_two_parts(other)
 }
+
+proof fn effort_has_two_parts(grips: [Grip]) {
+  claim total_effort(grips)
+    == total_movement(grips) * hand.per_unit_of_movement + total_discomfort(grips)
+  claim 0 <= total_discomfort(grips) <= grips.size * hand.max_discomfort
+
+  if grips.size > 0 { effort_has_two_parts(grips[..grips.size - 1]) }
+}
+
+spec fn total_discomfort(grips: [Grip]) -> Int { grips.sum(grip => hand.listed_discomfort(grip)) }
 
 spec fn total_movement(grips: [Grip]) -> Int {
   last = grips.last() else return 0
@@ -45,7 +62,7 @@ spec fn total_movement(grips: [Grip]) -> Int {
 }
 
 // A way to play a note, and the least effort that all of the later notes then take.
-data Choice { grip: Grip, remaining: Int }
+data Choice { grip: Grip, remaining: i128 }
 
 // Returns a grip for each note.
 pub fn best(music: Piece) -> List<Grip> {
@@ -101,7 +118,7 @@ fn choices_for(note: Note, tuning: Tuning, next: [Choice]) -> List<Choice> {
 }
 
 // Returns the least effort that the rest of the piece takes, if it goes on with one of `choices`.
-fn least_effort(previous: Grip?, choices: [Choice]) -> Int {
+fn least_effort(previous: Grip?, choices: [Choice]) -> i128 {
   proved require is_within(choices, max_notes)
   claim result == least(previous, choices)
 
@@ -165,8 +182,6 @@ proof fn has_a_grip(note: Note, tuning: Tuning) {
     suits(Grip { position: 1, spot: none }, note, tuning)
   }
 }
-
-const max_notes = 1 << 48  // No List is longer.
 
 // No choice has more effort remaining than this many notes could take, so the sums can't overflow.
 spec fn is_within(choices: [Choice], notes: Int) -> Bool {

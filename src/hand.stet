@@ -54,30 +54,45 @@ const per_string_skipped = 10
 const to_reach_over_body = 20
 const last_position_on_neck = 12
 
-// These are for comfort, and are small so that they mostly just break ties.
+// These are for comfort, and only break ties.
 const for_open_string_up_the_neck = 3
 const for_little_finger = 1
 const for_high_position = 1
 const last_open_position = 4
 const last_low_position = 7
 
-pub const max_effort = 1000
+pub const max_notes = 1 << 48  // No List is longer.
+pub const max_discomfort = 5
+
+// The smallest movement outweighs all the discomfort that the longest piece could add up to.
+pub const per_unit_of_movement = max_notes * max_discomfort + 1
+
+pub const max_effort = 1000 * per_unit_of_movement
 pub type Effort = Int where 0 <= it <= max_effort
 
-// Returns how much movement it takes to play a note with this grip, after the one before it. The
-// hand starts wherever the first note needs it.
+// Returns what it takes to play a note with this grip, after the one before it.
 pub fn effort(previous: Grip?, grip: Grip) -> Effort {
+  movement(previous, grip) * per_unit_of_movement + discomfort(grip)
+}
+
+// The hand starts wherever the first note needs it.
+pub fn movement(previous: Grip?, grip: Grip) -> Int {
   before = previous else return to_hold(grip)
   to_hold(grip) + to_move_hand(before, grip) + to_move_fingers(before, grip)
+}
+
+pub fn discomfort(grip: Grip) -> Int {
+  var total = 0
+  if grip.is_open() and grip.position > last_open_position { total += for_open_string_up_the_neck }
+  if grip.finger() == 4 { total += for_little_finger }
+  if grip.position > last_low_position { total += for_high_position }
+  total
 }
 
 fn to_hold(grip: Grip) -> Int {
   var total = 0
   if grip.is_stretch() { total += to_stretch }
-  if grip.is_open() and grip.position > last_open_position { total += for_open_string_up_the_neck }
   if grip.position > last_position_on_neck { total += to_reach_over_body }
-  if grip.finger() == 4 { total += for_little_finger }
-  if grip.position > last_low_position { total += for_high_position }
   total
 }
 
@@ -96,8 +111,9 @@ fn to_move_fingers(before: Grip, after: Grip) -> Int {
 }
 
 pub proof fn weights_are_as_listed(before: Grip, after: Grip) {
-  claim effort(none, after) == listed_movement(none, after) + listed_discomfort(after)
-  claim effort(before, after) == listed_movement(before, after) + listed_discomfort(after)
+  claim movement(none, after) == listed_movement(none, after)
+  claim movement(before, after) == listed_movement(before, after)
+  claim discomfort(after) == listed_discomfort(after)
 }
 
 // These are README.md's weights. They don't use the constants above, on purpose.

@@ -13,24 +13,24 @@ test "each finger has a fret, and the outer two stretch one further" {
 
 test "the weights of the movements are those in the README" {
   start = grip(2, 3, 2)
-  expect effort(none, start) == 0
-  expect effort(start, start) == 0
-  expect effort(start, grip(2, 2, 4)) == 0            // The next string, under another finger.
-  expect effort(none, grip(2, 3, 1)) == 30            // A stretch.
-  expect effort(start, grip(5, 3, 6)) == 60 + 3 * 20  // A shift of three frets.
-  expect effort(grip(2, 3, 0), grip(5, 3, 6)) == 30 + 3 * 20
-  expect effort(start, grip(2, 2, 2)) == 20      // The first finger hops.
-  expect effort(start, grip(2, 6, 4)) == 2 * 10  // Two strings are skipped.
-  expect effort(grip(1, 3, 0), grip(1, 2, 0)) == 0
-  expect effort(none, grip(13, 3, 13)) - effort(none, grip(12, 3, 12)) == 20  // Over the body.
+  expect movement(none, start) == 0
+  expect movement(start, start) == 0
+  expect movement(start, grip(2, 2, 4)) == 0            // The next string, under another finger.
+  expect movement(none, grip(2, 3, 1)) == 30            // A stretch.
+  expect movement(start, grip(5, 3, 6)) == 60 + 3 * 20  // A shift of three frets.
+  expect movement(grip(2, 3, 0), grip(5, 3, 6)) == 30 + 3 * 20
+  expect movement(start, grip(2, 2, 2)) == 20      // The first finger hops.
+  expect movement(start, grip(2, 6, 4)) == 2 * 10  // Two strings are skipped.
+  expect movement(grip(1, 3, 0), grip(1, 2, 0)) == 0
+  expect movement(none, grip(13, 3, 13)) - movement(none, grip(12, 3, 12)) == 20  // Over the body.
 }
 
 test "and so are those for comfort" {
-  expect effort(none, grip(4, 3, 0)) == 0 and effort(none, grip(5, 3, 0)) == 3
-  expect effort(none, grip(2, 3, 5)) == 1  // The little finger.
-  expect effort(none, grip(7, 3, 8)) == 0 and effort(none, grip(8, 3, 8)) == 1
+  expect discomfort(grip(4, 3, 0)) == 0 and discomfort(grip(5, 3, 0)) == 3
+  expect discomfort(grip(2, 3, 5)) == 1  // The little finger.
+  expect discomfort(grip(7, 3, 8)) == 0 and discomfort(grip(8, 3, 8)) == 1
 }
 
 test "the hand still has to travel past a note that's in conflict" {
-  expect effort(Grip { position: 1, spot: none }, grip(7, 3, 9)) == 60 + 6 * 20
+  expect movement(Grip { position: 1, spot: none }, grip(7, 3, 9)) == 60 + 6 * 20
 }
