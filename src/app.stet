@@ -14,15 +14,15 @@ pub type Dialog =
   | replace_piece(is_quitting: Bool)
   | replace_export
 
-pub data App {
-  editor: Editor,
-  piece_file: TrackedFile,
-  export_file: TrackedFile,
+pub type App {
+  pub editor: Editor,
+  pub readonly piece_file: TrackedFile,
+  pub readonly export_file: TrackedFile,
   // The piece as it was opened or last saved, or none once a save has failed or stopped to ask.
-  saved: Frozen<Piece>?,
-  dialog: Dialog? = none,
+  pub readonly saved: Frozen<Piece>?,
+  pub dialog: Dialog? = none,
   // What came of the last key. The next one clears it.
-  notice: Text = "",
+  pub notice: Text = "",
 }
 
 // If there's no such file, the piece is empty, and nothing is written until it's saved.

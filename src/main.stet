@@ -8,6 +8,7 @@ import terminal
 import extra/term_ui as ui
 import ./app { App }
 import ./dialogs
+import ./editor { Editor }
 import ./files { TrackedFile }
 import ./keys
 import ./score { Score }
@@ -15,6 +16,7 @@ import ./view
 
 // These keep a later change from getting around the claims on keys, dialogs and files.
 claim never uses Score.apply except [keys.press, dialogs.show]
+claim never uses Editor.new except [App.open]
 claim never uses ui.quit except [keys.press, dialogs.show]
 claim never uses App.save except [keys.press, dialogs.show]
 claim never uses App.export except [keys.press, dialogs.show]

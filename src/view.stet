@@ -17,6 +17,8 @@ const rows_for_keys = tablature.staff_rows + 3 + 2
 const rows_for_fretboard = rows_for_keys + fretboard.rows + 1
 
 pub fn show(edit app: App) {
+  claim never uses App.open  // That would drop the piece, with no question and no undo.
+
   ui.with_size((columns, rows) => {
     keys.handle(edit app, tablature.notes_per_staff(columns))
     show_title(app, columns)
