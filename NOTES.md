@@ -6,6 +6,15 @@
   one that another fret of that string could play. One key settles all of those at their new frets.
 - **Does a melody have rhythm?** The spec only speaks of pitches, so there are no durations, rests,
   bar lines or chords, and a shift costs the same between any two notes.
+- **Is reaching over the guitar's body a movement?** It counts as one, for each note with the hand
+  past fret 12. So C6 and then C5 D5 E5 D5, four times over, gets a shift down the neck, though the
+  hand could stay up there. If it only broke ties, that shift would go, but Für Elise would be
+  played past fret 12 throughout.
+- **Should quitting look at the file again?** It doesn't. If something else replaces or removes the
+  file after my last save, and I quit without pressing `s`, I'm not asked. Looking would catch that,
+  but would also offer to save a stale copy that I had only been reading.
+- **Is a file that leaves out the tuning or the notes a piece?** Yes, in standard tuning or with no
+  notes. So `{}` opens as an empty piece, and a save replaces it. The alternative is to require both.
 
 ## Rules that must always hold
 1. Every fingering sounds the pitch that I entered, and only I can change that pitch.
@@ -28,6 +37,8 @@
   through those notes.
 - Undo has no limit, and covers the tuning too. It isn't saved with the piece.
 - With no file named, the piece is melody.json. A file that isn't a piece is refused and left alone.
+- A piece that's named by a link in the current folder is refused if the link leads out of that
+  folder. Its own path opens it.
 - A save or an export asks before it replaces contents that this run didn't read or write.
 - If a save fails, or I don't let it replace the file, the piece counts as unsaved until a save
   works, even if it has no changes or I undo them. Only a blank piece with no changes doesn't.

@@ -116,7 +116,8 @@ These stop at the calls to Stet's libraries for files and the terminal, and take
 question as given.
 
 ## What's only tested
-- The keys, the dialogs and the status lines, and the notes of each listed tuning.
+- The keys, the dialogs, the title and the status lines, and the notes of each listed tuning. That
+  the program does save or quit when you ask it to is among those.
 - The staves, the fretboard and the export. Tests read their text back into notes, frets, fingers
   and hand positions, for random pieces, tunings and sizes of screen. All that's proved there is
   that the ranges of notes and frets that are chosen for drawing include the selected note.
