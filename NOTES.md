@@ -14,7 +14,8 @@
   file after my last save, and I quit without pressing `s`, I'm not asked. Looking would catch that,
   but would also offer to save a stale copy that I had only been reading.
 - **Is a file that leaves out the tuning or the notes a piece?** Yes, in standard tuning or with no
-  notes. So `{}` opens as an empty piece, and a save replaces it. The alternative is to require both.
+  notes. So `{}` opens as an empty piece, and a save replaces it. The alternative is to require
+  both.
 
 ## Rules that must always hold
 1. Every fingering sounds the pitch that I entered, and only I can change that pitch.
@@ -32,7 +33,8 @@
   tuning can't play, and of two octaves that are as near, it takes the higher.
 - Changing a locked note's pitch slides it along its string, still locked. A change of pitch is
   refused if it would put a playable note in conflict.
-- Of two fingerings that are equal in movement and comfort, the one that starts nearer the nut is chosen.
+- Of two fingerings that are equal in movement and comfort, the one that starts nearer the nut is
+  chosen.
 - A piece can be saved with conflicts in it. The rest of it is still fingered, as if the hand waited
   through those notes.
 - Undo has no limit, and covers the tuning too. It isn't saved with the piece.
@@ -45,9 +47,10 @@
 - Quitting with unsaved changes asks whether to save them. After Ctrl-C or a signal they're written
   to a new file in the current folder, such as ode.unsaved-1.json, or printed if that fails. A
   signal doesn't wait for keys that the program hasn't come to yet.
+- Keys that are typed after the one that quits are left for the shell.
 - Pasted text is ignored if the terminal marks it as a paste, so that it can't run commands.
-- A crowded title cuts the file's name, then leaves out the tuning, and then cuts the counts. From 40
-  columns up it always shows "(unsaved)" and that there are conflicts.
+- A crowded title cuts the file's name, then leaves out the tuning, and then cuts the counts. From
+  40 columns up it always shows "(unsaved)" and that there are conflicts.
 - On a screen of under 23 rows, the fretboard is left out. Under 75 columns it shows just the frets
   around the hand, but always the selected note's, or its lock's if it's in conflict.
 - Under 14 rows the list of keys is left out too. A whole staff needs a screen of 12.
