@@ -15,6 +15,28 @@ fn fingered(music: Piece) -> Text {
     .join(" ")
 }
 
+// Reads a melody such as "C4 F#3".
+fn named(names: Str) -> Piece {
+  sounds = List.filled_by(116, i => Pitch(12 + i))
+  melody(names.words().map(name => {
+    sounds.first_where(sound => pitch.name(sound) == name) else panic("{name} isn't a note")
+  }))
+}
+
+// Writes each note as string/fret.
+fn spots(grips: [Grip]) -> Text {
+  grips
+    .map(grip => if grip.spot is some(spot) { "{spot.string}/{spot.fret}" } else { "!" })
+    .join(" ")
+}
+
+// Lists where the hand starts, and each position that it shifts to.
+fn positions(grips: [Grip]) -> List<Int> {
+  var visited = grips.map(grip => Int(grip.position))
+  visited.dedup()
+  visited
+}
+
 test "an empty piece has an empty fingering" { expect best(Piece {}).is_empty() }
 
 test "a C major scale is played in open position" {
@@ -36,6 +58,41 @@ test "a long melody isn't given a shift for the sake of comfort" {
   ode: List<Pitch> = [64, 64, 65, 67, 67, 65, 64, 62, 60, 60, 62, 64, 64, 62, 62]
   grips = best(melody([76] + List.filled(6, ode).flat_map(verse => verse)))
   expect grips.all(grip => grip.position == grips[0].position and not grip.is_stretch())
+}
+
+test "a scale that lies under the hand at fret 15 is played there" {
+  way_down = "A#5 G5 F5 D5 C5 A#4 G4 F4 D4 C4 A#3 G3"
+  grips = best(named("{way_down} A#3 C4 D4 F4 G4 A#4 C5 D5 F5 G5 A#5"))
+  expect positions(grips) == [15] and not grips.any(grip => grip.is_stretch())
+  expect spots(grips[..12]) == "1/18 1/15 2/18 2/15 3/17 3/15 4/17 4/15 5/17 5/15 6/18 6/15"
+  expect grips.reversed() == grips
+}
+
+test "a hand that had to start past fret 12 stays for the notes that it can reach there" {
+  grips = best(named("C6" + " C5 D5 E5 D5".repeat(4)))
+  expect positions(grips) == [17]
+  expect spots(grips) == "1/20" + " 3/17 3/19 2/17 3/19".repeat(4)
+}
+
+test "the hand doesn't go down the neck and back while an open string sounds" {
+  music = named("C6 {"E4 ".repeat(24)}C6")
+  expect positions(best(music)) == [18]
+  expect fingered(music) == "1/20/3 {"1/0/0 ".repeat(24)}1/20/3"
+}
+
+const elise = "E5 D#5 E5 D#5 E5 B4 D5 C5 A4"
+
+test "a lock that takes the hand past fret 12 leaves it there" {
+  var music = named("{elise} {elise}")
+  music.notes[0].lock = Spot { string: 2, fret: 17 }
+  grips = best(music)
+  once = "2/17 2/16 2/17 2/16 2/17 3/16 2/15 3/17 3/14"
+  expect positions(grips) == [14] and spots(grips) == "{once} {once}"
+}
+
+test "without that lock, the same notes don't take it there" {
+  grips = best(named(elise))
+  expect positions(grips) == [10] and spots(grips) == "1/12 1/11 1/12 1/11 1/12 2/12 1/10 2/13 2/10"
 }
 
 test "a lock refingers the notes on both sides of it" {

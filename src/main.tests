@@ -51,6 +51,17 @@ test "a saved piece opens again with its tuning, its locks and its conflicts" wi
   })
 }
 
+test "a saved scale that lies under the hand at fret 15 opens with no shifts" with scenarios {
+  way_down: List<Int> = [82, 79, 77, 74, 72, 70, 67, 65, 62, 60, 58]
+  notes = (way_down + [55] + way_down.reversed()).map(sound => "\{\"pitch\":{sound}}")
+  on_machine(() => {
+    write_file("scale.json", "\{\"notes\":[{notes.join(",")}]}")
+    program = start("scale.json")
+    press(program, "", "23 notes, 0 shifts, 0 stretches")
+    expect screen(program).contains("hand at 15")
+  })
+}
+
 test "quitting with changes asks whether to save them" with scenarios {
   on_machine(() => {
     quit(start(""), "cuq")
