@@ -25,6 +25,8 @@
    unlocked or dropped until I settle it.
 5. Undo gives me back exactly what I had.
 6. What I save comes back as I saved it, and no work is lost or overwritten without my being asked.
+7. Keeping my hand in one position never counts as movement in itself, wherever it is and however
+   long it stays.
 
 ## Other rules
 - The guitar has six strings and 22 frets. A string can be tuned to anything from C0 to A7.

@@ -154,3 +154,29 @@ pub proof fn a_longer_leap_never_weighs_less(near: Grip, far: Grip, after: Grip)
   require near.spot?.string == far.spot?.string and near.finger() == far.finger()
   claim effort(near, after) <= effort(far, after)
 }
+
+// Nor may staying put count as movement, or a long enough stay would pay for a needless shift. With
+// the hand still, a note weighs nothing unless a finger stretches, hops or skips a string.
+pub proof fn staying_put_is_free(before: Grip, after: Grip) {
+  require before.position == after.position and not after.is_stretch()
+  require if (before.spot, after.spot) is (some(from), some(to)) {
+    (to.string - from.string).abs() <= 1
+      and (from == to or to.fret == 0 or before.finger() != after.finger())
+  }
+
+  claim movement(before, after) == 0
+}
+
+// And what the fingers do weighs the same wherever on the neck the hand stays.
+pub proof fn staying_weighs_the_same_anywhere(here: (Grip, Grip), there: (Grip, Grip)) {
+  require here.0.position == here.1.position and there.0.position == there.1.position
+  require is_same_shape(here.0, there.0) and is_same_shape(here.1, there.1)
+  claim movement(here.0, here.1) == movement(there.0, there.1)
+}
+
+// Both are silent, or they play the same string, either open or as far from the first finger.
+spec fn is_same_shape(a: Grip, b: Grip) -> Bool {
+  (some(of_a), some(of_b)) = (a.spot, b.spot) else return a.spot == b.spot
+  if of_a.fret == 0 or of_b.fret == 0 { return of_a == of_b }
+  of_a.string == of_b.string and of_a.fret - a.position == of_b.fret - b.position
+}
