@@ -6,10 +6,6 @@
   one that another fret of that string could play. One key settles all of those at their new frets.
 - **Does a melody have rhythm?** The spec only speaks of pitches, so there are no durations, rests,
   bar lines or chords, and a shift costs the same between any two notes.
-- **Is reaching over the guitar's body a movement?** It counts as one, for each note with the hand
-  past fret 12. So C6 and then C5 D5 E5 D5, four times over, gets a shift down the neck, though the
-  hand could stay up there. If it only broke ties, that shift would go, but Für Elise would be
-  played past fret 12 throughout.
 - **Should quitting look at the file again?** It doesn't. If something else replaces or removes the
   file after my last save, and I quit without pressing `s`, I'm not asked. Looking would catch that,
   but would also offer to save a stale copy that I had only been reading.

@@ -61,10 +61,14 @@ Press `k` to keep it on its string at the new fret, ↑ or ↓ for another strin
 | Movement | Weight |
 |-|-|
 | Shifting the hand | 60, or 30 while an open string rings, and 20 more for each fret |
+| Taking the hand past fret 12, over the body | 200, on top of any shift |
 | Stretching a finger by a fret | 30 |
 | One finger playing two different spots in a row | 20 |
-| Each note with the hand past fret 12, over the body | 20 |
 | Each string that's skipped between two notes | 10 |
+
+The 200 counts if the hand starts at 13 or higher, and for each shift from 12 or lower to 13 or
+higher, even onto an open string or a conflict. Staying there is free, and a shift from there, up or
+down, weighs what any shift does.
 
 Comfort only decides between fingerings whose movement weighs the same. For that, an open string
 counts 3 with the hand past fret 4, and a note counts 1 for the little finger and 1 with the hand
@@ -80,6 +84,8 @@ These hold for every melody, tuning and set of locks, in operations that finish.
   movement with more comfort. That's so after every edit, undo and change of tuning.
 - The weights are those above, and no shift is free, even past an open string or a conflict. Each
   chosen fret is in the hand's reach, and gets the finger and the stretch mark that go with it.
+- While the hand stays in one position, a note weighs nothing unless a finger stretches, hops or
+  skips a string, and those weigh the same anywhere on the neck.
 
 Drawing all that on the screen, and laying it out in an export, are only tested.
 

@@ -37,6 +37,10 @@ fn positions(grips: [Grip]) -> List<Int> {
   visited
 }
 
+fn weight(grips: [Grip]) -> Int {
+  List.filled_by(grips.size, at => hand.movement(grips[..at].last(), grips[at])).sum()
+}
+
 test "an empty piece has an empty fingering" { expect best(Piece {}).is_empty() }
 
 test "a C major scale is played in open position" {
@@ -93,6 +97,23 @@ test "a lock that takes the hand past fret 12 leaves it there" {
 test "without that lock, the same notes don't take it there" {
   grips = best(named(elise))
   expect positions(grips) == [10] and spots(grips) == "1/12 1/11 1/12 1/11 1/12 2/12 1/10 2/13 2/10"
+}
+
+test "eight stretches weigh less than going past fret 12 a second time" {
+  var music = named("A5 {"E5 ".repeat(6)}A5")
+  for edit note in music.notes[1..7] { note.lock = Spot { string: 1, fret: 12 } }
+  grips = best(music)
+  expect positions(grips) == [13] and grips.all(grip => grip.is_stretch()) and weight(grips) == 440
+
+  shifting = grips.map(grip => Grip { ..grip, position: if grip.finger() == 1 { 12 } else { 14 } })
+  expect positions(shifting) == [14, 12, 14] and weight(shifting) == 600
+}
+
+test "the hand goes past fret 12 twice if it has to" {
+  music = named("C6 F2 C6")
+  grips = best(music)
+  expect positions(grips) == [17, 2, 17] and weight(grips) == 1230
+  expect fingered(music) == "1/20/4 6/1/1 1/20/4" and grips[1].is_stretch()
 }
 
 test "a lock refingers the notes on both sides of it" {

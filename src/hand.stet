@@ -44,6 +44,8 @@ pub fn Grip.is_stretch(self) -> Bool {
 
 fn Grip.is_open(self) -> Bool { @spot?.fret == 0 }
 
+fn Grip.is_over_body(self) -> Bool { @position > last_position_on_neck }
+
 // The weights of the movements. README.md lists them for the user.
 const to_shift = 60
 const to_shift_on_open_string = 30  // The hand is free while an open string rings.
@@ -51,7 +53,7 @@ const per_fret_shifted = 20
 const to_stretch = 30
 const to_hop = 20  // One finger plays two notes in a row, in different spots.
 const per_string_skipped = 10
-const to_reach_over_body = 20
+const to_go_over_body = 200  // Staying there is free.
 const last_position_on_neck = 12
 
 // These are for comfort, and only break ties.
@@ -75,9 +77,9 @@ pub fn effort(previous: Grip?, grip: Grip) -> Effort {
   movement(previous, grip) * per_unit_of_movement + discomfort(grip)
 }
 
-// The hand starts wherever the first note needs it.
+// The hand starts wherever the first note needs it, which is free unless that's over the body.
 pub fn movement(previous: Grip?, grip: Grip) -> Int {
-  before = previous else return to_hold(grip)
+  before = previous else return to_hold(grip) + to_place_hand(grip)
   to_hold(grip) + to_move_hand(before, grip) + to_move_fingers(before, grip)
 }
 
@@ -90,17 +92,19 @@ pub fn discomfort(grip: Grip) -> Int {
 }
 
 fn to_hold(grip: Grip) -> Int {
-  var total = 0
-  if grip.is_stretch() { total += to_stretch }
-  if grip.position > last_position_on_neck { total += to_reach_over_body }
-  total
+  if grip.is_stretch() { to_stretch } else { 0 }
+}
+
+fn to_place_hand(grip: Grip) -> Int {
+  if grip.is_over_body() { to_go_over_body } else { 0 }
 }
 
 fn to_move_hand(before: Grip, after: Grip) -> Int {
   frets = (after.position - before.position).abs()
   if frets == 0 { return 0 }
   start = if before.is_open() { to_shift_on_open_string } else { to_shift }
-  start + frets * per_fret_shifted
+  goes_over_body = after.is_over_body() and not before.is_over_body()
+  start + frets * per_fret_shifted + if goes_over_body { to_go_over_body } else { 0 }
 }
 
 fn to_move_fingers(before: Grip, after: Grip) -> Int {
@@ -119,7 +123,7 @@ pub proof fn weights_are_as_listed(before: Grip, after: Grip) {
 // These are README.md's weights. They don't use the constants above, on purpose.
 pub spec fn listed_movement(previous: Grip?, grip: Grip) -> Int {
   times(30, grip.is_stretch())
-    + times(20, grip.position > 12)
+    + times(200, grip.position >= 13 and previous?.position is none | some(1..=12))
     + if previous is some(before) { listed_between(before, grip) } else { 0 }
 }
 
@@ -146,13 +150,16 @@ spec fn times(weight: Int, applies: Bool) -> Int {
 // The harm that mustn't happen, whatever the weights are: the search is offered a leap for free,
 // even by way of an open string or a conflict, or prefers a longer leap to a shorter one.
 pub proof fn no_leap_is_free(before: Grip, after: Grip) {
-  claim if before.position != after.position { effort(before, after) > effort(none, after) }
+  claim if before.position != after.position { effort(before, after) > effort(after, after) }
 }
 
 pub proof fn a_longer_leap_never_weighs_less(near: Grip, far: Grip, after: Grip) {
   require (near.position - after.position).abs() < (far.position - after.position).abs()
   require near.spot?.string == far.spot?.string and near.finger() == far.finger()
-  claim effort(near, after) <= effort(far, after)
+
+  // The one exception is the 200 for going past fret 12, if only the shorter leap does that.
+  spec surcharge = times(200, near.position <= 12 and far.position >= 13 and after.position >= 13)
+  claim effort(near, after) <= effort(far, after) + surcharge * per_unit_of_movement
 }
 
 // Nor may staying put count as movement, or a long enough stay would pay for a needless shift. With

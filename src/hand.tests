@@ -22,7 +22,31 @@ test "the weights of the movements are those in the README" {
   expect movement(start, grip(2, 2, 2)) == 20      // The first finger hops.
   expect movement(start, grip(2, 6, 4)) == 2 * 10  // Two strings are skipped.
   expect movement(grip(1, 3, 0), grip(1, 2, 0)) == 0
-  expect movement(none, grip(13, 3, 13)) - movement(none, grip(12, 3, 12)) == 20  // Over the body.
+}
+
+// The note is under the given finger, or is an open string, or is in conflict.
+fn any_kind_of_note(position: Position, finger: Finger) -> Grip {
+  each(grip(position, 3, position + finger - 1), grip(position, 3, 0), Grip {
+    position,
+    spot: none,
+  })
+}
+
+test "going past fret 12 weighs 200, whatever note the hand arrives on" {
+  arrival = any_kind_of_note(13, finger: 2)
+  expect movement(none, arrival) == 200
+  expect movement(grip(12, 3, 12), arrival) == 200 + 60 + 20
+  expect movement(grip(2, 3, 0), arrival) == 200 + 30 + 11 * 20
+  expect movement(Grip { position: 12, spot: none }, arrival) == 200 + 60 + 20
+}
+
+test "staying there is free, and a shift from there weighs what any shift does" {
+  (position, weight) = each((14, 0), (13, 60 + 20), (19, 60 + 5 * 20), (12, 60 + 2 * 20))
+  expect movement(grip(14, 3, 14), any_kind_of_note(position, finger: 2)) == weight
+}
+
+test "fret 12 itself is free to start at" {
+  expect movement(none, any_kind_of_note(12, finger: 4)) == 0
 }
 
 test "and so are those for comfort" {
