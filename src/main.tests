@@ -105,6 +105,19 @@ test "only y, n and Esc answer a question, and Ctrl-C there still keeps the work
   })
 }
 
+test "a note that's typed straight after s doesn't answer the question that s brings up"
+    with scenarios {
+  on_machine(() => {
+    program = start("song.json")
+    press(program, "es", "Saved")
+    write_file("song.json", "theirs")
+    program.type_text("se")
+    expect program.wait_for_exit(5s) is none  // By now it has dealt with both keys.
+    expect read_file("song.json") == "theirs"
+    expect screen(program).contains("Replace it?") and screen(program).contains("1 note,")
+  })
+}
+
 test "saving on the way out asks before it replaces another's file, and stays if not"
     with scenarios {
   refusal = each("n", "\x1b")
