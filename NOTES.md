@@ -23,6 +23,8 @@
 6. What I save comes back as I saved it, and no work is lost or overwritten without my being asked.
 7. Keeping my hand in one position never counts as movement in itself, wherever it is and however
    long it stays.
+8. A question about my work is answered only by the keys that it offers: `y`, `n` and Esc. Any other
+   key leaves it open and changes nothing, though Ctrl-C still interrupts.
 
 ## Other rules
 - The guitar has six strings and 22 frets. A string can be tuned to anything from C0 to A7.

@@ -114,12 +114,16 @@ Which of those keys makes which edit, and which octave a new note goes in, are o
   quits only if it's saved, or when you answer no to saving.
 - A save or an export refuses to replace contents that it hasn't seen, unless you answer yes to that
   question. The only other file that the program writes is a new one, for unsaved work.
+- In the questions about saving before you quit, replacing the piece and replacing the export, only
+  `y` means yes, only `n` means no, and only Esc goes back. Until one of them is pressed, the
+  question stays open, and doesn't save, export, quit or change anything.
 - If the editor is interrupted with unsaved work, it writes the piece to that file, or else falls
   back on printing.
 - An export is refused exactly when there's a conflict.
 
-These stop at the calls to Stet's libraries for files and the terminal, and take your answer to a
-question as given.
+These stop at the calls to Stet's libraries for files and the terminal, which say what key was
+pressed. That those three keys do answer a question, and that no key reaches the melody behind one,
+are only tested.
 
 ## What's only tested
 - The keys, the dialogs, the title and the status lines, and the notes of each listed tuning. That

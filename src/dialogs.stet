@@ -35,6 +35,11 @@ pub fn show(edit app: App) {
     ask returned some(:yes) and old app.dialog is some(:replace_export)
   }
 
+  // Until it's answered, a question stays open, and nothing comes of it.
+  claim if old app.dialog is some(:save_before_quitting | :replace_piece(_) | :replace_export) {
+    ask returned some(_) or (identical(app, old app) and ui.quit never called)
+  }
+
   match edit app.dialog {
     none => {}
     some(:help) => if help.show() { app.dialog = none }
@@ -67,6 +72,14 @@ pub fn show(edit app: App) {
 
 // Closes the dialog once there's an answer.
 fn ask(edit app: App, title: Str, question: Str) -> Answer? {
+  // Rule 8 in NOTES.md. The user may still be typing notes, so each answer has just one key.
+  claim match result {
+    some(:yes) => ui.is_pressed(:char('y'), :plain) returned true
+    some(:no) => ui.is_pressed(:char('n'), :plain) returned true
+    some(:go_back) => ui.is_pressed(:escape, :plain) returned true
+    none => identical(app, old app)
+  }
+
   var answer: Answer? = none
   ui.dialog(title, title, gap: 1, () => {
     ui.text(question)

@@ -1,6 +1,8 @@
 // Follows any run of saves, quits and answers, while something else writes to the piece's file.
+// Then tries every key on each question.
 import io
 import system { FakeDisk }
+import extra/tui
 import ./view
 
 with Fs, Disk, FileInfo, FileControl = FakeDisk.new()
@@ -97,3 +99,88 @@ test "in every run of four steps, it asks, writes and quits just when the user e
 type Steps = List<Step> where it.size <= 100
 
 test "and so it does in longer runs" (steps: Steps) { follow(steps) }
+
+table Occasion   | typed: Str | question: Str {
+  quitting       | "q"        | "Save your changes first?"
+  saving         | "s"        | "Something else has changed song.json."
+  saving_to_quit | "qy"       | "Something else has changed song.json."
+  exporting      | "w"        | "There's already a ./song.tab.txt."
+}
+
+type Asked { state: App, session: ui.Session }
+
+// All that the user could notice.
+data Seen { screen: Text, piece_file: Text, export_file: Text, has_quit: Bool }
+
+// The piece is unsaved and both of its files are someone else's, so every answer would show.
+fn Asked.new(occasion: Occasion) -> Asked {
+  var asked = Asked { state: App.open("song.json"), session: ui.Session.new((80, 24)) }
+  io.save("song.json", "theirs")
+  io.save("song.tab.txt", "theirs")
+  asked.session.send_keys("cd{occasion.typed}")
+  expect asked.look().screen.contains(occasion.question)
+  asked
+}
+
+fn Asked.look(edit self) -> Seen {
+  frame =
+    @session.render((edit provider) => with ui.View = edit provider { view.show(edit @state) })
+  Seen {
+    screen: frame.text(),
+    piece_file: io.read_text("song.json"),
+    export_file: io.read_text("song.tab.txt"),
+    has_quit: @session.has_quit(),
+  }
+}
+
+// This skips the three answers, and Ctrl-C, which main.tests tries on each question.
+fn expect_ignored(occasion: Occasion, keys: [tui.Key]) {
+  var asked = Asked.new(occasion)
+  before = asked.look()
+  for key in keys {
+    for mods in tui.Mods.all {
+      if (key, mods) is (:char('y' | 'n') | :escape, :plain) | (:char('c'), :ctrl) { continue }
+      asked.session.send_event(:key(key, mods))
+      expect (key, mods, asked.look()) == (key, mods, before)
+    }
+  }
+}
+
+const named_keys: List<tui.Key> = [
+  :enter,
+  :tab,
+  :backspace,
+  :escape,
+  :up,
+  :down,
+  :left,
+  :right,
+  :home,
+  :end,
+  :page_up,
+  :page_down,
+  :insert,
+  :delete,
+]
+
+test "a key that a question doesn't offer leaves it open and changes nothing" {
+  ascii = List.filled_by(95, i => tui.Key.char(Char(u8(32 + i))))
+  function_keys = List.filled_by(12, i => tui.Key.function(i + 1))
+  expect_ignored(each(Occasion.all), each(ascii, named_keys, function_keys))
+}
+
+test "and so does a character of any other keyboard" (occasion: Occasion, typed: Char) {
+  expect_ignored(occasion, [:char(typed)])
+}
+
+test "y replaces just the file that it was asked about, and n and Esc replace neither" {
+  occasion = each(Occasion.saving, Occasion.saving_to_quit, Occasion.exporting)
+  key = each(Key.yes, Key.no, Key.go_back)
+  var asked = Asked.new(occasion)
+  asked.session.send_keys(key.typed, uses_alt: false)
+  seen = asked.look()
+  expect asked.state.dialog is none and seen.screen.contains("2 notes")
+  expect (seen.piece_file != "theirs") == (key is :yes and occasion is not :exporting)
+  expect (seen.export_file != "theirs") == (key is :yes and occasion is :exporting)
+  expect seen.has_quit == (key is :yes and occasion is :saving_to_quit)
+}

@@ -105,6 +105,25 @@ test "only y, n and Esc answer a question, and Ctrl-C there still keeps the work
   })
 }
 
+// An arrow, Delete, F1 and a paste all begin with the same byte as Esc.
+const begin_like_escape = "{down}\x1b[3~\x1bOP\x1b[200~yn\x1b[201~"
+
+test "so it is with each question about replacing a file" with scenarios {
+  typed = each("s", "qy", "w")
+  on_machine(() => {
+    program = start("song.json")
+    press(program, "c", "1 note")
+    write_file("song.json", "theirs")
+    write_file("song.tab.txt", "theirs")
+    program.type_text("{typed}abcdefgYN\r\t\x0c{begin_like_escape}")
+    expect program.wait_for_exit(5s) is none and screen(program).contains("Replace it?")
+
+    program.type_text("\x03")
+    expect program.wait_for_exit(5s) == 130 and pitches_in("song.unsaved-1.json") == [60]
+    expect read_file("song.json") == "theirs" and read_file("song.tab.txt") == "theirs"
+  })
+}
+
 test "a note that's typed straight after s doesn't answer the question that s brings up"
     with scenarios {
   on_machine(() => {
