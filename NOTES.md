@@ -1,17 +1,7 @@
 # Notes
 
 ## Open questions about the spec
-- **Does a lock hold the string, or the string and the fret?** It holds both, since "a locked note
-  stays where I put it". So retuning a string is a conflict for each note that's locked on it, even
-  one that another fret of that string could play. One key settles all of those at their new frets.
-- **Does a melody have rhythm?** The spec only speaks of pitches, so there are no durations, rests,
-  bar lines or chords, and a shift costs the same between any two notes.
-- **Should quitting look at the file again?** It doesn't. If something else replaces or removes the
-  file after my last save, and I quit without pressing `s`, I'm not asked. Looking would catch that,
-  but would also offer to save a stale copy that I had only been reading.
-- **Is a file that leaves out the tuning or the notes a piece?** Yes, in standard tuning or with no
-  notes. So `{}` opens as an empty piece, and a save replaces it. The alternative is to require
-  both.
+None.
 
 ## Rules that must always hold
 1. Every fingering sounds the pitch that I entered, and only I can change that pitch.
@@ -29,8 +19,12 @@
 ## Other rules
 - The guitar has six strings and 22 frets. A string can be tuned to anything from C0 to A7.
 - Notes are named with sharps, never flats, and at the pitch that sounds, so the low E is E2.
+- A melody has no rhythm for now. There are no durations, rests, bar lines or chords, so a shift's
+  weight doesn't depend on the time between two notes.
 - The first note goes in the octave nearest to middle C. A letter never enters a note that the
   tuning can't play, and of two octaves that are as near, it takes the higher.
+- A lock holds both the string and the fret. So retuning a string is a conflict for each note that's
+  locked on it, even one that another fret of that string could play.
 - Changing a locked note's pitch slides it along its string, still locked. A change of pitch is
   refused if it would put a playable note in conflict.
 - Of two fingerings that are equal in movement and comfort, the one that starts nearer the nut is
@@ -39,6 +33,8 @@
   through those notes.
 - Undo has no limit, and covers the tuning too. It isn't saved with the piece.
 - With no file named, the piece is melody.json. A file that isn't a piece is refused and left alone.
+- A file that leaves out the tuning or the notes is a piece, in standard tuning or with no notes. So
+  `{}` opens as an empty piece, and a save replaces it.
 - A piece that's named by a link in the current folder is refused if the link leads out of that
   folder. Its own path opens it.
 - A save or an export asks before it replaces contents that this run didn't read or write.
@@ -47,6 +43,8 @@
 - Quitting with unsaved changes asks whether to save them. After Ctrl-C or a signal they're written
   to a new file in the current folder, such as ode.unsaved-1.json, or printed if that fails. A
   signal doesn't wait for keys that the program hasn't come to yet.
+- Quitting doesn't look at the file again. If something else replaces or removes it after my last
+  save, and I quit without pressing `s`, I'm not asked.
 - Keys that are typed after the one that quits are left for the shell.
 - Pasted text is ignored if the terminal marks it as a paste, so that it can't run commands.
 - A crowded title cuts the file's name, then leaves out the tuning, and then cuts the counts. From
