@@ -79,8 +79,9 @@ pub fn effort(previous: Grip?, grip: Grip) -> Effort {
 
 // The hand starts wherever the first note needs it, which is free unless that's over the body.
 pub fn movement(previous: Grip?, grip: Grip) -> Int {
-  before = previous else return to_hold(grip) + to_place_hand(grip)
-  to_hold(grip) + to_move_hand(before, grip) + to_move_fingers(before, grip)
+  to_arrive = to_hold(grip) + to_leave_neck(previous, grip)
+  before = previous else return to_arrive
+  to_arrive + to_move_hand(before, grip) + to_move_fingers(before, grip)
 }
 
 pub fn discomfort(grip: Grip) -> Int {
@@ -95,16 +96,16 @@ fn to_hold(grip: Grip) -> Int {
   if grip.is_stretch() { to_stretch } else { 0 }
 }
 
-fn to_place_hand(grip: Grip) -> Int {
-  if grip.is_over_body() { to_go_over_body } else { 0 }
+fn to_leave_neck(previous: Grip?, grip: Grip) -> Int {
+  was_over_body = previous is some(before) and before.is_over_body()
+  if grip.is_over_body() and not was_over_body { to_go_over_body } else { 0 }
 }
 
 fn to_move_hand(before: Grip, after: Grip) -> Int {
   frets = (after.position - before.position).abs()
   if frets == 0 { return 0 }
   start = if before.is_open() { to_shift_on_open_string } else { to_shift }
-  goes_over_body = after.is_over_body() and not before.is_over_body()
-  start + frets * per_fret_shifted + if goes_over_body { to_go_over_body } else { 0 }
+  start + frets * per_fret_shifted
 }
 
 fn to_move_fingers(before: Grip, after: Grip) -> Int {
