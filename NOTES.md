@@ -46,6 +46,7 @@ None.
 - Quitting doesn't look at the file again. If something else replaces or removes it after my last
   save, and I quit without pressing `s`, I'm not asked.
 - Keys that are typed after the one that quits are left for the shell.
+- A terminal sends Alt with a letter as Esc and then that letter, so it counts as those two keys.
 - Pasted text is ignored if the terminal marks it as a paste, so that it can't run commands.
 - A crowded title cuts the file's name, then leaves out the tuning, and then cuts the counts. From
   40 columns up it always shows "(unsaved)" and that there are conflicts.
