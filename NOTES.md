@@ -5,7 +5,7 @@ None.
 
 ## Rules that must always hold
 1. Every fingering sounds the pitch that I entered, and only I can change that pitch.
-2. No other way to finger the whole melody, with my locks, takes less hand movement.
+2. No other way to finger the whole melody, with my locks and rhythm, takes less hand movement.
 3. A locked note stays on the string and the fret where I put it.
 4. If a tuning makes a note or its lock impossible, I'm shown the conflict, and nothing is moved,
    unlocked or dropped until I settle it.
@@ -15,12 +15,24 @@ None.
    long it stays.
 8. A question about my work is answered only by the keys that it offers: `y`, `n` and Esc. Any other
    key leaves it open and changes nothing, though Ctrl-C still interrupts.
+9. More time never makes a shift weigh more, and never makes it free.
+10. Changing a length changes no pitch or lock, changing a pitch, a lock or the tuning changes no
+    rhythm, and bars never change the fingering.
 
 ## Other rules
 - The guitar has six strings and 22 frets. A string can be tuned to anything from C0 to A7.
 - Notes are named with sharps, never flats, and at the pitch that sounds, so the low E is E2.
-- A melody has no rhythm for now. There are no durations, rests, bar lines or chords, so a shift's
-  weight doesn't depend on the time between two notes.
+- A melody has lengths, rests and bars, but no chords or tied notes.
+- A new note or rest takes the selected one's length, with its triplet but without its dot. With
+  nothing selected, it's a quarter. A new note's octave is chosen as if the rests weren't there.
+- A rest has no pitch, string, lock or hand position. It's never a conflict, and isn't counted or
+  numbered as a note.
+- A shift's weight depends on the time from one note's start to the next's, rests included.
+- Bar lines go by time alone. A pickup keeps its length through later edits, until the signature
+  changes. `p` on the first note or rest leaves no pickup.
+- An export stays within 80 columns, and splits a bar only if it's too long for a staff.
+- A file from before rhythm opens as plain quarters with no signature. One with an impossible length,
+  signature or pickup is refused, and that includes a pickup that no lengths add up to.
 - The first note goes in the octave nearest to middle C. A letter never enters a note that the
   tuning can't play, and of two octaves that are as near, it takes the higher.
 - A lock holds both the string and the fret. So retuning a string is a conflict for each note that's
@@ -50,6 +62,6 @@ None.
 - Pasted text is ignored if the terminal marks it as a paste, so that it can't run commands.
 - A crowded title cuts the file's name, then leaves out the tuning, and then cuts the counts. From
   40 columns up it always shows "(unsaved)" and that there are conflicts.
-- On a screen of under 23 rows, the fretboard is left out. Under 75 columns it shows just the frets
+- On a screen of under 24 rows, the fretboard is left out. Under 75 columns it shows just the frets
   around the hand, but always the selected note's, or its lock's if it's in conflict.
-- Under 14 rows the list of keys is left out too. A whole staff needs a screen of 12.
+- Under 15 rows the list of keys is left out too. A whole staff needs a screen of 13.
