@@ -48,7 +48,7 @@ pub fn App.has_unsaved_changes(self) -> Bool {
   not (@saved is some(saved) and saved.value == @editor.score.music)
 }
 
-// The tuning, the pitches and the locks are all as they were opened or last saved.
+// The tuning, the pitches, the locks and the rhythm are all as they were opened or last saved.
 pub spec fn App.is_saved(self) -> Bool {
   @saved is some(saved) and @editor.tuning() == saved.tuning and @editor.notes() == saved.notes
 }

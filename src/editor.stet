@@ -5,6 +5,7 @@ import ./guitar { Spot, StringNumber, Tuning }
 import ./hand { Grip }
 import ./piece { Direction, Note, Piece, Settlement, is_settled }
 import ./pitch { PitchClass }
+import ./rhythm { Adjustment, Length }
 import ./score { Change, Score, is_result }
 
 // The first note of a piece goes in the octave that's nearest to this.
@@ -69,10 +70,18 @@ pub fn Editor.enter(edit self, class: PitchClass) {
   claim @notes()[..@cursor - 1] + @notes()[@cursor..] == old @notes()
   claim @selected().pitch % pitch.octave == class
   claim @selected().lock is none and @tuning().can_play(@selected().pitch)
+  claim @selected().length == old @next_length()
 
   neighbor = @notes().get(max(@cursor - 1, 0))
-  note = Note { pitch: @tuning().nearest(class, neighbor?.pitch else middle_c) }
+  sound = @tuning().nearest(class, neighbor?.pitch else middle_c)
+  note = Note { pitch: sound, length: @next_length() }
   @commit(Change { at: @cursor, count: 0, notes: [note], tuning: @tuning() })
+}
+
+// The length of whatever is entered next.
+fn Editor.next_length(self) -> Length {
+  (note, _) = @selection() else return rhythm.quarter
+  note.length.without_dot()
 }
 
 pub fn Editor.remove(edit self) {
@@ -88,11 +97,25 @@ pub fn Editor.remove(edit self) {
   @commit(Change { at: @cursor - 1, count: 1, notes: [], tuning: @tuning() })
 }
 
+pub fn Editor.adjust_length(edit self, adjustment: Adjustment) {
+  claim is_one_step(self, old self)
+  claim fails == (old @cursor == 0)
+  claim if fails { self == old self }
+  claim leaves_the_others(self, old self) and has_same_pitches(@notes(), old @notes())
+  claim has_same_locks(@notes(), old @notes())
+  claim if succeeds {
+    @selected().length == (old @selected()).length.adjusted(adjustment)
+  }
+
+  (note, _) = @selection() else fail Refusal.no_note
+  @replace_selection(Note { ..note, length: note.length.adjusted(adjustment) })
+}
+
 pub fn Editor.transpose(edit self, semitones: Int) {
   claim is_one_step(self, old self)
   claim succeeds == old (@cursor > 0 and @selected().can_transpose(semitones, @tuning()))
   claim if fails { self == old self }
-  claim leaves_the_rest(self, old self)
+  claim leaves_the_others(self, old self) and has_same_rhythm(self, old self)
   claim if succeeds {
     @selected().pitch == old @selected().pitch + semitones
       and @selected().lock?.string == old @selected().lock?.string
@@ -113,7 +136,8 @@ pub fn Editor.move_to_string(edit self, direction: Direction) {
   claim succeeds
     == old (@shown_string() is some(string) and @selected().can_move(string, direction, @tuning()))
   claim if fails { self == old self }
-  claim leaves_the_rest(self, old self) and has_same_pitches(@notes(), old @notes())
+  claim leaves_the_others(self, old self) and has_same_pitches(@notes(), old @notes())
+  claim has_same_rhythm(self, old self)
   claim if succeeds {
     old @shown_string() is some(string)
       and @selected().is_on_next_string(string, direction, @tuning())
@@ -131,7 +155,8 @@ pub fn Editor.toggle_lock(edit self) {
   claim is_one_step(self, old self)
   claim succeeds == (old @shown_string() is not none)
   claim if fails { self == old self }
-  claim leaves_the_rest(self, old self) and has_same_pitches(@notes(), old @notes())
+  claim leaves_the_others(self, old self) and has_same_pitches(@notes(), old @notes())
+  claim has_same_rhythm(self, old self)
   claim if succeeds {
     (@selected().lock is none) == (old @selected().lock is not none)
   }
@@ -175,7 +200,8 @@ pub fn Editor.keep_string(edit self) {
   claim is_one_step(self, old self)
   claim succeeds == old (@cursor > 0 and @selected().can_settle(:keep_string, @tuning()))
   claim if fails { self == old self }
-  claim leaves_the_rest(self, old self) and has_same_pitches(@notes(), old @notes())
+  claim leaves_the_others(self, old self) and has_same_pitches(@notes(), old @notes())
+  claim has_same_rhythm(self, old self)
   claim if succeeds {
     is_settled(@selected(), old @selected(), :keep_string, @tuning())
   }
@@ -193,6 +219,7 @@ pub fn Editor.settle_all(edit self, how: Settlement) {
   claim succeeds == any note in old @notes() { note.can_settle(how, @tuning()) }
   claim if fails { self == old self }
   claim @tuning() == old @tuning() and has_same_pitches(@notes(), old @notes())
+  claim has_same_rhythm(self, old self)
   claim every at, note in old @notes() {
     if note.conflict(@tuning()) is none { @notes()[at] == note }
   }
@@ -320,7 +347,7 @@ spec fn only_moves_cursor(after: Editor, before: Editor) -> Bool {
 }
 
 // Only the selected note may differ, and it stays selected.
-spec fn leaves_the_rest(after: Editor, before: Editor) -> Bool {
+spec fn leaves_the_others(after: Editor, before: Editor) -> Bool {
   after.tuning() == before.tuning()
     and after.cursor == before.cursor
     and after.notes().size == before.notes().size
@@ -329,4 +356,13 @@ spec fn leaves_the_rest(after: Editor, before: Editor) -> Bool {
 
 pub spec fn has_same_pitches(after: [Note], before: [Note]) -> Bool {
   after.size == before.size and every at, note in before { after[at].pitch == note.pitch }
+}
+
+pub spec fn has_same_locks(after: [Note], before: [Note]) -> Bool {
+  after.size == before.size and every at, note in before { after[at].lock == note.lock }
+}
+
+pub spec fn has_same_rhythm(after: Editor, before: Editor) -> Bool {
+  after.notes().size == before.notes().size
+    and every at, note in before.notes() { after.notes()[at].length == note.length }
 }

@@ -144,6 +144,7 @@ type Step =
   | transpose(Semitones)
   | move(Direction)
   | toggle_lock
+  | adjust_length(Adjustment)
   | retune(guitar.StringNumber, Semitones)
   | next_conflict
   | keep_string
@@ -159,6 +160,7 @@ fn Editor.perform(edit self, step: Step) {
     :transpose(by) => @transpose(by)
     :move(direction) => @move_to_string(direction)
     :toggle_lock => @toggle_lock()
+    :adjust_length(adjustment) => @adjust_length(adjustment)
     :retune(string, by) => @retune(tuned(string, by))
     :next_conflict => @select_next_conflict()
     :keep_string => @keep_string()

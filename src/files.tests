@@ -1,6 +1,7 @@
 import system { FakeDisk }
 import ./guitar { Spot }
 import ./piece { Note }
+import ./rhythm { Length }
 
 with Fs, Disk, FileInfo, FileControl = FakeDisk.new()
 
@@ -8,8 +9,14 @@ test "a piece is one line of JSON" {
   notes: List<Note> = [Note { pitch: 60 }, Note { pitch: 62, lock: Spot { string: 3, fret: 7 } }]
   expect encode(Piece { notes })
     == `{"tuning":{"strings":[40,45,50,55,59,64]},`
-      + `"notes":[{"pitch":60},{"pitch":62,"lock":{"string":3,"fret":7}}]}`
+      + `"notes":[{"pitch":60,"length":"q"},`
+      + `{"pitch":62,"lock":{"string":3,"fret":7},"length":"q"}]}`
       + "\n"
+}
+
+test "a length is saved as it's shown" {
+  note = Note { pitch: 60, length: Length { value: :eighth, form: :dotted } }
+  expect encode(Piece { notes: [note] }).contains(`[{"pitch":60,"length":"e."}]`)
 }
 
 test "a piece reads back, conflicts and all" (music: Piece) {
@@ -24,6 +31,11 @@ test "anything else is refused" {
     `{"notes":[{"pitch":128}]}`,
     `{"notes":[{"pitch":60,"lock":{"string":7,"fret":0}}]}`,
     `{"notes":[{"pitch":60,"lock":{"string":1,"fret":23}}]}`,
+    `{"notes":[{"pitch":60,"length":""}]}`,
+    `{"notes":[{"pitch":60,"length":"t"}]}`,
+    `{"notes":[{"pitch":60,"length":"qq"}]}`,
+    `{"notes":[{"pitch":60,"length":"q.3"}]}`,
+    `{"notes":[{"pitch":60,"length":4}]}`,
     `{"tuning":{"strings":[40,45,50,55,59]}}`,
     `{"tuning":{"strings":[40,45,50,55,59,106]}}`,
   )

@@ -5,6 +5,8 @@ import ./styles
 const entries: List<(Text, Text)> = [
   ("a-g  A-G", "enter a note after the cursor, or its sharp"),
   ("+ -  ] [", "raise or lower it by a semitone, or by an octave"),
+  ("1 2 4 8 6", "make it a whole, half, quarter, eighth or sixteenth"),
+  (".  3", "turn its dot, or its triplet, on or off"),
   ("← →", "move the cursor, as do Home, End, PgUp and PgDn"),
   ("↑ ↓", "move the note to another string, and lock it there"),
   ("space  l", "lock the note where it is, or unlock it"),

@@ -2,7 +2,7 @@
 import extra/term_ui as ui
 import extra/tui
 import ./app { App }
-import ./editor { has_same_pitches }
+import ./editor { has_same_locks, has_same_pitches, has_same_rhythm }
 import ./pitch { octave }
 import ./tuner { Tuner }
 
@@ -23,10 +23,13 @@ fn press(edit app: App, key: tui.Key, staff_size: Int) {
   claim before App.save(_, may_overwrite) { not may_overwrite }
   claim before App.export(_, may_overwrite) { not may_overwrite }
 
-  // Rules 1, 3 and 4 in NOTES.md: only the keys that are meant for it change a pitch, a lock or the
-  // tuning.
+  // Rules 1, 3, 4 and 10 in NOTES.md: only the keys that are meant for it change a pitch, a lock,
+  // the rhythm or the tuning.
   claim changes_melody(key) or has_same_pitches(app.editor.notes(), old app.editor.notes())
-  claim changes_melody(key) or changes_locks(key) or app.editor.notes() == old app.editor.notes()
+  claim changes_melody(key)
+    or changes_locks(key)
+    or has_same_locks(app.editor.notes(), old app.editor.notes())
+  claim changes_melody(key) or changes_rhythm(key) or has_same_rhythm(app.editor, old app.editor)
   claim key is :char('u' | 'r') or app.editor.tuning() == old app.editor.tuning()
 
   edit editor = app.editor
@@ -44,6 +47,13 @@ fn press(edit app: App, key: tui.Key, staff_size: Int) {
     :char('-') => editor.transpose(-1)
     :char(']') => editor.transpose(octave)
     :char('[') => editor.transpose(-octave)
+    :char('1') => editor.adjust_length(:make_plain(:whole))
+    :char('2') => editor.adjust_length(:make_plain(:half))
+    :char('4') => editor.adjust_length(:make_plain(:quarter))
+    :char('8') => editor.adjust_length(:make_plain(:eighth))
+    :char('6') => editor.adjust_length(:make_plain(:sixteenth))
+    :char('.') => editor.adjust_length(:toggle(:dotted))
+    :char('3') => editor.adjust_length(:toggle(:triplet))
     :backspace => editor.remove()
     :delete | :char('x') => {
       editor.remove()
@@ -77,4 +87,8 @@ spec fn changes_melody(key: tui.Key) -> Bool {
 
 spec fn changes_locks(key: tui.Key) -> Bool {
   key is :up | :down | :char(' ' | 'l' | 'k' | 'K' | 'L')
+}
+
+spec fn changes_rhythm(key: tui.Key) -> Bool {
+  key is :char('1' | '2' | '4' | '8' | '6' | '.' | '3')
 }

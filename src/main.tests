@@ -74,7 +74,7 @@ test "quitting with changes asks whether to save them" with scenarios {
 }
 
 // Each of these keys changes a saved C4 D4 in just one way.
-fn one_kind_of_change() -> Text { each("t2\r", " ", down, "+", "x", "e", "u") }
+fn one_kind_of_change() -> Text { each("t2\r", " ", down, "+", "x", "e", "u", "8", ".", "3") }
 
 test "every kind of change is unsaved work, even to the tuning or a lock alone" with scenarios {
   change = one_kind_of_change()
@@ -366,7 +366,7 @@ test "changes that can't be saved anywhere are printed" with scenarios {
     scenarios.main_host().edit_disk(disk => disk.free_bytes = 0)
     program = start("song.json")
     press(program, "cs", "Not saved")
-    press(program, "\x03", `"notes":[{"pitch":60}]`)
+    press(program, "\x03", `"notes":[{"pitch":60,"length":"q"}]`)
   })
 }
 

@@ -1,13 +1,14 @@
-// A piece is what the guitarist has decided: the tuning, the pitches and the locks. The fingering
-// and the conflicts aren't part of it, since they follow from those.
+// A piece is what the guitarist has decided: the tuning, the pitches, the locks and the rhythm. The
+// fingering and the conflicts aren't part of it, since they follow from those.
 import json { Json }
 import ./guitar { Spot, StringNumber, Tuning }
 import ./pitch { Pitch }
+import ./rhythm { Length }
 
 pub data Piece { tuning: Tuning = guitar.standard, notes: List<Note> = [] }
 pub Piece is Json { is_saved = true }
 
-pub data Note { pitch: Pitch, lock: Spot? = none }
+pub data Note { pitch: Pitch, lock: Spot? = none, length: Length = rhythm.quarter }
 
 // Why a note can't be played in a tuning.
 pub type Conflict =
@@ -55,7 +56,7 @@ pub fn Note.locked_on(self, string: StringNumber, tuning: Tuning) -> Note? {
     note.pitch == @pitch and note.is_locked_on(string, tuning) and note.conflict(tuning) is none
   }
 
-  Note { pitch: @pitch, lock: try tuning.spot_on(string, @pitch) }
+  Note { ..self, lock: try tuning.spot_on(string, @pitch) }
 }
 
 // The ways to settle a wrong lock without changing the note's pitch.
@@ -88,7 +89,7 @@ pub fn Note.settled(self, how: Settlement, tuning: Tuning) -> Note? {
   some(:wrong_lock(spot)) = @conflict(tuning) else return none
   match how {
     :keep_string => @locked_on(spot.string, tuning)
-    :unlock => Note { pitch: @pitch }
+    :unlock => Note { ..self, lock: none }
   }
 }
 
@@ -170,7 +171,7 @@ pub fn Note.transposed(self, semitones: Int, tuning: Tuning) -> Note? {
   claim (result is not none) == @can_transpose(semitones, tuning)
   claim if result is some(note) and tuning.can_play(@pitch) { note.conflict(tuning) is none }
 
-  note = Note { pitch: try Pitch.of(try semitones.checked_add(@pitch)), lock: @lock }
+  note = Note { ..self, pitch: try Pitch.of(try semitones.checked_add(@pitch)) }
   if @lock is some(spot) and note.locked_on(spot.string, tuning) is some(slid) { return slid }
   if note.conflict(tuning) is none or not tuning.can_play(@pitch) { note } else { none }
 }

@@ -4,7 +4,13 @@ import ./pitch
 import ./score { Score }
 
 // All that a staff says of one note. Each mark is a string's number, its name, and what's on it.
-pub data Reading { name: Text, marks: List<(Int, Text, Text)>, finger: Text, hand: Text }
+pub data Reading {
+  name: Text,
+  marks: List<(Int, Text, Text)>,
+  length: Text,
+  finger: Text,
+  hand: Text,
+}
 
 // Returns each word after a line's label, by its column.
 fn words_of(line: Str) -> Map<Int, Text> {
@@ -18,10 +24,11 @@ fn words_of(line: Str) -> Map<Int, Text> {
 
 // Reads one staff without looking at those before it, as someone who has turned a page would.
 pub fn read_staff(lines: [Str]) -> List<Reading> {
-  expect lines.size == 9
+  expect lines.size == 10
   expect lines[0].starts_with("note")
-    and lines[7].starts_with("finger")
-    and lines[8].starts_with("hand")
+    and lines[7].starts_with("length")
+    and lines[8].starts_with("finger")
+    and lines[9].starts_with("hand")
 
   // A string's line ends with the edge of the staff.
   rows =
@@ -37,8 +44,14 @@ pub fn read_staff(lines: [Str]) -> List<Reading> {
       }
     }
 
-    if rows[8].get(column) is some(position) { hand = position }
-    readings.push(Reading { name, marks, finger: rows[7].get(column) else "", hand })
+    if rows[9].get(column) is some(position) { hand = position }
+    readings.push(Reading {
+      name,
+      marks,
+      length: rows[7].get(column) else "",
+      finger: rows[8].get(column) else "",
+      hand,
+    })
   }
 
   readings
@@ -59,6 +72,7 @@ pub fn expected(current: Score, marks_locks: Bool) -> List<Reading> {
     Reading {
       name: pitch.name(note.pitch),
       marks,
+      length: "{note.length}",
       finger: finger_of(grip),
       hand: "{grip.position}",
     }

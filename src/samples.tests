@@ -3,6 +3,7 @@
 import random
 import ./guitar { Spot }
 import ./piece { Note, Piece }
+import ./rhythm { Form, Length, Value }
 
 // Each string is within a tone of standard, the notes cover the neck, and a third are locked.
 pub fn playable(seed: u64, count: Size) -> Piece {
@@ -11,7 +12,8 @@ pub fn playable(seed: u64, count: Size) -> Piece {
   for _ in 0..count {
     spot = Spot { string: rng.below(6) + 1, fret: rng.below(23) }
     lock = if rng.below(3) == 0 { spot } else { none }
-    music.notes.push(Note { pitch: music.tuning.pitch_at(spot), lock })
+    length = Length { value: Value.all[rng.below(5)], form: Form.all[rng.below(3)] }
+    music.notes.push(Note { pitch: music.tuning.pitch_at(spot), lock, length })
   }
 
   music

@@ -34,7 +34,7 @@ fn highlighted_number(frame: Frame) -> Int? {
 }
 
 type Columns = Int where 13 <= it <= 140  // The narrowest has room for one note.
-type Rows = Int where 9 <= it <= 50       // The shortest has room for one staff.
+type Rows = Int where 10 <= it <= 50      // The shortest has room for one staff.
 type Count = Int where 1 <= it <= 120
 
 test "the staves show the notes around the cursor, with none left out" (
@@ -50,7 +50,7 @@ test "the staves show the notes around the cursor, with none left out" (
     frame = drawn(current, columns, rows)
     first = cursor - (highlighted_number(frame) else panic("the cursor is on the screen"))
 
-    room = (columns - 9) / 4 * ((rows + 1) / 10)
+    room = (columns - 9) / 4 * ((rows + 1) / 11)
     expect staves_in(frame).flat_map(staff => staff) == whole[first..].first_items(room)
     expect first == 0 or count > room
   }
@@ -59,11 +59,11 @@ test "the staves show the notes around the cursor, with none left out" (
 test "one staff carries on from another, and marks where there's more" {
   current = with_cursor(samples.playable(1, 12), 0)
   whole = reading.expected(current.score, marks_locks: true)
-  frame = drawn(current, 29, 29)
+  frame = drawn(current, 29, 32)
   expect staves_in(frame) == [copy whole[..5], copy whole[5..10], copy whole[10..]]
 
   lines = frame.text().lines()
-  expect [1, 11, 21].map(row => "{lines[row][6..7]}{lines[row][28..]}") == ["|>", "<>", "<|"]
+  expect [1, 12, 23].map(row => "{lines[row][6..7]}{lines[row][28..]}") == ["|>", "<>", "<|"]
 }
 
 test "a lock and a conflict have their own colors" {
@@ -73,7 +73,7 @@ test "a lock and a conflict have their own colors" {
     Note { pitch: 69, lock: Spot { string: 1, fret: 6 } },
   ]
 
-  runs = drawn(with_cursor(Piece { notes }, 0), 80, 9).runs()[1]
+  runs = drawn(with_cursor(Piece { notes }, 0), 80, 10).runs()[1]
   expect ["3", "5*", "!*"].filter_map(mark => runs.first_where(run => run.text == mark)?.style)
     == [styles.strong, styles.locked, styles.conflict]
 }

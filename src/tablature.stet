@@ -1,14 +1,15 @@
 // Lays out tablature as text, for the screen and for export alike. A staff has a row of note names,
-// a row for each string, and then rows for the finger and the hand's position.
+// a row for each string, and then rows for the length, the finger and the hand's position.
 import ./guitar { Tuning, string_count }
 import ./hand { Grip }
 import ./pitch
 import ./score { Score }
 
 pub const name_row = 0  // Each string's row is its number.
-pub const finger_row = string_count + 1
-pub const hand_row = string_count + 2
-pub const staff_rows = string_count + 3
+pub const length_row = string_count + 1
+pub const finger_row = string_count + 2
+pub const hand_row = string_count + 3
+pub const staff_rows = string_count + 4
 
 pub type Row = Int where 0 <= it < staff_rows
 
@@ -29,6 +30,7 @@ pub fn label(row: Row, tuning: Tuning) -> Text {
   }
 
   title = match row {
+    tablature.length_row => "length"
     tablature.finger_row => "finger"
     tablature.hand_row => "hand"
     else => "note"
@@ -44,6 +46,7 @@ pub fn cell(current: Score, at: Size, row: Row, starts_staff: Bool, marks_locks:
   grip = current.grips[at]
   text: Text = match row {
     tablature.name_row => pitch.name(note.pitch)
+    tablature.length_row => "{note.length}"
     tablature.finger_row => finger_mark(grip)
     tablature.hand_row if starts_staff or current.grips[at - 1].position != grip.position =>
       "{grip.position}"

@@ -23,6 +23,7 @@ test "a short piece, with a lock, a stretch and a shift" {
        D3 |---------0-------|
        A2 |-----------------|
        E2 |-1---5-----------|
+    length  q   q   q   q
     finger  1<  4   0   4
     hand    2           8
 

@@ -24,8 +24,10 @@ pub fn show(edit app: App) {
     show_title(app, columns)
     ui.canvas((edit frame) => staves.draw(edit frame, app.editor))
     if rows >= rows_for_fretboard {
+      // A notice that wraps takes the blank row below the fretboard, and not one of the staff's.
+      gap = if tui.display_width(app.notice) > columns { 0 } else { 1 }
       ui.canvas(
-        height: :fixed(fretboard.rows + 1),
+        height: :fixed(fretboard.rows + gap),
         (edit frame) => fretboard.draw(edit frame, app.editor),
       )
     }

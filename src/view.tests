@@ -47,6 +47,35 @@ test "the keys that change a pitch" {
   expect screen_after("c+d-e]f[").contains("note    C#4 C#4 E5  F4")
 }
 
+// Returns what's in the row that has this label, with single spaces.
+fn row_after(typed: Str, label: Str) -> Text {
+  screen = screen_after(typed)
+  line = screen.lines().first_where(line => line.starts_with(label)) else panic("no {label} row")
+  line.words().list()[1..].join(" ")
+}
+
+test "a digit gives a note a plain length" {
+  expect row_after("c1d2e4f8g6", "length") == "w h q e s"
+  expect row_after("c.8d38", "length") == "e e"
+  expect screen_after("8").contains("There's no note at the cursor.")
+}
+
+test "a dot or a triplet goes on and off, and each replaces the other" {
+  (typed, length) =
+    each((".", "q."), ("..", "q"), ("3", "q3"), ("33", "q"), (".3", "q3"), ("3.", "q."))
+  expect row_after("c{typed}", "length") == length
+}
+
+test "a new note takes the selected one's length without its dot, or else is a quarter" {
+  expect row_after("c8d.e3f", "length") == "e e. e3 e3"
+  expect row_after("c2d8{left}e{home}f", "length") == "q h h e"
+}
+
+test "a length isn't changed by the keys for pitches, locks and tunings" {
+  typed = each("+", "]", down, " ", "  ", " +", "t6\r", " t6\rk", " t6\rK", " t6\rL")
+  expect row_after("c8.{typed}", "length") == "e."
+}
+
 test "Backspace selects the note before, and x the note after" {
   expect screen_after("cde{left}{backspace}").contains("Note 1, C4")
   expect screen_after("cde{left}x").contains("Note 2, E4")
@@ -86,23 +115,30 @@ test "the fretboard follows the cursor, and is left out of a short screen" {
   expect screen_after("cde").contains("E4  0╟")
   expect screen_after("cde{left}").contains("B3   ╟─·┼─·┼─3┼")
 
-  short = frame_after("cde", (80, 14)).text()
+  short = frame_after("cde", (80, 15)).text()
   expect short.contains("hand    1") and not short.contains("╟")
-  expect not frame_after("cde", (80, 22)).text().contains("╟")
+  expect not frame_after("cde", (80, 23)).text().contains("╟")
 
-  shortest = frame_after("cde", (80, 23)).text()
+  shortest = frame_after("cde", (80, 24)).text()
   expect shortest.contains("hand    1") and shortest.contains("E2   ╟")
+}
+
+test "a notice of two lines hides nothing on a screen of 80 by 24" {
+  screen = frame_after("cs", name: "n".repeat(70)).text()
+  expect ["hand    1", "E2   ╟", "19    21", "Saved", "n.json.", "q quit"].all(
+    text => screen.contains(text)
+  )
 }
 
 test "a terminal that's split in half still shows the fingers" {
   expect frame_after("cde", (80, 12)).text().contains("finger  1   3   0")
 }
 
-test "a whole staff and the status are shown on any screen that has the 12 rows for them" {
-  rows = each(12..=60)
+test "a whole staff and the status are shown on any screen that has the 13 rows for them" {
+  rows = each(13..=60)
   screen = frame_after("cde", (each(40, 80), rows)).text()
   expect screen.contains("note    C4") and screen.contains("hand    1")
-  expect screen.contains("Note 3, E4") and screen.contains("u undo") == (rows >= 14)
+  expect screen.contains("Note 3, E4") and screen.contains("u undo") == (rows >= 15)
 }
 
 // G2 is locked at the third fret of the low string, and followed by an A2.
@@ -190,7 +226,7 @@ test "a paste doesn't run commands" {
 }
 
 // These leave out q and the keys that write files.
-const editing_keys = "cdeFgab+-[] xurt123nkKL?\r\x1b"
+const editing_keys = "cdeFgab+-[] xurt123468.nkKL?\r\x1b"
 
 // Each key refingers the whole melody, so thousands of them are slow. test/long_piece.py has size.
 type Choices = List<u8> where it.size <= 200

@@ -31,4 +31,5 @@ program.type("K\x03")
 assert program.wait_for_exit() == 130
 
 with open("ode.unsaved-1.json") as file:
-    assert json.load(file)["notes"][6] == {"pitch": 64, "lock": {"string": 2, "fret": 6}}
+    kept = json.load(file)["notes"][6]
+assert kept == {"pitch": 64, "lock": {"string": 2, "fret": 6}, "length": "q"}
