@@ -1,10 +1,10 @@
 // Finds the fingering that takes the least effort over a whole piece.
 //
 // Each note has a few dozen possible grips, and the effort of one depends only on the grip before
-// it. So this works back from the last note, finding for every grip the least effort that the rest
-// of the piece takes after it. Then it goes forward, and picks the best grip for each note.
+// it and the time between them. So this works back from the last note, finding for every grip the
+// least effort that the later notes take. Then it goes forward, and picks the best grip for each.
 import ./guitar { Spot, Tuning }
-import ./hand { Grip, effort, max_notes }
+import ./hand { Gap, Grip, effort, max_notes }
 import ./piece { Note, Piece, may_play }
 
 // The grip plays the note where it may be played. It's silent only if there's no such spot.
@@ -20,15 +20,22 @@ pub spec fn is_fingering(grips: [Grip], music: Piece) -> Bool {
     and every at in 0..grips.size { suits(grips[at], music.notes[at], music.tuning) }
 }
 
-pub spec fn total_effort(grips: [Grip]) -> Int {
+// Returns the gap between the last of these notes and whichever comes next.
+fn gap_after(notes: [Note]) -> Gap { Gap { ticks: piece.duration(notes.last_items(1)) } }
+
+// The grips may be for just the first of the notes.
+pub spec fn total_effort(grips: [Grip], music: Piece) -> Int {
+  require grips.size <= music.notes.size
+
   last = grips.last() else return 0
   earlier = grips[..grips.size - 1]
-  total_effort(earlier) + effort(earlier.last(), last)
+  total_effort(earlier, music)
+    + effort(earlier.last(), gap_after(music.notes[..earlier.size]), last)
 }
 
 pub spec fn is_best(grips: [Grip], music: Piece) -> Bool {
   is_fingering(grips, music) and every other: List<Grip> {
-    if is_fingering(other, music) { total_effort(grips) <= total_effort(other) }
+    if is_fingering(other, music) { total_effort(grips, music) <= total_effort(other, music) }
   }
 }
 
@@ -36,33 +43,40 @@ pub spec fn is_best(grips: [Grip], music: Piece) -> Bool {
 // breaks a tie, however long the piece is.
 pub proof fn nothing_moves_less(music: Piece, chosen: [Grip], other: List<Grip>) {
   require is_best(chosen, music), is_fingering(other, music)
-  claim total_movement(chosen) <= total_movement(other)
-  claim if total_movement(chosen) == total_movement(other) {
+  claim total_movement(chosen, music) <= total_movement(other, music)
+  claim if total_movement(chosen, music) == total_movement(other, music) {
     total_discomfort(chosen) <= total_discomfort(other)
   }
 
-  effort_has_two_parts(chosen)
-  effort_has_two_parts(other)
+  effort_has_two_parts(chosen, music)
+  effort_has_two_parts(other, music)
 }
 
-proof fn effort_has_two_parts(grips: [Grip]) {
-  claim total_effort(grips)
-    == total_movement(grips) * hand.per_unit_of_movement + total_discomfort(grips)
+proof fn effort_has_two_parts(grips: [Grip], music: Piece) {
+  require grips.size <= music.notes.size
+  claim total_effort(grips, music)
+    == total_movement(grips, music) * hand.per_unit_of_movement + total_discomfort(grips)
   claim 0 <= total_discomfort(grips) <= grips.size * hand.max_discomfort
 
-  if grips.size > 0 { effort_has_two_parts(grips[..grips.size - 1]) }
+  if grips.size > 0 { effort_has_two_parts(grips[..grips.size - 1], music) }
 }
 
 spec fn total_discomfort(grips: [Grip]) -> Int { grips.sum(grip => hand.listed_discomfort(grip)) }
 
-spec fn total_movement(grips: [Grip]) -> Int {
+spec fn total_movement(grips: [Grip], music: Piece) -> Int {
+  require grips.size <= music.notes.size
+
   last = grips.last() else return 0
   earlier = grips[..grips.size - 1]
-  total_movement(earlier) + hand.listed_movement(earlier.last(), last)
+  gap = gap_after(music.notes[..earlier.size])
+  total_movement(earlier, music) + hand.listed_movement(earlier.last(), gap, last)
 }
 
 // A way to play a note, and the least effort that all of the later notes then take.
 data Choice { grip: Grip, remaining: i128 }
+
+// The ways to play a note, and the gap before it. The end of the piece has no choices.
+data Row { gap: Gap = Gap { ticks: 0 }, choices: List<Choice> = [] }
 
 // Returns a grip for each note.
 pub fn best(music: Piece) -> List<Grip> {
@@ -75,13 +89,14 @@ pub fn best(music: Piece) -> List<Grip> {
     invariant every i in 0..at { suits(grips[i], music.notes[i], music.tuning) }
 
     // The grips so far can still be finished with the least total effort.
-    invariant total_effort(grips) + least(grips.last(), by_note[at]) == least(none, by_note[0])
+    invariant total_effort(grips, music) + least(grips.last(), by_note[at])
+      == least(none, by_note[0])
 
     grips.push(cheapest(grips.last(), by_note[at]).grip)
   }
 
   prove every other: List<Grip> {
-    if is_fingering(other, music) { least(none, by_note[0]) <= total_effort(other) }
+    if is_fingering(other, music) { least(none, by_note[0]) <= total_effort(other, music) }
   } by {
     if is_fingering(other, music) { nothing_beats_the_table(music, by_note, other) }
   }
@@ -89,52 +104,55 @@ pub fn best(music: Piece) -> List<Grip> {
   grips
 }
 
-// The result ends with an empty list, which stands for the end of the piece.
-fn choices_by_note(music: Piece) -> List<List<Choice>> {
+// The result ends with an empty row, which stands for the end of the piece.
+fn choices_by_note(music: Piece) -> List<Row> {
   claim is_table(result, music)
   claim every row in result { is_within(row, music.notes.size) }
 
   count = music.notes.size
-  var by_note = List.filled(count + 1, List<Choice>())
+  var by_note = List.filled(count + 1, Row {})
   for at in reverse 0..count {
     // The rows from `at` on are finished.
-    invariant every i in at..count {
-      is_row(by_note[i], music.notes[i], music.tuning, by_note[i + 1])
-    }
+    invariant every i in at..count { is_row(by_note[i], music, i, by_note[i + 1]) }
 
     invariant every row in by_note { is_within(row, count - at) }
 
-    by_note[at] = choices_for(music.notes[at], music.tuning, by_note[at + 1])
+    by_note[at] = row_for(music, at, by_note[at + 1])
   }
 
   by_note
 }
 
-fn choices_for(note: Note, tuning: Tuning, next: [Choice]) -> List<Choice> {
+fn row_for(music: Piece, at: Size, next: Row) -> Row {
+  require at < music.notes.size
   proved require is_within(next, max_notes)
-  claim is_row(result, note, tuning, next)
+  claim is_row(result, music, at, next)
 
-  grips_for(note, tuning).map(grip => Choice { grip, remaining: least_effort(grip, next) })
+  grips = grips_for(music.notes[at], music.tuning)
+  Row {
+    gap: gap_after(music.notes[..at]),
+    choices: grips.map(grip => Choice { grip, remaining: least_effort(grip, next) }),
+  }
 }
 
-// Returns the least effort that the rest of the piece takes, if it goes on with one of `choices`.
-fn least_effort(previous: Grip?, choices: [Choice]) -> i128 {
-  proved require is_within(choices, max_notes)
-  claim result == least(previous, choices)
+// Returns the least effort that the piece takes from this row on.
+fn least_effort(previous: Grip?, row: Row) -> i128 {
+  proved require is_within(row, max_notes)
+  claim result == least(previous, row)
 
-  if choices.is_empty() { return 0 }
-  choice = cheapest(previous, choices)
-  effort(previous, choice.grip) + choice.remaining
+  if row.choices.is_empty() { return 0 }
+  choice = cheapest(previous, row)
+  effort(previous, row.gap, choice.grip) + choice.remaining
 }
 
 // A tie goes to the earlier choice.
-fn cheapest(previous: Grip?, choices: [Choice]) -> Choice {
-  require not choices.is_empty()
-  proved require is_within(choices, max_notes)
-  claim choices.has(result)
-  claim effort(previous, result.grip) + result.remaining == least(previous, choices)
+fn cheapest(previous: Grip?, row: Row) -> Choice {
+  require not row.choices.is_empty()
+  proved require is_within(row, max_notes)
+  claim row.choices.has(result)
+  claim effort(previous, row.gap, result.grip) + result.remaining == least(previous, row)
 
-  choices.min_by(choice => effort(previous, choice.grip) + choice.remaining) else never
+  row.choices.min_by(choice => effort(previous, row.gap, choice.grip) + choice.remaining) else never
 }
 
 // Lists the grips from the nut upward, so that a tie goes to the lower position.
@@ -184,52 +202,59 @@ proof fn has_a_grip(note: Note, tuning: Tuning) {
 }
 
 // No choice has more effort remaining than this many notes could take, so the sums can't overflow.
-spec fn is_within(choices: [Choice], notes: Int) -> Bool {
-  every choice in choices { 0 <= choice.remaining <= notes * hand.max_effort }
+spec fn is_within(row: Row, notes: Int) -> Bool {
+  every choice in row.choices { 0 <= choice.remaining <= notes * hand.max_effort }
 }
 
 // What `least_effort` works out, for the proofs.
-spec fn least(previous: Grip?, choices: [Choice]) -> Int {
-  claim every choice in choices { result <= effort(previous, choice.grip) + choice.remaining }
-  claim choices.is_empty()
-    or any choice in choices { result == effort(previous, choice.grip) + choice.remaining }
+spec fn least(previous: Grip?, row: Row) -> Int { least_among(previous, row.gap, row.choices) }
+
+spec fn least_among(previous: Grip?, gap: Gap, choices: [Choice]) -> Int {
+  claim every choice in choices {
+    result <= effort(previous, gap, choice.grip) + choice.remaining
+  }
+
+  claim choices.is_empty() or any choice in choices {
+    result == effort(previous, gap, choice.grip) + choice.remaining
+  }
 
   last = choices.last() else return 0
-  by_last = effort(previous, last.grip) + last.remaining
+  by_last = effort(previous, gap, last.grip) + last.remaining
   if choices.size == 1 {
     by_last
   } else {
-    min(least(previous, choices[..choices.size - 1]), by_last)
+    min(least_among(previous, gap, choices[..choices.size - 1]), by_last)
   }
 }
 
 // The choices are exactly the grips that suit the note, and each has the right remaining effort.
-spec fn is_row(choices: [Choice], note: Note, tuning: Tuning, next: [Choice]) -> Bool {
-  every choice in choices {
-    suits(choice.grip, note, tuning) and choice.remaining == least(choice.grip, next)
-  }
-    and not choices.is_empty()
+spec fn is_row(row: Row, music: Piece, at: Int, next: Row) -> Bool {
+  note = music.notes.get(at) else return false
+  row.gap == gap_after(music.notes[..at])
+    and every choice in row.choices {
+      suits(choice.grip, note, music.tuning) and choice.remaining == least(choice.grip, next)
+    }
+    and not row.choices.is_empty()
     and every grip: Grip {
-      if suits(grip, note, tuning) {
-        any choice in choices { choice.grip == grip }
+      if suits(grip, note, music.tuning) {
+        any choice in row.choices { choice.grip == grip }
       }
     }
 }
 
-spec fn is_table(by_note: [List<Choice>], music: Piece) -> Bool {
+spec fn is_table(by_note: [Row], music: Piece) -> Bool {
   by_note.size == music.notes.size + 1
-    and by_note[music.notes.size].is_empty()
-    and every at in 0..music.notes.size {
-      is_row(by_note[at], music.notes[at], music.tuning, by_note[at + 1])
-    }
+    and by_note[music.notes.size].choices.is_empty()
+    and every at in 0..music.notes.size { is_row(by_note[at], music, at, by_note[at + 1]) }
 }
 
 // However the first notes are fingered, the best way to go on from there is no better than the
 // table's best from the start.
-proof fn nothing_beats_the_table(music: Piece, by_note: [List<Choice>], start: [Grip]) {
+proof fn nothing_beats_the_table(music: Piece, by_note: [Row], start: [Grip]) {
   require is_table(by_note, music), start.size <= music.notes.size
   require every at in 0..start.size { suits(start[at], music.notes[at], music.tuning) }
-  claim least(none, by_note[0]) <= total_effort(start) + least(start.last(), by_note[start.size])
+  claim least(none, by_note[0])
+    <= total_effort(start, music) + least(start.last(), by_note[start.size])
 
   if start.size > 0 {
     at = start.size - 1
@@ -237,6 +262,6 @@ proof fn nothing_beats_the_table(music: Piece, by_note: [List<Choice>], start: [
 
     // The last grip is one of its note's choices, so the best of those is no worse.
     prove least(start[..at].last(), by_note[at])
-      <= effort(start[..at].last(), start[at]) + least(start[at], by_note[at + 1])
+      <= effort(start[..at].last(), by_note[at].gap, start[at]) + least(start[at], by_note[at + 1])
   }
 }

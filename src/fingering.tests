@@ -1,5 +1,7 @@
 import ./guitar { Spot, standard }
 import ./pitch { Pitch }
+import ./samples { named }
+import ./rhythm
 
 fn melody(pitches: [Pitch]) -> Piece {
   Piece { notes: pitches.map(sound => Note { pitch: sound }) }
@@ -13,14 +15,6 @@ fn fingered(music: Piece) -> Text {
       else => "!"
     })
     .join(" ")
-}
-
-// Reads a melody such as "C4 F#3".
-fn named(names: Str) -> Piece {
-  sounds = List.filled_by(116, i => Pitch(12 + i))
-  melody(names.words().map(name => {
-    sounds.first_where(sound => pitch.name(sound) == name) else panic("{name} isn't a note")
-  }))
 }
 
 // Writes each note as string/fret.
@@ -37,8 +31,14 @@ fn positions(grips: [Grip]) -> List<Int> {
   visited
 }
 
-fn weight(grips: [Grip]) -> Int {
-  List.filled_by(grips.size, at => hand.movement(grips[..at].last(), grips[at])).sum()
+// Lists the gap before each note.
+fn gaps_in(music: Piece) -> List<Gap> {
+  [Gap { ticks: 0 }] + music.notes.map(note => Gap { ticks: note.length.ticks() })
+}
+
+fn weight(grips: [Grip], music: Piece) -> Int {
+  gaps = gaps_in(music)
+  List.filled_by(grips.size, at => hand.movement(grips[..at].last(), gaps[at], grips[at])).sum()
 }
 
 test "an empty piece has an empty fingering" { expect best(Piece {}).is_empty() }
@@ -103,17 +103,59 @@ test "eight stretches weigh less than going past fret 12 a second time" {
   var music = named("A5 {"E5 ".repeat(6)}A5")
   for edit note in music.notes[1..7] { note.lock = Spot { string: 1, fret: 12 } }
   grips = best(music)
-  expect positions(grips) == [13] and grips.all(grip => grip.is_stretch()) and weight(grips) == 440
+  expect positions(grips) == [13]
+    and grips.all(grip => grip.is_stretch())
+    and weight(grips, music) == 440
 
   shifting = grips.map(grip => Grip { ..grip, position: if grip.finger() == 1 { 12 } else { 14 } })
-  expect positions(shifting) == [14, 12, 14] and weight(shifting) == 600
+  expect positions(shifting) == [14, 12, 14] and weight(shifting, music) == 600
 }
 
 test "the hand goes past fret 12 twice if it has to" {
   music = named("C6 F2 C6")
   grips = best(music)
-  expect positions(grips) == [17, 2, 17] and weight(grips) == 1230
+  expect positions(grips) == [17, 2, 17] and weight(grips, music) == 1230
   expect fingered(music) == "1/20/4 6/1/1 1/20/4" and grips[1].is_stretch()
+}
+
+test "in quarters, the scale shifts after its open string" {
+  music = named("F2 G2 A#2 C3 D#3 F3 G3 A#3 C4 D#4 F4 G4 A#4 C5")
+  grips = best(music)
+  expect positions(grips[..7]) == [1] and positions(grips[7..]) == [5]
+  expect spots(grips[6..7]) == "3/0" and weight(grips, music) == 110
+}
+
+test "in sixteenths, it shifts after whichever note is a half" {
+  (names, before, after) = each(
+    (
+      "F2:s G2 A#2:h C3:s D#3 F3 G3 A#3 C4 D#4 F4 G4 A#4 C5",
+      "6/1 6/3 5/1",
+      "6/8 5/6 5/8 4/5 4/8 3/5 3/8 2/6 2/8 1/6 1/8",
+    ),
+    (
+      "F2:s G2 A#2 C3 D#3 F3 G3 A#3 C4:h D#4:s F4 G4 A#4 C5",
+      "6/1 6/3 5/1 5/3 4/1 4/3 3/0 3/3 2/1",
+      "3/8 2/6 2/8 1/6 1/8",
+    ),
+  )
+
+  grips = best(named(names))
+  expect grips.chunks_by(grip => grip.position).map(part => spots(part)) == [before, after]
+  expect positions(grips) == [1, 5] and weight(grips, named(names)) == 70
+}
+
+test "the less time there is for a leap, the more it weighs" {
+  (names, total) = each(("F2:q C6", 620), ("F2:q. C6:q", 620), ("F2:h C6:q", 430))
+  grips = best(named(names))
+  expect spots(grips) == "6/1 1/20" and positions(grips) == [1, 17]
+  expect weight(grips, named(names)) == total
+}
+
+test "a fast leap is shortened by stretching at both ends" {
+  music = named("F2:e3 C6:q")
+  grips = best(music)
+  expect positions(grips) == [2, 16] and grips.all(grip => grip.is_stretch())
+  expect weight(grips, music) == 980
 }
 
 test "a lock refingers the notes on both sides of it" {
@@ -148,14 +190,24 @@ fn every_grip(note: Note, tuning: Tuning) -> List<Grip> {
   }
 }
 
-fn least_by_trying_all(previous: Grip?, ways: [List<Grip>]) -> Int {
+fn least_by_trying_all(previous: Grip?, gaps: [Gap], ways: [List<Grip>]) -> Int {
   first = ways.first() else return 0
-  first.map(grip => effort(previous, grip) + least_by_trying_all(grip, ways[1..])).min()
+  first
+      .map(
+        grip => effort(previous, gaps[0], grip) + least_by_trying_all(grip, gaps[1..], ways[1..])
+      )
+      .min()
     else panic("every note has a grip")
 }
 
 // These stay near a real guitar's range, so that most notes have several strings to choose from.
-type Drawn { pitch: DrawnPitch, string: guitar.StringNumber?, retuned_by: Retuning }
+type Drawn {
+  pitch: DrawnPitch,
+  string: guitar.StringNumber?,
+  length: rhythm.Length,
+  retuned_by: Retuning,
+}
+
 type DrawnPitch = Int where 38 <= it <= 87
 type Retuning = Int where -2 <= it <= 2
 
@@ -163,17 +215,20 @@ test "it's as good as trying every fingering" (a: Drawn, b: Drawn, c: Drawn) {
   var music = Piece {}
   for index, drawn in [a, b, c] {
     lock = if drawn.string is some(string) { standard.spot_on(string, drawn.pitch) } else { none }
-    music.notes.push(Note { pitch: drawn.pitch, lock })
+    music.notes.push(Note { pitch: drawn.pitch, lock, length: drawn.length })
     music.tuning.strings[2 * index] += drawn.retuned_by
   }
 
   ways = music.notes.map(note => every_grip(note, music.tuning))
   grips = best(music)
   expect grips.size == 3 and [0, 1, 2].all(at => ways[at].has(grips[at]))
-  total = effort(none, grips[0]) + effort(grips[0], grips[1]) + effort(grips[1], grips[2])
-  expect total == least_by_trying_all(none, ways)
+  gaps = gaps_in(music)
+  total = [0, 1, 2].sum(at => effort(grips[..at].last(), gaps[at], grips[at]))
+  expect total == least_by_trying_all(none, gaps, ways)
 
   // A tie goes to the fingering that starts nearer the nut.
   nearer = ways[0].filter(grip => grip.position < grips[0].position)
-  expect nearer.all(grip => effort(none, grip) + least_by_trying_all(grip, ways[1..]) > total)
+  expect nearer.all(
+    grip => effort(none, gaps[0], grip) + least_by_trying_all(grip, gaps[1..], ways[1..]) > total
+  )
 }

@@ -1,5 +1,6 @@
 // The fretting hand: what it can reach, and how much each movement counts.
 import ./guitar { Fret, Spot }
+import ./rhythm { Value }
 
 // The fret that the first finger lies over. The other three lie over the next three frets.
 pub type Position = Int where 1 <= it <= last_position
@@ -12,6 +13,9 @@ pub type Finger = Int where 0 <= it <= 4
 // The hand while one note sounds. It has a position even on an open string, or a leap could be
 // hidden behind one. A note that's in conflict has no spot, and the hand just waits.
 pub data Grip { position: Position, spot: Spot? }
+
+// What comes between two notes. `ticks` is the time from the start of one to the start of the next.
+pub data Gap { ticks: Int }
 
 // The first finger can stretch one fret back, and the fourth one fret forward.
 pub fn reaches(position: Position, fret: Fret) -> Bool {
@@ -56,6 +60,13 @@ const per_string_skipped = 10
 const to_go_over_body = 200  // Staying there is free.
 const last_position_on_neck = 12
 
+// How many halves of its usual weight a shift has.
+fn Gap.shift_scale(self) -> Int {
+  if @ticks < Value.eighth.ticks { return 4 }
+  if @ticks < Value.quarter.ticks { return 3 }
+  if @ticks < Value.half.ticks { 2 } else { 1 }
+}
+
 // These are for comfort, and only break ties.
 const for_open_string_up_the_neck = 3
 const for_little_finger = 1
@@ -69,19 +80,19 @@ pub const max_discomfort = 5
 // The smallest movement outweighs all the discomfort that the longest piece could add up to.
 pub const per_unit_of_movement = max_notes * max_discomfort + 1
 
-pub const max_effort = 1000 * per_unit_of_movement
+pub const max_effort = 1200 * per_unit_of_movement
 pub type Effort = Int where 0 <= it <= max_effort
 
 // Returns what it takes to play a note with this grip, after the one before it.
-pub fn effort(previous: Grip?, grip: Grip) -> Effort {
-  movement(previous, grip) * per_unit_of_movement + discomfort(grip)
+pub fn effort(previous: Grip?, gap: Gap, grip: Grip) -> Effort {
+  movement(previous, gap, grip) * per_unit_of_movement + discomfort(grip)
 }
 
 // The hand starts wherever the first note needs it, which is free unless that's over the body.
-pub fn movement(previous: Grip?, grip: Grip) -> Int {
+pub fn movement(previous: Grip?, gap: Gap, grip: Grip) -> Int {
   to_arrive = to_hold(grip) + to_leave_neck(previous, grip)
   before = previous else return to_arrive
-  to_arrive + to_move_hand(before, grip) + to_move_fingers(before, grip)
+  to_arrive + to_move_hand(before, gap, grip) + to_move_fingers(before, grip)
 }
 
 pub fn discomfort(grip: Grip) -> Int {
@@ -101,11 +112,11 @@ fn to_leave_neck(previous: Grip?, grip: Grip) -> Int {
   if grip.is_over_body() and not was_over_body { to_go_over_body } else { 0 }
 }
 
-fn to_move_hand(before: Grip, after: Grip) -> Int {
+fn to_move_hand(before: Grip, gap: Gap, after: Grip) -> Int {
   frets = (after.position - before.position).abs()
   if frets == 0 { return 0 }
   start = if before.is_open() { to_shift_on_open_string } else { to_shift }
-  start + frets * per_fret_shifted
+  (start + frets * per_fret_shifted) * gap.shift_scale() / 2
 }
 
 fn to_move_fingers(before: Grip, after: Grip) -> Int {
@@ -115,17 +126,17 @@ fn to_move_fingers(before: Grip, after: Grip) -> Int {
   skipped * per_string_skipped + if hops { to_hop } else { 0 }
 }
 
-pub proof fn weights_are_as_listed(before: Grip, after: Grip) {
-  claim movement(none, after) == listed_movement(none, after)
-  claim movement(before, after) == listed_movement(before, after)
+pub proof fn weights_are_as_listed(before: Grip, gap: Gap, after: Grip) {
+  claim movement(none, gap, after) == listed_movement(none, gap, after)
+  claim movement(before, gap, after) == listed_movement(before, gap, after)
   claim discomfort(after) == listed_discomfort(after)
 }
 
 // These are README.md's weights. They don't use the constants above, on purpose.
-pub spec fn listed_movement(previous: Grip?, grip: Grip) -> Int {
+pub spec fn listed_movement(previous: Grip?, gap: Gap, grip: Grip) -> Int {
   times(30, grip.is_stretch())
     + times(200, grip.position >= 13 and previous?.position is none | some(1..=12))
-    + if previous is some(before) { listed_between(before, grip) } else { 0 }
+    + if previous is some(before) { listed_between(before, gap, grip) } else { 0 }
 }
 
 pub spec fn listed_discomfort(grip: Grip) -> Int {
@@ -134,9 +145,15 @@ pub spec fn listed_discomfort(grip: Grip) -> Int {
     + times(1, grip.position > 7)
 }
 
-spec fn listed_between(before: Grip, after: Grip) -> Int {
+spec fn listed_between(before: Grip, gap: Gap, after: Grip) -> Int {
   frets = (after.position - before.position).abs()
-  shift = times(if before.spot?.fret == 0 { 30 } else { 60 }, frets > 0) + 20 * frets
+  usual = times(if before.spot?.fret == 0 { 30 } else { 60 }, frets > 0) + 20 * frets
+
+  // A quarter is 24 ticks.
+  shift = times(usual * 2, gap.ticks < 12)
+    + times(usual * 3 / 2, 12 <= gap.ticks < 24)
+    + times(usual, 24 <= gap.ticks < 48)
+    + times(usual / 2, gap.ticks >= 48)
   (some(from), some(to)) = (before.spot, after.spot) else return shift
   strings_apart = (to.string - from.string).abs()
   shift
@@ -150,36 +167,47 @@ spec fn times(weight: Int, applies: Bool) -> Int {
 
 // The harm that mustn't happen, whatever the weights are: the search is offered a leap for free,
 // even by way of an open string or a conflict, or prefers a longer leap to a shorter one.
-pub proof fn no_leap_is_free(before: Grip, after: Grip) {
-  claim if before.position != after.position { effort(before, after) > effort(after, after) }
+pub proof fn no_leap_is_free(before: Grip, gap: Gap, after: Grip) {
+  claim if before.position != after.position {
+    effort(before, gap, after) > effort(after, gap, after)
+  }
 }
 
-pub proof fn a_longer_leap_never_weighs_less(near: Grip, far: Grip, after: Grip) {
+pub proof fn a_longer_leap_never_weighs_less(near: Grip, far: Grip, gap: Gap, after: Grip) {
   require (near.position - after.position).abs() < (far.position - after.position).abs()
   require near.spot?.string == far.spot?.string and near.finger() == far.finger()
 
   // The one exception is the 200 for going past fret 12, if only the shorter leap does that.
   spec surcharge = times(200, near.position <= 12 and far.position >= 13 and after.position >= 13)
-  claim effort(near, after) <= effort(far, after) + surcharge * per_unit_of_movement
+  claim effort(near, gap, after) <= effort(far, gap, after) + surcharge * per_unit_of_movement
+}
+
+// Rule 9 in NOTES.md.
+pub proof fn more_time_never_weighs_more(before: Grip, shorter: Gap, longer: Gap, after: Grip) {
+  require shorter.ticks <= longer.ticks
+  claim movement(before, longer, after) <= movement(before, shorter, after)
+  claim if before.position != after.position {
+    movement(before, longer, after) > movement(after, longer, after)
+  }
 }
 
 // Nor may staying put count as movement, or a long enough stay would pay for a needless shift. With
 // the hand still, a note weighs nothing unless a finger stretches, hops or skips a string.
-pub proof fn staying_put_is_free(before: Grip, after: Grip) {
+pub proof fn staying_put_is_free(before: Grip, gap: Gap, after: Grip) {
   require before.position == after.position and not after.is_stretch()
   require if (before.spot, after.spot) is (some(from), some(to)) {
     (to.string - from.string).abs() <= 1
       and (from == to or to.fret == 0 or before.finger() != after.finger())
   }
 
-  claim movement(before, after) == 0
+  claim movement(before, gap, after) == 0
 }
 
 // And what the fingers do weighs the same wherever on the neck the hand stays.
-pub proof fn staying_weighs_the_same_anywhere(here: (Grip, Grip), there: (Grip, Grip)) {
+pub proof fn staying_weighs_the_same_anywhere(here: (Grip, Grip), there: (Grip, Grip), gap: Gap) {
   require here.0.position == here.1.position and there.0.position == there.1.position
   require is_same_shape(here.0, there.0) and is_same_shape(here.1, there.1)
-  claim movement(here.0, here.1) == movement(there.0, there.1)
+  claim movement(here.0, gap, here.1) == movement(there.0, gap, there.1)
 }
 
 // Both are silent, or they play the same string, either open or as far from the first finger.

@@ -10,6 +10,9 @@ pub Piece is Json { is_saved = true }
 
 pub data Note { pitch: Pitch, lock: Spot? = none, length: Length = rhythm.quarter }
 
+// Returns how long these last, in ticks.
+pub fn duration(notes: [Note]) -> Int { notes.sum(note => note.length.ticks()) }
+
 // Why a note can't be played in a tuning.
 pub type Conflict =
   | out_of_range      // No string reaches its pitch.

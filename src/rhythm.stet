@@ -30,7 +30,17 @@ pub Length is Shown, FromText {
   }
 }
 
-pub fn Length.ticks(self) -> Int { @value.ticks * @form.sixths / 6 }
+pub type Ticks = Int where 4 <= it <= 144  // From a triplet sixteenth to a dotted whole.
+
+pub fn Length.ticks(self) -> Ticks {
+  claim match @form {
+    :plain => result == @value.ticks
+    :dotted => 2 * result == 3 * @value.ticks
+    :triplet => 3 * result == 2 * @value.ticks
+  }
+
+  @value.ticks * @form.sixths / 6
+}
 
 // What the guitarist can do to a length.
 pub type Adjustment = make_plain(Value) | toggle(Form)

@@ -1,9 +1,27 @@
-// Random pieces for the tests of what's shown. Generated lists are too short to fill several
+// Pieces for the tests. Some are random, since generated lists are too short to fill several
 // staves.
 import random
 import ./guitar { Spot }
 import ./piece { Note, Piece }
+import ./pitch { Pitch }
 import ./rhythm { Form, Length, Value }
+
+// Reads a melody such as "C4 F#3:e G3". It starts in quarters, and a length holds until the next.
+pub fn named(names: Str) -> Piece {
+  sounds = List.filled_by(116, i => Pitch(12 + i))
+  var music = Piece {}, length = rhythm.quarter
+  for word in names.words() {
+    (name, mark) = word.cut(':')
+    if mark is some(text) {
+      length = Length.read(text) else panic("{text} isn't a length")
+    }
+
+    sound = sounds.first_where(each => pitch.name(each) == name) else panic("{name} isn't a note")
+    music.notes.push(Note { pitch: sound, length })
+  }
+
+  music
+}
 
 // Each string is within a tone of standard, the notes cover the neck, and a third are locked.
 pub fn playable(seed: u64, count: Size) -> Piece {
