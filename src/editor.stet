@@ -13,7 +13,7 @@ const middle_c = 60
 
 pub type Editor {
   pub readonly score: Score,
-  // The number of the selected note, from 1. At 0 it's before the first note, so that one can be
+  // The place of the selected note or rest, from 1. At 0 it's before the first, so that one can be
   // entered there.
   pub readonly cursor: Size = 0,
   // These are Frozen because the whole Editor is copied for each key.
@@ -29,6 +29,7 @@ pub type Editor {
 // Why an edit wasn't made. A refused edit changes nothing.
 pub table Refusal | message: Str {
   no_note         | "There's no note at the cursor."
+  at_rest         | "A rest has no pitch, string or lock."
   no_other_string | "No string in that direction can play this note."
   past_the_neck   | "No string can play that pitch."
   past_the_string | "The string that it's locked on can't play that pitch."
@@ -50,9 +51,14 @@ pub fn Editor.new(take music: Piece) -> Editor {
 pub fn Editor.notes(self) -> [Note] { @score.music.notes }
 pub fn Editor.tuning(self) -> Tuning { @score.music.tuning }
 
+// It's none at a rest too.
 pub fn Editor.selection(self) -> (Note, Grip)? {
   if @cursor == 0 { return none }
-  (@notes()[@cursor - 1], @score.grips[@cursor - 1])
+  (@notes()[@cursor - 1], try @score.grips[@cursor - 1])
+}
+
+fn Editor.note_to_edit(self) -> (Note, Grip) {
+  @selection() else fail if @cursor == 0 { Refusal.no_note } else { Refusal.at_rest }
 }
 
 // The cursor stops at either end.
@@ -63,16 +69,17 @@ pub fn Editor.move_cursor(edit self, by: Int) {
   @cursor += by.clamp(-@cursor, @notes().size - @cursor)
 }
 
-// Adds a note after the cursor, in the octave that's nearest to the note there.
+// Adds a note after the cursor, in the octave that's nearest to the note there, rests aside.
 pub fn Editor.enter(edit self, class: PitchClass) {
   claim is_one_step(self, old self)
   claim @cursor == old @cursor + 1 and @tuning() == old @tuning()
   claim @notes()[..@cursor - 1] + @notes()[@cursor..] == old @notes()
-  claim @selected().pitch % pitch.octave == class
-  claim @selected().lock is none and @tuning().can_play(@selected().pitch)
+  claim @selected().pitch is some(entered) and entered % pitch.octave == class
+  claim @selected().lock is none and @selected().is_in_range(@tuning())
   claim @selected().length == old @next_length()
 
-  neighbor = @notes().get(max(@cursor - 1, 0))
+  neighbor = @notes()[..@cursor].last_where(each => not each.is_rest)
+    else @notes().first_where(each => not each.is_rest)
   sound = @tuning().nearest(class, neighbor?.pitch else middle_c)
   note = Note { pitch: sound, length: @next_length() }
   @commit(Change { at: @cursor, count: 0, notes: [note], tuning: @tuning() })
@@ -80,7 +87,7 @@ pub fn Editor.enter(edit self, class: PitchClass) {
 
 // The length of whatever is entered next.
 fn Editor.next_length(self) -> Length {
-  (note, _) = @selection() else return rhythm.quarter
+  note = @notes().get(@cursor - 1) else return rhythm.quarter
   note.length.without_dot()
 }
 
@@ -107,7 +114,7 @@ pub fn Editor.adjust_length(edit self, adjustment: Adjustment) {
     @selected().length == (old @selected()).length.adjusted(adjustment)
   }
 
-  (note, _) = @selection() else fail Refusal.no_note
+  note = @notes().get(@cursor - 1) else fail Refusal.no_note
   @replace_selection(Note { ..note, length: note.length.adjusted(adjustment) })
 }
 
@@ -117,14 +124,15 @@ pub fn Editor.transpose(edit self, semitones: Int) {
   claim if fails { self == old self }
   claim leaves_the_others(self, old self) and has_same_rhythm(self, old self)
   claim if succeeds {
-    @selected().pitch == old @selected().pitch + semitones
+    old @selected().pitch is some(sound)
+      and @selected().pitch == sound + semitones
       and @selected().lock?.string == old @selected().lock?.string
   }
 
   // A note that could be played still can be.
   claim if old @shown_spot() is not none { @shown_spot() is not none }
 
-  (note, _) = @selection() else fail Refusal.no_note
+  (note, _) = @note_to_edit()
   changed = note.transposed(semitones, @tuning())
     else fail if note.lock is none { Refusal.past_the_neck } else { Refusal.past_the_string }
   @replace_selection(changed)
@@ -144,7 +152,7 @@ pub fn Editor.move_to_string(edit self, direction: Direction) {
       and @shown_spot() == @selected().lock
   }
 
-  (note, grip) = @selection() else fail Refusal.no_note
+  (note, grip) = @note_to_edit()
   from = grip.spot else note.lock else fail Refusal.note_is_silent
   moved = note.moved(from.string, direction, @tuning()) else fail Refusal.no_other_string
   @replace_selection(moved)
@@ -164,11 +172,11 @@ pub fn Editor.toggle_lock(edit self) {
   // Locking a note never moves it.
   claim if succeeds and (old self).selection() is some((note, grip)) and note.lock is none {
     grip.spot is not none
-      and @score.grips[@cursor - 1].spot == grip.spot
+      and @score.grips[@cursor - 1]?.spot == grip.spot
       and @selected().lock == grip.spot
   }
 
-  (note, grip) = @selection() else fail Refusal.no_note
+  (note, grip) = @note_to_edit()
   if note.lock is none and grip.spot is none { fail Refusal.note_is_silent }
   @replace_selection(Note { ..note, lock: if note.lock is none { grip.spot } else { none } })
 }
@@ -206,7 +214,7 @@ pub fn Editor.keep_string(edit self) {
     is_settled(@selected(), old @selected(), :keep_string, @tuning())
   }
 
-  (note, _) = @selection() else fail Refusal.no_note
+  (note, _) = @note_to_edit()
   if note.conflict(@tuning()) is none { fail Refusal.not_in_conflict }
   if note.lock is none { fail Refusal.note_is_silent }
   @replace_selection(note.settled(:keep_string, @tuning()) else fail Refusal.past_the_string)
@@ -326,7 +334,7 @@ spec fn Editor.selected(self) -> Note {
 
 // Where the selected note is played. It's none for a conflict, or if no note is selected.
 spec fn Editor.shown_spot(self) -> Spot? {
-  if @cursor == 0 { none } else { @score.grips[@cursor - 1].spot }
+  if @cursor == 0 { none } else { @score.grips[@cursor - 1]?.spot }
 }
 
 // The string that the selected note is drawn on. For a conflict, that's its lock's.

@@ -7,8 +7,8 @@ fn entered(letters: Str) -> Editor {
   editor
 }
 
-fn Editor.names(self) -> Text { @notes().map(note => pitch.name(note.pitch)).join(" ") }
-fn Editor.frets(self) -> List<Int> { @score.grips.filter_map(grip => grip.spot?.fret) }
+fn Editor.names(self) -> Text { @notes().map(note => note.name()).join(" ") }
+fn Editor.frets(self) -> List<Int> { @score.grips.filter_map(grip => grip?.spot?.fret) }
 
 test "each note goes in the octave nearest to the one before it" {
   expect entered("cbagFgc").names() == "C4 B3 A3 G3 F#3 G3 C4"
@@ -51,7 +51,7 @@ test "a locked note stays put when later notes would pull it up the neck" {
   var editor = entered("c")
   editor.toggle_lock()
   for class in [4, 7, 0, 4] { editor.enter(class) }
-  expect editor.score.grips[0].spot == Spot { string: 2, fret: 1 }
+  expect editor.score.grips[0]?.spot == Spot { string: 2, fret: 1 }
 }
 
 test "an impossible edit is refused with its reason" {

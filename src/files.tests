@@ -19,6 +19,10 @@ test "a length is saved as it's shown" {
   expect encode(Piece { notes: [note] }).contains(`[{"pitch":60,"length":"e."}]`)
 }
 
+test "a rest is saved as one" {
+  expect encode(Piece { notes: [Note { is_rest: true }] }).contains(`[{"rest":true,"length":"q"}]`)
+}
+
 test "a piece reads back, conflicts and all" (music: Piece) {
   expect decode(encode(music)) == music
 }
@@ -36,6 +40,9 @@ test "anything else is refused" {
     `{"notes":[{"pitch":60,"length":"qq"}]}`,
     `{"notes":[{"pitch":60,"length":"q.3"}]}`,
     `{"notes":[{"pitch":60,"length":4}]}`,
+    `{"notes":[{"length":"q"}]}`,
+    `{"notes":[{"rest":true,"pitch":60}]}`,
+    `{"notes":[{"rest":true,"lock":{"string":1,"fret":0}}]}`,
     `{"tuning":{"strings":[40,45,50,55,59]}}`,
     `{"tuning":{"strings":[40,45,50,55,59,106]}}`,
   )

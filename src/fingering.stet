@@ -15,33 +15,51 @@ pub spec fn suits(grip: Grip, note: Note, tuning: Tuning) -> Bool {
   }
 }
 
-pub spec fn is_fingering(grips: [Grip], music: Piece) -> Bool {
-  grips.size == music.notes.size
-    and every at in 0..grips.size { suits(grips[at], music.notes[at], music.tuning) }
+// A rest has no grip, and a note has one that suits it.
+spec fn goes_with(grip: Grip?, note: Note, tuning: Tuning) -> Bool {
+  if grip is some(held) { not note.is_rest and suits(held, note, tuning) } else { note.is_rest }
 }
 
-// Returns the gap between the last of these notes and whichever comes next.
-fn gap_after(notes: [Note]) -> Gap { Gap { ticks: piece.duration(notes.last_items(1)) } }
+pub spec fn is_fingering(grips: [Grip?], music: Piece) -> Bool {
+  grips.size == music.notes.size
+    and every at in 0..grips.size { goes_with(grips[at], music.notes[at], music.tuning) }
+}
+
+// Returns the gap between the last note of these, and a note that follows them all.
+fn gap_after(notes: [Note]) -> Gap {
+  start = notes.find_last_where(note => not note.is_rest) else 0
+  Gap { ticks: piece.duration(notes[start..]), has_rest: notes.last()?.is_rest == true }
+}
+
+// Where the hand was left.
+spec fn last_grip(grips: [Grip?]) -> Grip? {
+  if grips.is_empty() {
+    none
+  } else {
+    grips[grips.size - 1] else last_grip(grips[..grips.size - 1])
+  }
+}
 
 // The grips may be for just the first of the notes.
-pub spec fn total_effort(grips: [Grip], music: Piece) -> Int {
+pub spec fn total_effort(grips: [Grip?], music: Piece) -> Int {
   require grips.size <= music.notes.size
 
-  last = grips.last() else return 0
-  earlier = grips[..grips.size - 1]
-  total_effort(earlier, music)
-    + effort(earlier.last(), gap_after(music.notes[..earlier.size]), last)
+  if grips.is_empty() { return 0 }
+  at = grips.size - 1
+  earlier = total_effort(grips[..at], music)
+  grip = grips[at] else return earlier
+  earlier + effort(last_grip(grips[..at]), gap_after(music.notes[..at]), grip)
 }
 
-pub spec fn is_best(grips: [Grip], music: Piece) -> Bool {
-  is_fingering(grips, music) and every other: List<Grip> {
+pub spec fn is_best(grips: [Grip?], music: Piece) -> Bool {
+  is_fingering(grips, music) and every other: List<Grip?> {
     if is_fingering(other, music) { total_effort(grips, music) <= total_effort(other, music) }
   }
 }
 
 // Rule 2 in NOTES.md, by README.md's weights and not by what the search adds up. Comfort only
 // breaks a tie, however long the piece is.
-pub proof fn nothing_moves_less(music: Piece, chosen: [Grip], other: List<Grip>) {
+pub proof fn nothing_moves_less(music: Piece, chosen: [Grip?], other: List<Grip?>) {
   require is_best(chosen, music), is_fingering(other, music)
   claim total_movement(chosen, music) <= total_movement(other, music)
   claim if total_movement(chosen, music) == total_movement(other, music) {
@@ -52,7 +70,7 @@ pub proof fn nothing_moves_less(music: Piece, chosen: [Grip], other: List<Grip>)
   effort_has_two_parts(other, music)
 }
 
-proof fn effort_has_two_parts(grips: [Grip], music: Piece) {
+proof fn effort_has_two_parts(grips: [Grip?], music: Piece) {
   require grips.size <= music.notes.size
   claim total_effort(grips, music)
     == total_movement(grips, music) * hand.per_unit_of_movement + total_discomfort(grips)
@@ -61,41 +79,49 @@ proof fn effort_has_two_parts(grips: [Grip], music: Piece) {
   if grips.size > 0 { effort_has_two_parts(grips[..grips.size - 1], music) }
 }
 
-spec fn total_discomfort(grips: [Grip]) -> Int { grips.sum(grip => hand.listed_discomfort(grip)) }
+spec fn total_discomfort(grips: [Grip?]) -> Int {
+  grips.sum(grip => if grip is some(held) { hand.listed_discomfort(held) } else { 0 })
+}
 
-spec fn total_movement(grips: [Grip], music: Piece) -> Int {
+spec fn total_movement(grips: [Grip?], music: Piece) -> Int {
   require grips.size <= music.notes.size
 
-  last = grips.last() else return 0
-  earlier = grips[..grips.size - 1]
-  gap = gap_after(music.notes[..earlier.size])
-  total_movement(earlier, music) + hand.listed_movement(earlier.last(), gap, last)
+  if grips.is_empty() { return 0 }
+  at = grips.size - 1
+  earlier = total_movement(grips[..at], music)
+  grip = grips[at] else return earlier
+  earlier + hand.listed_movement(last_grip(grips[..at]), gap_after(music.notes[..at]), grip)
 }
 
 // A way to play a note, and the least effort that all of the later notes then take.
 data Choice { grip: Grip, remaining: i128 }
 
-// The ways to play a note, and the gap before it. The end of the piece has no choices.
+// The ways to play a note, and the gap before it. A rest has the row of whatever follows it, and
+// the end of the piece has no choices.
 data Row { gap: Gap = Gap { ticks: 0 }, choices: List<Choice> = [] }
 
-// Returns a grip for each note.
-pub fn best(music: Piece) -> List<Grip> {
+// Returns a grip for each note, and none for each rest.
+pub fn best(music: Piece) -> List<Grip?> {
   claim is_best(result, music)
 
   by_note = choices_by_note(music)
-  var grips = List<Grip>()
+  var grips = List<Grip?>(), previous: Grip? = none
   for at in 0..music.notes.size {
-    invariant grips.size == at
-    invariant every i in 0..at { suits(grips[i], music.notes[i], music.tuning) }
+    invariant grips.size == at and previous == last_grip(grips)
+    invariant every i in 0..at { goes_with(grips[i], music.notes[i], music.tuning) }
 
     // The grips so far can still be finished with the least total effort.
-    invariant total_effort(grips, music) + least(grips.last(), by_note[at])
-      == least(none, by_note[0])
+    invariant total_effort(grips, music) + least(previous, by_note[at]) == least(none, by_note[0])
 
-    grips.push(cheapest(grips.last(), by_note[at]).grip)
+    if music.notes[at].is_rest {
+      grips.push(none)
+    } else {
+      previous = cheapest(previous, by_note[at]).grip
+      grips.push(previous)
+    }
   }
 
-  prove every other: List<Grip> {
+  prove every other: List<Grip?> {
     if is_fingering(other, music) { least(none, by_note[0]) <= total_effort(other, music) }
   } by {
     if is_fingering(other, music) { nothing_beats_the_table(music, by_note, other) }
@@ -128,6 +154,7 @@ fn row_for(music: Piece, at: Size, next: Row) -> Row {
   proved require is_within(next, max_notes)
   claim is_row(result, music, at, next)
 
+  if music.notes[at].is_rest { return next }
   grips = grips_for(music.notes[at], music.tuning)
   Row {
     gap: gap_after(music.notes[..at]),
@@ -157,10 +184,12 @@ fn cheapest(previous: Grip?, row: Row) -> Choice {
 
 // Lists the grips from the nut upward, so that a tie goes to the lower position.
 fn grips_for(note: Note, tuning: Tuning) -> List<Grip> {
+  require not note.is_rest
   claim every grip: Grip { result.has(grip) == suits(grip, note, tuning) }
   claim not result.is_empty()
 
   var grips = List<Grip>()
+  sound = note.pitch else never
   is_in_conflict = note.conflict(tuning) is not none
   for position in 1..hand.last_position + 1 {
     invariant every grip: Grip {
@@ -175,7 +204,7 @@ fn grips_for(note: Note, tuning: Tuning) -> List<Grip> {
             and (grip.position, grip.spot?.string else 0) < (position, string))
       }
 
-      spot = tuning.spot_on(string, note.pitch) else continue
+      spot = tuning.spot_on(string, sound) else continue
       if (note.lock is none or note.lock == spot) and hand.reaches(position, spot.fret) {
         grips.push(Grip { position, spot })
       }
@@ -188,6 +217,7 @@ fn grips_for(note: Note, tuning: Tuning) -> List<Grip> {
 
 // The hand can reach every fret, and can wait through a conflict.
 proof fn has_a_grip(note: Note, tuning: Tuning) {
+  require not note.is_rest
   claim any grip: Grip { suits(grip, note, tuning) }
 
   prove every spot: Spot {
@@ -230,6 +260,7 @@ spec fn least_among(previous: Grip?, gap: Gap, choices: [Choice]) -> Int {
 // The choices are exactly the grips that suit the note, and each has the right remaining effort.
 spec fn is_row(row: Row, music: Piece, at: Int, next: Row) -> Bool {
   note = music.notes.get(at) else return false
+  if note.is_rest { return row == next }
   row.gap == gap_after(music.notes[..at])
     and every choice in row.choices {
       suits(choice.grip, note, music.tuning) and choice.remaining == least(choice.grip, next)
@@ -250,18 +281,20 @@ spec fn is_table(by_note: [Row], music: Piece) -> Bool {
 
 // However the first notes are fingered, the best way to go on from there is no better than the
 // table's best from the start.
-proof fn nothing_beats_the_table(music: Piece, by_note: [Row], start: [Grip]) {
+proof fn nothing_beats_the_table(music: Piece, by_note: [Row], start: [Grip?]) {
   require is_table(by_note, music), start.size <= music.notes.size
-  require every at in 0..start.size { suits(start[at], music.notes[at], music.tuning) }
+  require every at in 0..start.size { goes_with(start[at], music.notes[at], music.tuning) }
   claim least(none, by_note[0])
-    <= total_effort(start, music) + least(start.last(), by_note[start.size])
+    <= total_effort(start, music) + least(last_grip(start), by_note[start.size])
 
   if start.size > 0 {
     at = start.size - 1
     nothing_beats_the_table(music, by_note, start[..at])
 
     // The last grip is one of its note's choices, so the best of those is no worse.
-    prove least(start[..at].last(), by_note[at])
-      <= effort(start[..at].last(), by_note[at].gap, start[at]) + least(start[at], by_note[at + 1])
+    prove if start[at] is some(grip) {
+      least(last_grip(start[..at]), by_note[at])
+        <= effort(last_grip(start[..at]), by_note[at].gap, grip) + least(grip, by_note[at + 1])
+    }
   }
 }

@@ -7,9 +7,12 @@ fn melody(pitches: [Pitch]) -> Piece {
   Piece { notes: pitches.map(sound => Note { pitch: sound }) }
 }
 
+// Returns the best grips, without the rests.
+fn played(music: Piece) -> List<Grip> { best(music).filter_map(grip => grip) }
+
 // Writes each note as string/fret/finger.
 fn fingered(music: Piece) -> Text {
-  best(music)
+  played(music)
     .map(grip => match (grip.spot, grip.finger()) {
       (some(spot), some(finger)) => "{spot.string}/{spot.fret}/{finger}"
       else => "!"
@@ -33,7 +36,13 @@ fn positions(grips: [Grip]) -> List<Int> {
 
 // Lists the gap before each note.
 fn gaps_in(music: Piece) -> List<Gap> {
-  [Gap { ticks: 0 }] + music.notes.map(note => Gap { ticks: note.length.ticks() })
+  var gaps = List<Gap>(), gap = Gap { ticks: 0 }
+  for note in music.notes {
+    if not note.is_rest { gaps.push(replace(edit gap, Gap { ticks: 0 })) }
+    gap = Gap { ticks: gap.ticks + note.length.ticks(), has_rest: note.is_rest }
+  }
+
+  gaps
 }
 
 fn weight(grips: [Grip], music: Piece) -> Int {
@@ -41,7 +50,7 @@ fn weight(grips: [Grip], music: Piece) -> Int {
   List.filled_by(grips.size, at => hand.movement(grips[..at].last(), gaps[at], grips[at])).sum()
 }
 
-test "an empty piece has an empty fingering" { expect best(Piece {}).is_empty() }
+test "an empty piece has an empty fingering" { expect played(Piece {}).is_empty() }
 
 test "a C major scale is played in open position" {
   expect fingered(melody([48, 50, 52, 53, 55, 57, 59, 60]))
@@ -55,32 +64,32 @@ test "it starts up the neck to spare a leap later" {
 
 test "Für Elise isn't played over the guitar's body just to save a shift" {
   opening = melody([76, 75, 76, 75, 76, 71, 74, 72, 69, 60, 64, 69, 71, 64, 68, 71, 72])
-  expect best(opening).all(grip => grip.position <= 12)
+  expect played(opening).all(grip => grip.position <= 12)
 }
 
 test "a long melody isn't given a shift for the sake of comfort" {
   ode: List<Pitch> = [64, 64, 65, 67, 67, 65, 64, 62, 60, 60, 62, 64, 64, 62, 62]
-  grips = best(melody([76] + List.filled(6, ode).flat_map(verse => verse)))
+  grips = played(melody([76] + List.filled(6, ode).flat_map(verse => verse)))
   expect grips.all(grip => grip.position == grips[0].position and not grip.is_stretch())
 }
 
 test "a scale that lies under the hand at fret 15 is played there" {
   way_down = "A#5 G5 F5 D5 C5 A#4 G4 F4 D4 C4 A#3 G3"
-  grips = best(named("{way_down} A#3 C4 D4 F4 G4 A#4 C5 D5 F5 G5 A#5"))
+  grips = played(named("{way_down} A#3 C4 D4 F4 G4 A#4 C5 D5 F5 G5 A#5"))
   expect positions(grips) == [15] and not grips.any(grip => grip.is_stretch())
   expect spots(grips[..12]) == "1/18 1/15 2/18 2/15 3/17 3/15 4/17 4/15 5/17 5/15 6/18 6/15"
   expect grips.reversed() == grips
 }
 
 test "a hand that had to start past fret 12 stays for the notes that it can reach there" {
-  grips = best(named("C6" + " C5 D5 E5 D5".repeat(4)))
+  grips = played(named("C6" + " C5 D5 E5 D5".repeat(4)))
   expect positions(grips) == [17]
   expect spots(grips) == "1/20" + " 3/17 3/19 2/17 3/19".repeat(4)
 }
 
 test "the hand doesn't go down the neck and back while an open string sounds" {
   music = named("C6 {"E4 ".repeat(24)}C6")
-  expect positions(best(music)) == [18]
+  expect positions(played(music)) == [18]
   expect fingered(music) == "1/20/3 {"1/0/0 ".repeat(24)}1/20/3"
 }
 
@@ -89,20 +98,20 @@ const elise = "E5 D#5 E5 D#5 E5 B4 D5 C5 A4"
 test "a lock that takes the hand past fret 12 leaves it there" {
   var music = named("{elise} {elise}")
   music.notes[0].lock = Spot { string: 2, fret: 17 }
-  grips = best(music)
+  grips = played(music)
   once = "2/17 2/16 2/17 2/16 2/17 3/16 2/15 3/17 3/14"
   expect positions(grips) == [14] and spots(grips) == "{once} {once}"
 }
 
 test "without that lock, the same notes don't take it there" {
-  grips = best(named(elise))
+  grips = played(named(elise))
   expect positions(grips) == [10] and spots(grips) == "1/12 1/11 1/12 1/11 1/12 2/12 1/10 2/13 2/10"
 }
 
 test "eight stretches weigh less than going past fret 12 a second time" {
   var music = named("A5 {"E5 ".repeat(6)}A5")
   for edit note in music.notes[1..7] { note.lock = Spot { string: 1, fret: 12 } }
-  grips = best(music)
+  grips = played(music)
   expect positions(grips) == [13]
     and grips.all(grip => grip.is_stretch())
     and weight(grips, music) == 440
@@ -113,14 +122,14 @@ test "eight stretches weigh less than going past fret 12 a second time" {
 
 test "the hand goes past fret 12 twice if it has to" {
   music = named("C6 F2 C6")
-  grips = best(music)
+  grips = played(music)
   expect positions(grips) == [17, 2, 17] and weight(grips, music) == 1230
   expect fingered(music) == "1/20/4 6/1/1 1/20/4" and grips[1].is_stretch()
 }
 
 test "in quarters, the scale shifts after its open string" {
   music = named("F2 G2 A#2 C3 D#3 F3 G3 A#3 C4 D#4 F4 G4 A#4 C5")
-  grips = best(music)
+  grips = played(music)
   expect positions(grips[..7]) == [1] and positions(grips[7..]) == [5]
   expect spots(grips[6..7]) == "3/0" and weight(grips, music) == 110
 }
@@ -139,21 +148,34 @@ test "in sixteenths, it shifts after whichever note is a half" {
     ),
   )
 
-  grips = best(named(names))
+  grips = played(named(names))
   expect grips.chunks_by(grip => grip.position).map(part => spots(part)) == [before, after]
   expect positions(grips) == [1, 5] and weight(grips, named(names)) == 70
 }
 
 test "the less time there is for a leap, the more it weighs" {
-  (names, total) = each(("F2:q C6", 620), ("F2:q. C6:q", 620), ("F2:h C6:q", 430))
-  grips = best(named(names))
+  (names, total) = each(
+    ("F2:q C6", 620),
+    ("F2:q. C6:q", 620),
+    ("F2:h C6:q", 430),
+    ("F2:q z C6", 375),
+    ("z F2:e z z z C6 z", 375),
+  )
+  grips = played(named(names))
   expect spots(grips) == "6/1 1/20" and positions(grips) == [1, 17]
   expect weight(grips, named(names)) == total
 }
 
+test "rests alone have no grips" { expect best(named("z z")) == [none, none] }
+
+test "a rest doesn't take the hand down from past fret 12" {
+  music = named("C6 z:w z C6")
+  expect positions(played(music)) == [18] and weight(played(music), music) == 200
+}
+
 test "a fast leap is shortened by stretching at both ends" {
   music = named("F2:e3 C6:q")
-  grips = best(music)
+  grips = played(music)
   expect positions(grips) == [2, 16] and grips.all(grip => grip.is_stretch())
   expect weight(grips, music) == 980
 }
@@ -205,6 +227,7 @@ type Drawn {
   pitch: DrawnPitch,
   string: guitar.StringNumber?,
   length: rhythm.Length,
+  rests_before: [rhythm.Length?; 2],
   retuned_by: Retuning,
 }
 
@@ -215,12 +238,16 @@ test "it's as good as trying every fingering" (a: Drawn, b: Drawn, c: Drawn) {
   var music = Piece {}
   for index, drawn in [a, b, c] {
     lock = if drawn.string is some(string) { standard.spot_on(string, drawn.pitch) } else { none }
+    for rest in drawn.rests_before {
+      if rest is some(length) { music.notes.push(Note { is_rest: true, length }) }
+    }
+
     music.notes.push(Note { pitch: drawn.pitch, lock, length: drawn.length })
     music.tuning.strings[2 * index] += drawn.retuned_by
   }
 
-  ways = music.notes.map(note => every_grip(note, music.tuning))
-  grips = best(music)
+  ways = music.notes.filter(note => not note.is_rest).map(note => every_grip(note, music.tuning))
+  grips = played(music)
   expect grips.size == 3 and [0, 1, 2].all(at => ways[at].has(grips[at]))
   gaps = gaps_in(music)
   total = [0, 1, 2].sum(at => effort(grips[..at].last(), gaps[at], grips[at]))

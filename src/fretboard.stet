@@ -51,10 +51,11 @@ pub fn draw(edit frame: Frame, current: Editor) {
 
   draw_neck(edit frame, window, current.tuning())
   (note, grip) = selection else return
+  sound = note.pitch else panic("a rest has no grip")
 
   if grip.spot is not none { draw_hand(edit frame, window, grip) }
   for string in 1..=string_count {
-    spot = current.tuning().spot_on(string, note.pitch) else continue
+    spot = current.tuning().spot_on(string, sound) else continue
     window.put(edit frame, spot.fret, string, "o", styles.strong)
   }
 

@@ -90,7 +90,8 @@ fn expected_marks(note: Note, grip: Grip, tuning: Tuning) -> Map<(Int, Int), Cha
     }
   }
 
-  for index, open in tuning.strings { marks[(6 - index, note.pitch - open)] = 'o' }
+  sound = note.pitch else panic("it's not a rest")
+  for index, open in tuning.strings { marks[(6 - index, sound - open)] = 'o' }
   if (grip.spot else note.lock) is some(spot) {
     marks[(spot.string, spot.fret)] = grip.finger().map(digit) else '!'
   }
@@ -123,4 +124,8 @@ test "each mark is on the string and the fret that it means, in any tuning" (
     expect names.reversed().join(" ") == current.tuning().names()
     current.move_cursor(-1)
   }
+}
+
+test "at a rest, the neck has no hand on it" {
+  expect drawn(samples.named("D4 z").notes, 80) == drawn([], 80)
 }

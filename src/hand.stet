@@ -15,7 +15,7 @@ pub type Finger = Int where 0 <= it <= 4
 pub data Grip { position: Position, spot: Spot? }
 
 // What comes between two notes. `ticks` is the time from the start of one to the start of the next.
-pub data Gap { ticks: Int }
+pub data Gap { ticks: Int, has_rest: Bool = false }
 
 // The first finger can stretch one fret back, and the fourth one fret forward.
 pub fn reaches(position: Position, fret: Fret) -> Bool {
@@ -52,7 +52,7 @@ fn Grip.is_over_body(self) -> Bool { @position > last_position_on_neck }
 
 // The weights of the movements. README.md lists them for the user.
 const to_shift = 60
-const to_shift_on_open_string = 30  // The hand is free while an open string rings.
+const to_shift_free_hand = 30  // The hand is free in a rest, or while an open string rings.
 const per_fret_shifted = 20
 const to_stretch = 30
 const to_hop = 20  // One finger plays two notes in a row, in different spots.
@@ -92,7 +92,7 @@ pub fn effort(previous: Grip?, gap: Gap, grip: Grip) -> Effort {
 pub fn movement(previous: Grip?, gap: Gap, grip: Grip) -> Int {
   to_arrive = to_hold(grip) + to_leave_neck(previous, grip)
   before = previous else return to_arrive
-  to_arrive + to_move_hand(before, gap, grip) + to_move_fingers(before, grip)
+  to_arrive + to_move_hand(before, gap, grip) + to_move_fingers(before, gap, grip)
 }
 
 pub fn discomfort(grip: Grip) -> Int {
@@ -115,11 +115,12 @@ fn to_leave_neck(previous: Grip?, grip: Grip) -> Int {
 fn to_move_hand(before: Grip, gap: Gap, after: Grip) -> Int {
   frets = (after.position - before.position).abs()
   if frets == 0 { return 0 }
-  start = if before.is_open() { to_shift_on_open_string } else { to_shift }
+  start = if gap.has_rest or before.is_open() { to_shift_free_hand } else { to_shift }
   (start + frets * per_fret_shifted) * gap.shift_scale() / 2
 }
 
-fn to_move_fingers(before: Grip, after: Grip) -> Int {
+fn to_move_fingers(before: Grip, gap: Gap, after: Grip) -> Int {
+  if gap.has_rest { return 0 }
   (some(from), some(to)) = (before.spot, after.spot) else return 0
   skipped = max((to.string - from.string).abs() - 1, 0)
   hops = from != to and to.fret > 0 and before.finger() == after.finger()
@@ -147,13 +148,15 @@ pub spec fn listed_discomfort(grip: Grip) -> Int {
 
 spec fn listed_between(before: Grip, gap: Gap, after: Grip) -> Int {
   frets = (after.position - before.position).abs()
-  usual = times(if before.spot?.fret == 0 { 30 } else { 60 }, frets > 0) + 20 * frets
+  usual =
+    times(if before.spot?.fret == 0 or gap.has_rest { 30 } else { 60 }, frets > 0) + 20 * frets
 
   // A quarter is 24 ticks.
   shift = times(usual * 2, gap.ticks < 12)
     + times(usual * 3 / 2, 12 <= gap.ticks < 24)
     + times(usual, 24 <= gap.ticks < 48)
     + times(usual / 2, gap.ticks >= 48)
+  if gap.has_rest { return shift }
   (some(from), some(to)) = (before.spot, after.spot) else return shift
   strings_apart = (to.string - from.string).abs()
   shift
@@ -182,9 +185,9 @@ pub proof fn a_longer_leap_never_weighs_less(near: Grip, far: Grip, gap: Gap, af
   claim effort(near, gap, after) <= effort(far, gap, after) + surcharge * per_unit_of_movement
 }
 
-// Rule 9 in NOTES.md.
+// Rule 9 in NOTES.md. The time may come from a longer note, a longer rest or a new rest.
 pub proof fn more_time_never_weighs_more(before: Grip, shorter: Gap, longer: Gap, after: Grip) {
-  require shorter.ticks <= longer.ticks
+  require shorter.ticks <= longer.ticks, longer.has_rest or not shorter.has_rest
   claim movement(before, longer, after) <= movement(before, shorter, after)
   claim if before.position != after.position {
     movement(before, longer, after) > movement(after, longer, after)

@@ -95,3 +95,11 @@ test "time scales nothing else, not even the 200 for going past fret 12" {
   expect movement(grip(12, 3, 12), gap, grip(13, 3, 14)) == 200 + shift
   expect movement(grip(2, 3, 2), gap, grip(2, 6, 1)) == 30 + 20 + 2 * 10
 }
+
+test "across a rest, a shift starts at 30, and a hop or a skipped string weighs nothing" {
+  gap = Gap { ..gap_of("e e"), has_rest: true }
+  expect movement(grip(2, 3, 2), gap, grip(5, 3, 6)) == 30 + 3 * 20
+  expect movement(grip(2, 3, 2), gap, grip(2, 6, 2)) == 0
+  expect movement(grip(2, 3, 2), gap, grip(2, 6, 1)) == 30  // A stretch still counts.
+  expect movement(grip(14, 3, 14), gap, grip(14, 3, 15)) == 0
+}

@@ -33,7 +33,8 @@ fn quit(program: HostProcess, typed: Str) {
 }
 
 fn pitches_in(path: Str) -> List<Int> {
-  files.decode(read_file(path) else panic("there's no {path}")).notes.map(note => Int(note.pitch))
+  files.decode(read_file(path) else panic("there's no {path}")).notes
+    .map(note => Int(note.pitch else panic("it's a rest")))
 }
 
 test "a saved piece opens again with its tuning, its locks and its conflicts" with scenarios {

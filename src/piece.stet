@@ -8,7 +8,32 @@ import ./rhythm { Length }
 pub data Piece { tuning: Tuning = guitar.standard, notes: List<Note> = [] }
 pub Piece is Json { is_saved = true }
 
-pub data Note { pitch: Pitch, lock: Spot? = none, length: Length = rhythm.quarter }
+// A note or a rest. A rest has to say that it's one, so that a file whose note has lost its pitch
+// is refused.
+pub data Note {
+  is_rest: Bool = false,
+  pitch: Pitch? = none,
+  lock: Spot? = none,
+  length: Length = rhythm.quarter,
+}
+  where if is_rest { pitch is none and lock is none } else { pitch is not none },
+    "must have a pitch, or be a rest with no pitch or lock"
+
+pub Note is Json {
+  is_rest as "rest"
+  omits_defaults = true
+}
+
+pub fn Note.name(self) -> Text { pitch.name(@pitch else return "z") }
+
+// Some string reaches the note's pitch.
+pub spec fn Note.is_in_range(self, tuning: Tuning) -> Bool {
+  @pitch is some(sound) and tuning.can_play(sound)
+}
+
+pub spec fn Note.fits_on(self, string: StringNumber, tuning: Tuning) -> Bool {
+  @pitch is some(sound) and tuning.has_on(string, sound)
+}
 
 // Returns how long these last, in ticks.
 pub fn duration(notes: [Note]) -> Int { notes.sum(note => note.length.ticks()) }
@@ -24,12 +49,13 @@ pub spec fn may_play(note: Note, tuning: Tuning, spot: Spot) -> Bool {
 }
 
 pub fn Note.conflict(self, tuning: Tuning) -> Conflict? {
-  claim (result is none) == any spot: Spot { may_play(self, tuning, spot) }
-  claim (result == :out_of_range) == not tuning.can_play(@pitch)
+  claim (result is none) == (@is_rest or any spot: Spot { may_play(self, tuning, spot) })
+  claim (result == :out_of_range) == not (@is_rest or @is_in_range(tuning))
   claim if result is some(:wrong_lock(spot)) { @lock == spot }
 
-  if not tuning.can_play(@pitch) { return :out_of_range }
-  if @lock is some(spot) and tuning.pitch_at(spot) != @pitch { return :wrong_lock(spot) }
+  sound = @pitch else return none
+  if not tuning.can_play(sound) { return :out_of_range }
+  if @lock is some(spot) and tuning.pitch_at(spot) != sound { return :wrong_lock(spot) }
   none
 }
 
@@ -54,12 +80,12 @@ pub spec fn Note.is_locked_on(self, string: StringNumber, tuning: Tuning) -> Boo
 
 // Returns this note locked on a string, if that string can play it.
 pub fn Note.locked_on(self, string: StringNumber, tuning: Tuning) -> Note? {
-  claim (result is not none) == tuning.has_on(string, @pitch)
+  claim (result is not none) == @fits_on(string, tuning)
   claim if result is some(note) {
     note.pitch == @pitch and note.is_locked_on(string, tuning) and note.conflict(tuning) is none
   }
 
-  Note { ..self, lock: try tuning.spot_on(string, @pitch) }
+  Note { ..self, lock: try tuning.spot_on(string, try @pitch) }
 }
 
 // The ways to settle a wrong lock without changing the note's pitch.
@@ -68,8 +94,8 @@ pub type Settlement = keep_string | unlock
 pub spec fn Note.can_settle(self, how: Settlement, tuning: Tuning) -> Bool {
   some(lock) = @lock else return false
   tuning.pitch_at(lock) != @pitch and match how {
-    :keep_string => tuning.has_on(lock.string, @pitch)
-    :unlock => tuning.can_play(@pitch)
+    :keep_string => @fits_on(lock.string, tuning)
+    :unlock => @is_in_range(tuning)
   }
 }
 
@@ -112,7 +138,7 @@ pub spec fn is_past(string: StringNumber, from: StringNumber, direction: Directi
 
 pub spec fn Note.can_move(self, from: StringNumber, direction: Direction, tuning: Tuning) -> Bool {
   any string: StringNumber {
-    is_past(string, from, direction) and tuning.has_on(string, @pitch)
+    is_past(string, from, direction) and @fits_on(string, tuning)
   }
 }
 
@@ -128,7 +154,7 @@ pub spec fn Note.is_on_next_string(
     and is_past(lock.string, from, direction)
     and every skipped: StringNumber {
       if is_past(skipped, from, direction) and is_past(lock.string, skipped, direction) {
-        not tuning.has_on(skipped, @pitch)
+        not @fits_on(skipped, tuning)
       }
     }
 }
@@ -144,7 +170,7 @@ pub fn Note.moved(self, from: StringNumber, direction: Direction, tuning: Tuning
     // No string that has been tried can play it.
     invariant every tried: StringNumber {
       if is_past(tried, from, direction) and not is_past(tried, string, direction) {
-        not tuning.has_on(tried, @pitch)
+        not @fits_on(tried, tuning)
       }
     }
 
@@ -156,9 +182,10 @@ pub fn Note.moved(self, from: StringNumber, direction: Direction, tuning: Tuning
 // The new pitch has to be playable, on the same string if the note is locked, unless the old one is
 // out of range too.
 pub spec fn Note.can_transpose(self, semitones: Int, tuning: Tuning) -> Bool {
-  sound = @pitch + semitones
+  before = @pitch else return false
+  sound = before + semitones
   if not 12 <= sound <= 127 { return false }
-  not tuning.can_play(@pitch) or match @lock {
+  not @is_in_range(tuning) or match @lock {
     some(lock) => tuning.has_on(lock.string, sound)
     none => tuning.can_play(sound)
   }
@@ -168,13 +195,14 @@ pub spec fn Note.can_transpose(self, semitones: Int, tuning: Tuning) -> Bool {
 // a conflict, but a note that's already out of range may pass through other pitches that are.
 pub fn Note.transposed(self, semitones: Int, tuning: Tuning) -> Note? {
   claim if result is some(note) {
-    note.pitch == @pitch + semitones and note.lock?.string == @lock?.string
+    @pitch is some(sound) and note.pitch == sound + semitones and note.lock?.string == @lock?.string
   }
 
   claim (result is not none) == @can_transpose(semitones, tuning)
-  claim if result is some(note) and tuning.can_play(@pitch) { note.conflict(tuning) is none }
+  claim if result is some(note) and @is_in_range(tuning) { note.conflict(tuning) is none }
 
-  note = Note { ..self, pitch: try Pitch.of(try semitones.checked_add(@pitch)) }
+  sound = try @pitch
+  note = Note { ..self, pitch: try Pitch.of(try semitones.checked_add(sound)) }
   if @lock is some(spot) and note.locked_on(spot.string, tuning) is some(slid) { return slid }
-  if note.conflict(tuning) is none or not tuning.can_play(@pitch) { note } else { none }
+  if note.conflict(tuning) is none or not tuning.can_play(sound) { note } else { none }
 }

@@ -44,13 +44,15 @@ pub fn read_staff(lines: [Str]) -> List<Reading> {
       }
     }
 
-    if rows[9].get(column) is some(position) { hand = position }
+    // A position holds until the next is written, but a rest has only what's written under it.
+    written = rows[9].get(column) else ""
+    if not written.is_empty() { hand = written }
     readings.push(Reading {
       name,
       marks,
       length: rows[7].get(column) else "",
       finger: rows[8].get(column) else "",
-      hand,
+      hand: if name == "z" { written } else { hand },
     })
   }
 
@@ -60,7 +62,10 @@ pub fn read_staff(lines: [Str]) -> List<Reading> {
 // Returns what the tablature of this score should say.
 pub fn expected(current: Score, marks_locks: Bool) -> List<Reading> {
   List.filled_by(current.grips.size, at => {
-    (note, grip) = (current.music.notes[at], current.grips[at])
+    note = current.music.notes[at]
+    length = "{note.length}"
+    sound = note.pitch else return Reading { name: "z", marks: [], length, finger: "", hand: "" }
+    grip = current.grips[at] else panic("a note has a grip")
     var marks = List<(Int, Text, Text)>()
     if (grip.spot else note.lock) is some(spot) {
       fret: Text = if grip.spot is none { "!" } else { "{spot.fret}" }
@@ -70,9 +75,9 @@ pub fn expected(current: Score, marks_locks: Bool) -> List<Reading> {
     }
 
     Reading {
-      name: pitch.name(note.pitch),
+      name: pitch.name(sound),
       marks,
-      length: "{note.length}",
+      length,
       finger: finger_of(grip),
       hand: "{grip.position}",
     }

@@ -6,7 +6,7 @@ import ./piece { Note, Piece }
 import ./pitch { Pitch }
 import ./rhythm { Form, Length, Value }
 
-// Reads a melody such as "C4 F#3:e G3". It starts in quarters, and a length holds until the next.
+// Reads a melody such as "C4 F#3:e z G3". It starts in quarters, and a length holds until the next.
 pub fn named(names: Str) -> Piece {
   sounds = List.filled_by(116, i => Pitch(12 + i))
   var music = Piece {}, length = rhythm.quarter
@@ -14,6 +14,11 @@ pub fn named(names: Str) -> Piece {
     (name, mark) = word.cut(':')
     if mark is some(text) {
       length = Length.read(text) else panic("{text} isn't a length")
+    }
+
+    if name == "z" {
+      music.notes.push(Note { is_rest: true, length })
+      continue
     }
 
     sound = sounds.first_where(each => pitch.name(each) == name) else panic("{name} isn't a note")
@@ -41,5 +46,15 @@ pub fn playable(seed: u64, count: Size) -> Piece {
 pub fn with_conflicts(seed: u64, count: Size) -> Piece {
   var music = playable(seed, count)
   music.tuning.strings[Int(seed % 6)] += 1
+  music
+}
+
+// Turns about a quarter of the notes into rests.
+pub fn with_rests(seed: u64, take music: Piece) -> Piece {
+  var rng = random.new(seed)
+  for edit note in music.notes {
+    if rng.below(4) == 0 { note = Note { is_rest: true, length: note.length } }
+  }
+
   music
 }

@@ -4,7 +4,8 @@ import ./guitar { Spot, Tuning }
 import ./hand { Grip }
 import ./piece { Note, Piece }
 
-pub type Score { pub readonly music: Piece, pub readonly grips: List<Grip> }
+// A rest's grip is none.
+pub type Score { pub readonly music: Piece, pub readonly grips: List<Grip?> }
   // The fingering is never out of date.
   claim fingering.is_best(@grips, @music)
 
@@ -41,7 +42,7 @@ pub fn Score.apply(edit self, change: Change) -> Change {
 // pitch is shown, a locked note is shown somewhere else, or a note that could be played isn't.
 pub proof fn shows_what_was_asked_for(score: Score, at: Size, anywhere: Spot) {
   require at < score.music.notes.size
-  claim match (score.grips[at].spot, score.music.notes[at], score.music.tuning.strings) {
+  claim match (score.grips[at]?.spot, score.music.notes[at], score.music.tuning.strings) {
     (some(shown), note, strings) => strings[6 - shown.string] + shown.fret == note.pitch
       and (note.lock is none or note.lock == shown)
     (none, note, strings) => strings[6 - anywhere.string] + anywhere.fret != note.pitch

@@ -4,7 +4,7 @@ import ./hand { Grip }
 import ./pitch
 
 pub fn of_piece(current: Editor) -> Text {
-  grips = current.score.grips
+  grips = current.score.grips.filter_map(grip => grip)
   var shifts = 0
   for at in 1..grips.size {
     if grips[at].position != grips[at - 1].position { shifts += 1 }
@@ -31,9 +31,11 @@ pub fn of_selection(current: Editor) -> Text {
     return "Type a to g to enter a melody. A capital is a sharp."
   }
 
-  (note, grip) = current.selection() else return "A note that you enter here goes before the first."
+  if current.cursor == 0 { return "A note that you enter here goes before the first." }
+  (note, grip) = current.selection() else return "Rest"
 
-  heading = "Note {current.cursor}, {pitch.name(note.pitch)}"
+  number = current.notes()[..current.cursor].count(each => not each.is_rest)
+  heading = "Note {number}, {note.name()}"
   match note.conflict(current.tuning()) {
     some(:out_of_range) => "{heading}: no string can play it in this tuning"
     some(:wrong_lock(spot)) => {

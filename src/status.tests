@@ -8,14 +8,14 @@ fn locked(sound: pitch.Pitch, string: guitar.StringNumber, fret: guitar.Fret) ->
 }
 
 test "the counts are those of the tablature" (seed: u64) {
-  current = Editor.new(samples.with_conflicts(seed, 30))
-  readings = reading.expected(current.score, marks_locks: true)
+  current = Editor.new(samples.with_rests(seed, samples.with_conflicts(seed, 40)))
+  readings = reading.expected(current.score, marks_locks: true).filter(each => each.name != "z")
   conflicts = readings.count(each => each.finger == "!")
   shifts = readings.chunks_by(each => each.hand).size - 1
   stretches = readings.count(each => each.finger is "1<" | "4>")
 
   counts = of_piece(current).words().filter_map(word => word.to_int())
-  expect counts[counts.size - 3..] == [30, shifts, stretches]
+  expect counts[counts.size - 3..] == [readings.size, shifts, stretches]
   expect of_piece(current).starts_with("{conflicts} CONFLICT") == (conflicts > 0)
 }
 
@@ -44,4 +44,18 @@ test "the advice on a conflict offers k only if the string can play the note" {
   )
 
   expect advice(Editor.new(Piece { notes: [note] })) == expected
+}
+
+test "a rest isn't counted or numbered as a note, and a shift across it counts once" {
+  var current = Editor.new(samples.named("z F2 z C6"))
+  expect of_piece(current) == "2 notes, 1 shift, 0 stretches"
+  expect of_selection(current).starts_with("Note 2, C6")
+
+  current.move_cursor(-1)
+  expect of_selection(current) == "Rest" and advice(current) == ""
+}
+
+test "a leap is one shift, whatever it weighs" {
+  names = each("F2 C6", "F2:q. C6:q", "F2:h C6:q", "F2 z C6", "F2:e3 C6:q")
+  expect of_piece(Editor.new(samples.named(names))).contains(" 1 shift,")
 }

@@ -49,7 +49,7 @@ fn draw_row(edit frame: Frame, top: Int, row: Row, current: Editor, first: Int, 
 
   for at in first..min(first + staff_size, count) {
     x = label_width + (at - first) * cell_width
-    cell = tablature.cell(current.score, at, row, starts_staff: at == first, marks_locks: true)
+    cell = tablature.cell(current.score, at, row, first, marks_locks: true)
     style = style_of(current, at, row)
     if at == current.cursor - 1 {
       frame.put(x, y, cell[..cell_width - 1], Style { ..style, reverse: true })
@@ -60,7 +60,7 @@ fn draw_row(edit frame: Frame, top: Int, row: Row, current: Editor, first: Int, 
 }
 
 fn style_of(current: Editor, at: Size, row: Row) -> Style {
-  grip = current.score.grips[at]
+  grip = current.score.grips[at] else return styles.plain
   spot = grip.spot else return styles.conflict
   if row == spot.string {
     if current.notes()[at].lock is none { styles.strong } else { styles.locked }

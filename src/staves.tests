@@ -43,7 +43,7 @@ test "the staves show the notes around the cursor, with none left out" (
   columns: Columns,
   rows: Rows,
 ) {
-  var current = Editor.new(samples.with_conflicts(seed, count))
+  var current = Editor.new(samples.with_rests(seed, samples.with_conflicts(seed, count)))
   whole = reading.expected(current.score, marks_locks: true)
   for cursor in [1, Int(seed % u64(count)) + 1, count] {
     current.move_cursor(cursor - current.cursor)

@@ -39,19 +39,16 @@ pub fn label(row: Row, tuning: Tuning) -> Text {
   title.pad_end(label_width)
 }
 
-// Returns what the note at `at` has in a row. The hand's position is only written where it changes,
-// and at the start of a staff.
-pub fn cell(current: Score, at: Size, row: Row, starts_staff: Bool, marks_locks: Bool) -> Text {
+// Returns what the note or rest at `at` has in a row, on a staff that starts at `first`.
+pub fn cell(current: Score, at: Size, row: Row, first: Size, marks_locks: Bool) -> Text {
   note = current.music.notes[at]
   grip = current.grips[at]
   text: Text = match row {
-    tablature.name_row => pitch.name(note.pitch)
+    tablature.name_row => note.name()
     tablature.length_row => "{note.length}"
-    tablature.finger_row => finger_mark(grip)
-    tablature.hand_row if starts_staff or current.grips[at - 1].position != grip.position =>
-      "{grip.position}"
-    tablature.hand_row => ""
-    else => match (grip.spot, note.lock) {
+    tablature.finger_row => grip.map(finger_mark) else ""
+    tablature.hand_row => hand_mark(current.grips[first..at], grip)
+    else => match (grip?.spot, note.lock) {
       (some(spot), some(_)) if spot.string == row and marks_locks => "{spot.fret}*"
       (some(spot), _) if spot.string == row => "{spot.fret}"
       // A wrong lock's fret is left out, since someone might play it.
@@ -61,6 +58,13 @@ pub fn cell(current: Score, at: Size, row: Row, starts_staff: Bool, marks_locks:
   }
 
   text.pad_end(cell_width, if is_string(row) { '-' } else { ' ' })
+}
+
+// The hand's position is only written where it changes, and at a staff's first note.
+fn hand_mark(earlier_on_staff: [Grip?], grip: Grip?) -> Text {
+  position = grip?.position else return ""
+  previous = earlier_on_staff.last_where(each => each is not none) else return "{position}"
+  if previous?.position == position { "" } else { "{position}" }
 }
 
 fn finger_mark(grip: Grip) -> Text {
@@ -102,7 +106,7 @@ pub fn export(current: Score) -> Text {
     for row in 0..staff_rows {
       var line = label(row, current.music.tuning)
       for at in first..min(first + per_staff, count) {
-        line.add(cell(current, at, row, starts_staff: at == first, marks_locks: false))
+        line.add(cell(current, at, row, first, marks_locks: false))
       }
 
       text.add(if is_string(row) { "{line}|\n" } else { "{line.trim_end()}\n" })

@@ -59,12 +59,12 @@ fn pitches_read_from(text: Str) -> List<Int> {
 test "playing the export sounds the melody, in any tuning" (tuning: Tuning, spots: List<Spot>) {
   notes = (spots + spots).map(spot => Note { pitch: tuning.pitch_at(spot) })
   text = export(Score.new(Piece { tuning, notes }))
-  expect pitches_read_from(text) == notes.map(note => Int(note.pitch))
+  expect pitches_read_from(text) == notes.filter_map(note => Int(try note.pitch))
   expect text.is_ascii() and text.lines().all(line => line.size <= 80)
 }
 
 test "each staff of the export gives every note's name, spot, finger and hand" (seed: u64) {
-  current = Score.new(samples.playable(seed, each(0, 1, 17, 18, 60)))
+  current = Score.new(samples.with_rests(seed, samples.playable(seed, each(0, 1, 17, 18, 60))))
   staves = export(current).split_text("\n\n").list()[1..]
   expect staves.flat_map(staff => reading.read_staff(staff.lines()))
     == reading.expected(current, marks_locks: false)
