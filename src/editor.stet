@@ -81,8 +81,16 @@ pub fn Editor.enter(edit self, class: PitchClass) {
   neighbor = @notes()[..@cursor].last_where(each => not each.is_rest)
     else @notes().first_where(each => not each.is_rest)
   sound = @tuning().nearest(class, neighbor?.pitch else middle_c)
-  note = Note { pitch: sound, length: @next_length() }
-  @commit(Change { at: @cursor, count: 0, notes: [note], tuning: @tuning() })
+  @insert(Note { pitch: sound, length: @next_length() })
+}
+
+pub fn Editor.enter_rest(edit self) {
+  claim is_one_step(self, old self)
+  claim @cursor == old @cursor + 1 and @tuning() == old @tuning()
+  claim @notes()[..@cursor - 1] + @notes()[@cursor..] == old @notes()
+  claim @selected().is_rest and @selected().length == old @next_length()
+
+  @insert(Note { is_rest: true, length: @next_length() })
 }
 
 // The length of whatever is entered next.
@@ -278,6 +286,10 @@ pub fn Editor.redo(edit self) {
   @future = proof_only(@future[..@future.size - 1])
   reversal = apply(edit @score, edit @cursor, change.value)
   @undos.push(Frozen.of(reversal))
+}
+
+fn Editor.insert(edit self, note: Note) {
+  @commit(Change { at: @cursor, count: 0, notes: [note], tuning: @tuning() })
 }
 
 fn Editor.replace_selection(edit self, note: Note) {

@@ -139,6 +139,7 @@ type Semitones = Int where -12 <= it <= 12
 
 type Step =
   | enter(PitchClass)
+  | enter_rest
   | remove
   | go(Semitones)
   | transpose(Semitones)
@@ -155,6 +156,7 @@ type Step =
 fn Editor.perform(edit self, step: Step) {
   match step {
     :enter(class) => @enter(class)
+    :enter_rest => @enter_rest()
     :remove => @remove()
     :go(by) => @move_cursor(by)
     :transpose(by) => @transpose(by)

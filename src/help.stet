@@ -7,10 +7,11 @@ const entries: List<(Text, Text)> = [
   ("+ -  ] [", "raise or lower it by a semitone, or by an octave"),
   ("1 2 4 8 6", "make it a whole, half, quarter, eighth or sixteenth"),
   (".  3", "turn its dot, or its triplet, on or off"),
+  ("z", "enter a rest after the cursor"),
   ("← →", "move the cursor, as do Home, End, PgUp and PgDn"),
   ("↑ ↓", "move the note to another string, and lock it there"),
   ("space  l", "lock the note where it is, or unlock it"),
-  ("x  Backspace", "delete the note"),
+  ("x  Backspace", "delete the note or rest"),
   ("t", "change the tuning"),
   ("n", "go to the next conflict"),
   ("k  K", "keep this conflict, or all, on its string at a new fret"),

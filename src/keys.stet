@@ -54,6 +54,7 @@ fn press(edit app: App, key: tui.Key, staff_size: Int) {
     :char('6') => editor.adjust_length(:make_plain(:sixteenth))
     :char('.') => editor.adjust_length(:toggle(:dotted))
     :char('3') => editor.adjust_length(:toggle(:triplet))
+    :char('z') => editor.enter_rest()
     :backspace => editor.remove()
     :delete | :char('x') => {
       editor.remove()
@@ -82,7 +83,7 @@ fn press(edit app: App, key: tui.Key, staff_size: Int) {
 spec fn changes_melody(key: tui.Key) -> Bool {
   key is :backspace
     | :delete
-    | :char('a'..='g' | 'A'..='G' | '+' | '=' | '#' | '-' | ']' | '[' | 'x' | 'u' | 'r')
+    | :char('a'..='g' | 'A'..='G' | 'z' | '+' | '=' | '#' | '-' | ']' | '[' | 'x' | 'u' | 'r')
 }
 
 spec fn changes_locks(key: tui.Key) -> Bool {

@@ -76,6 +76,35 @@ test "a length isn't changed by the keys for pitches, locks and tunings" {
   expect row_after("c8.{typed}", "length") == "e."
 }
 
+const with_a_rest = "c8d.e3fzg4"
+
+test "z enters a rest, which has a length but isn't counted" {
+  expect row_after(with_a_rest, "note") == "C4 D4 E4 F4 z G4"
+  expect row_after(with_a_rest, "length") == "e e. e3 e3 e3 q"
+  expect screen_after(with_a_rest).contains("5 notes")
+  expect row_after("{with_a_rest}u", "length") == "e e. e3 e3 e3 e3"
+  expect row_after("z2.z", "length") == "h. h"
+}
+
+test "a rest can't be given a pitch, a string or a lock" {
+  key = each("+", "-", "]", "[", up, down, " ", "k")
+  expect screen_after("{with_a_rest}{left}{key}").contains("A rest has no pitch, string or lock.")
+  expect screen_after("{with_a_rest}{left}{key}{right}") == screen_after(with_a_rest)
+  expect screen_after("{with_a_rest}{left}{key}u") == screen_after("{with_a_rest}u")
+}
+
+test "a rest is deleted like a note, and is never a conflict" {
+  expect screen_after("czd{left}x") == screen_after("cd")
+  expect screen_after("cz{backspace}") == screen_after("c")
+  expect screen_after("zt6\rn").contains("There are no conflicts.")
+}
+
+test "a new note's octave is chosen as if the rests weren't there" {
+  expect row_after("c]zzd", "note") == "C5 z z D5"
+  expect row_after("zzc]{home}{right}d", "note") == "z D5 z C5"
+  expect row_after("zd", "note") == "z D4"
+}
+
 test "Backspace selects the note before, and x the note after" {
   expect screen_after("cde{left}{backspace}").contains("Note 1, C4")
   expect screen_after("cde{left}x").contains("Note 2, E4")
@@ -226,7 +255,7 @@ test "a paste doesn't run commands" {
 }
 
 // These leave out q and the keys that write files.
-const editing_keys = "cdeFgab+-[] xurt123468.nkKL?\r\x1b"
+const editing_keys = "cdeFgabz+-[] xurt123468.nkKL?\r\x1b"
 
 // Each key refingers the whole melody, so thousands of them are slow. test/long_piece.py has size.
 type Choices = List<u8> where it.size <= 200
