@@ -50,7 +50,10 @@ pub fn App.has_unsaved_changes(self) -> Bool {
 
 // The tuning, the pitches, the locks and the rhythm are all as they were opened or last saved.
 pub spec fn App.is_saved(self) -> Bool {
-  @saved is some(saved) and @editor.tuning() == saved.tuning and @editor.notes() == saved.notes
+  @saved is some(saved)
+    and @editor.tuning() == saved.tuning
+    and @editor.notes() == saved.notes
+    and @editor.meter() == saved.meter
 }
 
 pub fn App.save(edit self, may_overwrite: Bool = false) {

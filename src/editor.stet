@@ -1,6 +1,7 @@
 // What the guitarist can do to a piece. This module knows nothing about keys, screens or files.
 must not panic
 
+import ./bars { Meter }
 import ./guitar { Spot, StringNumber, Tuning }
 import ./hand { Grip }
 import ./piece { Direction, Note, Piece, Settlement, is_settled }
@@ -50,6 +51,7 @@ pub fn Editor.new(take music: Piece) -> Editor {
 
 pub fn Editor.notes(self) -> [Note] { @score.music.notes }
 pub fn Editor.tuning(self) -> Tuning { @score.music.tuning }
+pub fn Editor.meter(self) -> Meter? { @score.music.meter }
 
 // It's none at a rest too.
 pub fn Editor.selection(self) -> (Note, Grip)? {
@@ -72,7 +74,7 @@ pub fn Editor.move_cursor(edit self, by: Int) {
 // Adds a note after the cursor, in the octave that's nearest to the note there, rests aside.
 pub fn Editor.enter(edit self, class: PitchClass) {
   claim is_one_step(self, old self)
-  claim @cursor == old @cursor + 1 and @tuning() == old @tuning()
+  claim @cursor == old @cursor + 1 and has_same_setup(self, old self)
   claim @notes()[..@cursor - 1] + @notes()[@cursor..] == old @notes()
   claim @selected().pitch is some(entered) and entered % pitch.octave == class
   claim @selected().lock is none and @selected().is_in_range(@tuning())
@@ -86,7 +88,7 @@ pub fn Editor.enter(edit self, class: PitchClass) {
 
 pub fn Editor.enter_rest(edit self) {
   claim is_one_step(self, old self)
-  claim @cursor == old @cursor + 1 and @tuning() == old @tuning()
+  claim @cursor == old @cursor + 1 and has_same_setup(self, old self)
   claim @notes()[..@cursor - 1] + @notes()[@cursor..] == old @notes()
   claim @selected().is_rest and @selected().length == old @next_length()
 
@@ -103,13 +105,13 @@ pub fn Editor.remove(edit self) {
   claim is_one_step(self, old self)
   claim fails == (old @cursor == 0)
   claim if fails { self == old self }
-  claim @tuning() == old @tuning()
+  claim has_same_setup(self, old self)
   claim if succeeds {
     @notes() == (old @notes())[..old @cursor - 1] + (old @notes())[old @cursor..]
   }
 
   if @cursor == 0 { fail Refusal.no_note }
-  @commit(Change { at: @cursor - 1, count: 1, notes: [], tuning: @tuning() })
+  @commit(Change { at: @cursor - 1, count: 1, notes: [], tuning: @tuning(), meter: @meter() })
 }
 
 pub fn Editor.adjust_length(edit self, adjustment: Adjustment) {
@@ -192,11 +194,18 @@ pub fn Editor.toggle_lock(edit self) {
 // Selects the first note that the new tuning puts in conflict, if there is one.
 pub fn Editor.retune(edit self, tuning: Tuning) {
   claim is_one_step(self, old self)
-  claim @tuning() == tuning and @notes() == old @notes()
+  claim @tuning() == tuning and @notes() == old @notes() and @meter() == old @meter()
   claim if @has_conflicts() { @is_at_conflict() }
 
-  @commit(Change { at: @cursor, count: 0, notes: [], tuning })
+  @commit(Change { at: @cursor, count: 0, notes: [], tuning, meter: @meter() })
   if @score.music.conflicts().first() is some(at) { @cursor = at + 1 }
+}
+
+pub fn Editor.step_signature(edit self) {
+  claim is_one_step(self, old self) and only_changes_bars(self, old self)
+  claim @meter()?.signature == bars.next_signature(old @meter()?.signature)
+
+  @set_meter(bars.next_signature(@meter()?.signature).map(signature => Meter { signature }))
 }
 
 // After the last conflict, this goes back to the first.
@@ -234,7 +243,7 @@ pub fn Editor.settle_all(edit self, how: Settlement) {
   claim is_one_step(self, old self)
   claim succeeds == any note in old @notes() { note.can_settle(how, @tuning()) }
   claim if fails { self == old self }
-  claim @tuning() == old @tuning() and has_same_pitches(@notes(), old @notes())
+  claim has_same_setup(self, old self) and has_same_pitches(@notes(), old @notes())
   claim has_same_rhythm(self, old self)
   claim every at, note in old @notes() {
     if note.conflict(@tuning()) is none { @notes()[at] == note }
@@ -256,7 +265,7 @@ pub fn Editor.settle_all(edit self, how: Settlement) {
   if notes == @notes()[first..last + 1] { fail Refusal.none_settled }
 
   cursor = @cursor
-  @commit(Change { at: first, count: notes.size, notes, tuning: @tuning() })
+  @commit(Change { at: first, count: notes.size, notes, tuning: @tuning(), meter: @meter() })
   @cursor = if @score.music.conflicts().first() is some(at) { at + 1 } else { cursor }
 }
 
@@ -288,14 +297,18 @@ pub fn Editor.redo(edit self) {
   @undos.push(Frozen.of(reversal))
 }
 
+fn Editor.set_meter(edit self, meter: Meter?) {
+  @commit(Change { at: @cursor, count: 0, notes: [], tuning: @tuning(), meter })
+}
+
 fn Editor.insert(edit self, note: Note) {
-  @commit(Change { at: @cursor, count: 0, notes: [note], tuning: @tuning() })
+  @commit(Change { at: @cursor, count: 0, notes: [note], tuning: @tuning(), meter: @meter() })
 }
 
 fn Editor.replace_selection(edit self, note: Note) {
   require @cursor > 0
 
-  @commit(Change { at: @cursor - 1, count: 1, notes: [note], tuning: @tuning() })
+  @commit(Change { at: @cursor - 1, count: 1, notes: [note], tuning: @tuning(), meter: @meter() })
 }
 
 fn Editor.commit(edit self, change: Change) {
@@ -303,6 +316,9 @@ fn Editor.commit(edit self, change: Change) {
   claim is_result(@score.music, old @score.music, change)
     and @cursor == change.at + change.notes.size
   claim is_one_step(self, old self)
+  claim if @notes() == old @notes() and @tuning() == old @tuning() {
+    @score.grips == old @score.grips
+  }
 
   spec before = @score.music
   reversal = apply(edit @score, edit @cursor, change)
@@ -366,9 +382,20 @@ spec fn only_moves_cursor(after: Editor, before: Editor) -> Bool {
   after.score == before.score and after.past == before.past and after.future == before.future
 }
 
+spec fn has_same_setup(after: Editor, before: Editor) -> Bool {
+  after.tuning() == before.tuning() and after.meter() == before.meter()
+}
+
+spec fn only_changes_bars(after: Editor, before: Editor) -> Bool {
+  after.tuning() == before.tuning()
+    and after.cursor == before.cursor
+    and after.notes() == before.notes()
+    and after.score.grips == before.score.grips
+}
+
 // Only the selected note may differ, and it stays selected.
 spec fn leaves_the_others(after: Editor, before: Editor) -> Bool {
-  after.tuning() == before.tuning()
+  has_same_setup(after, before)
     and after.cursor == before.cursor
     and after.notes().size == before.notes().size
     and every at, note in before.notes() { at == before.cursor - 1 or after.notes()[at] == note }
@@ -383,6 +410,7 @@ pub spec fn has_same_locks(after: [Note], before: [Note]) -> Bool {
 }
 
 pub spec fn has_same_rhythm(after: Editor, before: Editor) -> Bool {
-  after.notes().size == before.notes().size
+  after.meter() == before.meter()
+    and after.notes().size == before.notes().size
     and every at, note in before.notes() { after.notes()[at].length == note.length }
 }

@@ -140,6 +140,7 @@ type Semitones = Int where -12 <= it <= 12
 type Step =
   | enter(PitchClass)
   | enter_rest
+  | step_signature
   | remove
   | go(Semitones)
   | transpose(Semitones)
@@ -157,6 +158,7 @@ fn Editor.perform(edit self, step: Step) {
   match step {
     :enter(class) => @enter(class)
     :enter_rest => @enter_rest()
+    :step_signature => @step_signature()
     :remove => @remove()
     :go(by) => @move_cursor(by)
     :transpose(by) => @transpose(by)

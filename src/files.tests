@@ -43,6 +43,8 @@ test "anything else is refused" {
     `{"notes":[{"length":"q"}]}`,
     `{"notes":[{"rest":true,"pitch":60}]}`,
     `{"notes":[{"rest":true,"lock":{"string":1,"fret":0}}]}`,
+    `{"meter":{"signature":"5/4"}}`,
+    `{"meter":{}}`,
     `{"tuning":{"strings":[40,45,50,55,59]}}`,
     `{"tuning":{"strings":[40,45,50,55,59,106]}}`,
   )

@@ -5,7 +5,7 @@
 // least effort that the later notes take. Then it goes forward, and picks the best grip for each.
 import ./guitar { Spot, Tuning }
 import ./hand { Gap, Grip, effort, max_notes }
-import ./piece { Note, Piece, may_play }
+import ./piece { Melody, Note, may_play }
 
 // The grip plays the note where it may be played. It's silent only if there's no such spot.
 pub spec fn suits(grip: Grip, note: Note, tuning: Tuning) -> Bool {
@@ -20,7 +20,7 @@ spec fn goes_with(grip: Grip?, note: Note, tuning: Tuning) -> Bool {
   if grip is some(held) { not note.is_rest and suits(held, note, tuning) } else { note.is_rest }
 }
 
-pub spec fn is_fingering(grips: [Grip?], music: Piece) -> Bool {
+pub spec fn is_fingering(grips: [Grip?], music: Melody) -> Bool {
   grips.size == music.notes.size
     and every at in 0..grips.size { goes_with(grips[at], music.notes[at], music.tuning) }
 }
@@ -41,7 +41,7 @@ spec fn last_grip(grips: [Grip?]) -> Grip? {
 }
 
 // The grips may be for just the first of the notes.
-pub spec fn total_effort(grips: [Grip?], music: Piece) -> Int {
+pub spec fn total_effort(grips: [Grip?], music: Melody) -> Int {
   require grips.size <= music.notes.size
 
   if grips.is_empty() { return 0 }
@@ -51,7 +51,7 @@ pub spec fn total_effort(grips: [Grip?], music: Piece) -> Int {
   earlier + effort(last_grip(grips[..at]), gap_after(music.notes[..at]), grip)
 }
 
-pub spec fn is_best(grips: [Grip?], music: Piece) -> Bool {
+pub spec fn is_best(grips: [Grip?], music: Melody) -> Bool {
   is_fingering(grips, music) and every other: List<Grip?> {
     if is_fingering(other, music) { total_effort(grips, music) <= total_effort(other, music) }
   }
@@ -59,7 +59,7 @@ pub spec fn is_best(grips: [Grip?], music: Piece) -> Bool {
 
 // Rule 2 in NOTES.md, by README.md's weights and not by what the search adds up. Comfort only
 // breaks a tie, however long the piece is.
-pub proof fn nothing_moves_less(music: Piece, chosen: [Grip?], other: List<Grip?>) {
+pub proof fn nothing_moves_less(music: Melody, chosen: [Grip?], other: List<Grip?>) {
   require is_best(chosen, music), is_fingering(other, music)
   claim total_movement(chosen, music) <= total_movement(other, music)
   claim if total_movement(chosen, music) == total_movement(other, music) {
@@ -70,7 +70,7 @@ pub proof fn nothing_moves_less(music: Piece, chosen: [Grip?], other: List<Grip?
   effort_has_two_parts(other, music)
 }
 
-proof fn effort_has_two_parts(grips: [Grip?], music: Piece) {
+proof fn effort_has_two_parts(grips: [Grip?], music: Melody) {
   require grips.size <= music.notes.size
   claim total_effort(grips, music)
     == total_movement(grips, music) * hand.per_unit_of_movement + total_discomfort(grips)
@@ -83,7 +83,7 @@ spec fn total_discomfort(grips: [Grip?]) -> Int {
   grips.sum(grip => if grip is some(held) { hand.listed_discomfort(held) } else { 0 })
 }
 
-spec fn total_movement(grips: [Grip?], music: Piece) -> Int {
+spec fn total_movement(grips: [Grip?], music: Melody) -> Int {
   require grips.size <= music.notes.size
 
   if grips.is_empty() { return 0 }
@@ -101,7 +101,7 @@ data Choice { grip: Grip, remaining: i128 }
 data Row { gap: Gap = Gap { ticks: 0 }, choices: List<Choice> = [] }
 
 // Returns a grip for each note, and none for each rest.
-pub fn best(music: Piece) -> List<Grip?> {
+pub fn best(music: Melody) -> List<Grip?> {
   claim is_best(result, music)
 
   by_note = choices_by_note(music)
@@ -131,7 +131,7 @@ pub fn best(music: Piece) -> List<Grip?> {
 }
 
 // The result ends with an empty row, which stands for the end of the piece.
-fn choices_by_note(music: Piece) -> List<Row> {
+fn choices_by_note(music: Melody) -> List<Row> {
   claim is_table(result, music)
   claim every row in result { is_within(row, music.notes.size) }
 
@@ -149,7 +149,7 @@ fn choices_by_note(music: Piece) -> List<Row> {
   by_note
 }
 
-fn row_for(music: Piece, at: Size, next: Row) -> Row {
+fn row_for(music: Melody, at: Size, next: Row) -> Row {
   require at < music.notes.size
   proved require is_within(next, max_notes)
   claim is_row(result, music, at, next)
@@ -258,7 +258,7 @@ spec fn least_among(previous: Grip?, gap: Gap, choices: [Choice]) -> Int {
 }
 
 // The choices are exactly the grips that suit the note, and each has the right remaining effort.
-spec fn is_row(row: Row, music: Piece, at: Int, next: Row) -> Bool {
+spec fn is_row(row: Row, music: Melody, at: Int, next: Row) -> Bool {
   note = music.notes.get(at) else return false
   if note.is_rest { return row == next }
   row.gap == gap_after(music.notes[..at])
@@ -273,7 +273,7 @@ spec fn is_row(row: Row, music: Piece, at: Int, next: Row) -> Bool {
     }
 }
 
-spec fn is_table(by_note: [Row], music: Piece) -> Bool {
+spec fn is_table(by_note: [Row], music: Melody) -> Bool {
   by_note.size == music.notes.size + 1
     and by_note[music.notes.size].choices.is_empty()
     and every at in 0..music.notes.size { is_row(by_note[at], music, at, by_note[at + 1]) }
@@ -281,7 +281,7 @@ spec fn is_table(by_note: [Row], music: Piece) -> Bool {
 
 // However the first notes are fingered, the best way to go on from there is no better than the
 // table's best from the start.
-proof fn nothing_beats_the_table(music: Piece, by_note: [Row], start: [Grip?]) {
+proof fn nothing_beats_the_table(music: Melody, by_note: [Row], start: [Grip?]) {
   require is_table(by_note, music), start.size <= music.notes.size
   require every at in 0..start.size { goes_with(start[at], music.notes[at], music.tuning) }
   claim least(none, by_note[0])

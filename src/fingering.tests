@@ -1,4 +1,5 @@
 import ./guitar { Spot, standard }
+import ./piece { Piece }
 import ./pitch { Pitch }
 import ./samples { named }
 import ./rhythm
@@ -8,7 +9,7 @@ fn melody(pitches: [Pitch]) -> Piece {
 }
 
 // Returns the best grips, without the rests.
-fn played(music: Piece) -> List<Grip> { best(music).filter_map(grip => grip) }
+fn played(music: Piece) -> List<Grip> { best(music.melody()).filter_map(grip => grip) }
 
 // Writes each note as string/fret/finger.
 fn fingered(music: Piece) -> Text {
@@ -166,7 +167,7 @@ test "the less time there is for a leap, the more it weighs" {
   expect weight(grips, named(names)) == total
 }
 
-test "rests alone have no grips" { expect best(named("z z")) == [none, none] }
+test "rests alone have no grips" { expect best(named("z z").melody()) == [none, none] }
 
 test "a rest doesn't take the hand down from past fret 12" {
   music = named("C6 z:w z C6")

@@ -12,6 +12,7 @@ const entries: List<(Text, Text)> = [
   ("↑ ↓", "move the note to another string, and lock it there"),
   ("space  l", "lock the note where it is, or unlock it"),
   ("x  Backspace", "delete the note or rest"),
+  ("m", "step through the time signatures"),
   ("t", "change the tuning"),
   ("n", "go to the next conflict"),
   ("k  K", "keep this conflict, or all, on its string at a new fret"),
@@ -19,7 +20,7 @@ const entries: List<(Text, Text)> = [
   ("u  r", "undo, redo"),
   ("s  w  q", "save the piece, export the tablature, quit"),
   ("", ""),
-  ("7*  !", "a locked note, a conflict"),
+  ("7*  !  ~", "a locked note, a conflict, a length over a bar line"),
   ("1<  4>", "the index finger stretches back, the little one forward"),
   ("hand", "the fret that the index finger lies over"),
   ("o  ·", "on the neck: the same pitch, the frets under the hand"),

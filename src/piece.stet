@@ -1,12 +1,18 @@
 // A piece is what the guitarist has decided: the tuning, the pitches, the locks and the rhythm. The
 // fingering and the conflicts aren't part of it, since they follow from those.
 import json { Json }
+import ./bars { Meter }
 import ./guitar { Spot, StringNumber, Tuning }
 import ./pitch { Pitch }
 import ./rhythm { Length }
 
-pub data Piece { tuning: Tuning = guitar.standard, notes: List<Note> = [] }
+pub data Piece { tuning: Tuning = guitar.standard, meter: Meter? = none, notes: List<Note> = [] }
 pub Piece is Json { is_saved = true }
+
+// A piece without its bars, which is all that its fingering may depend on.
+pub data Melody { tuning: Tuning, notes: [Note] }
+
+pub fn Piece.melody(self) -> Melody { Melody { tuning: @tuning, notes: @notes } }
 
 // A note or a rest. A rest has to say that it's one, so that a file whose note has lost its pitch
 // is refused.
@@ -37,6 +43,26 @@ pub spec fn Note.fits_on(self, string: StringNumber, tuning: Tuning) -> Bool {
 
 // Returns how long these last, in ticks.
 pub fn duration(notes: [Note]) -> Int { notes.sum(note => note.length.ticks()) }
+
+// Returns when each note or rest starts, in ticks.
+pub fn Piece.starts(self) -> List<Size> {
+  claim are_starts(result, @notes)
+
+  var starts = List<Size>(), time = 0
+  for at, note in @notes {
+    invariant time == duration(@notes[..at]) and 0 <= time <= at * 144
+    invariant starts.size == at and every i in 0..at { starts[i] == duration(@notes[..i]) }
+
+    starts.push(time)
+    time += note.length.ticks()
+  }
+
+  starts
+}
+
+pub spec fn are_starts(starts: [Size], notes: [Note]) -> Bool {
+  starts.size == notes.size and every at in 0..notes.size { starts[at] == duration(notes[..at]) }
+}
 
 // Why a note can't be played in a tuning.
 pub type Conflict =

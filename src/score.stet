@@ -1,23 +1,37 @@
 // A piece together with its fingering, and the one way in which they change.
+import ./bars { Meter, Place }
 import ./fingering
 import ./guitar { Spot, Tuning }
 import ./hand { Grip }
 import ./piece { Note, Piece }
 
 // A rest's grip is none.
-pub type Score { pub readonly music: Piece, pub readonly grips: List<Grip?> }
+pub type Score {
+  pub readonly music: Piece,
+  pub readonly grips: List<Grip?>,
+  pub readonly starts: List<Size>,
+}
   // The fingering is never out of date.
-  claim fingering.is_best(@grips, @music)
+  claim fingering.is_best(@grips, @music.melody())
+  claim piece.are_starts(@starts, @music.notes)
 
-// Replaces `count` notes, starting at `at`, and sets the tuning. Undo keeps these and not whole
-// pieces, so that it costs little however long the melody is.
-pub data Change { at: Size, count: Size, notes: List<Note>, tuning: Tuning }
+// Replaces `count` notes, starting at `at`, and sets the tuning and the meter. Undo keeps these and
+// not whole pieces, so that it costs little however long the melody is.
+pub data Change { at: Size, count: Size, notes: List<Note>, tuning: Tuning, meter: Meter? }
 
 pub fn Score.new(take music: Piece) -> Score {
   claim result.music == music
 
-  Score { grips: fingering.best(music), music }
+  Score { grips: fingering.best(music.melody()), starts: music.starts(), music }
 }
+
+// Returns none if the piece has no bars.
+pub fn Score.place(self, at: Size) -> Place? {
+  meter = try @music.meter
+  meter.place(@starts[at], @music.notes[at].length)
+}
+
+pub fn Score.has_bar_line_after(self, at: Size) -> Bool { @place(at)?.has_line_after == true }
 
 // Returns the change that undoes this one.
 pub fn Score.apply(edit self, change: Change) -> Change {
@@ -25,16 +39,27 @@ pub fn Score.apply(edit self, change: Change) -> Change {
   claim is_result(@music, old @music, change)
   claim is_result(old @music, @music, result)
 
+  // Rule 10 in NOTES.md: bars never change the fingering.
+  claim if @music.notes == old @music.notes and @music.tuning == old @music.tuning {
+    @grips == old @grips
+  }
+
   end = change.at + change.count
   reversal = Change {
     at: change.at,
     count: change.notes.size,
     notes: copy @music.notes[change.at..end],
     tuning: @music.tuning,
+    meter: @music.meter,
   }
 
-  notes = @music.notes[..change.at] + change.notes + @music.notes[end..]
-  self = Score.new(Piece { tuning: change.tuning, notes })
+  if change.notes == reversal.notes and change.tuning == reversal.tuning {
+    @music.meter = change.meter
+  } else {
+    notes = @music.notes[..change.at] + change.notes + @music.notes[end..]
+    self = Score.new(Piece { tuning: change.tuning, meter: change.meter, notes })
+  }
+
   reversal
 }
 
@@ -54,5 +79,6 @@ pub spec fn is_result(after: Piece, before: Piece, change: Change) -> Bool {
   end = change.at + change.count
   end <= before.notes.size
     and after.tuning == change.tuning
+    and after.meter == change.meter
     and after.notes == before.notes[..change.at] + change.notes + before.notes[end..]
 }

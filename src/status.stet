@@ -18,12 +18,22 @@ pub fn of_piece(current: Editor) -> Text {
     stretches.with_noun("stretch", "stretches"),
   ]
 
+  if of_bars(current) is some(text) { counts.insert(0, text) }
+
   // This comes first, where a narrow screen won't cut it off.
   if conflicts > 0 {
     counts.insert(0, conflicts.with_noun("CONFLICT", "CONFLICTS"))
   }
 
   counts.join(", ")
+}
+
+// Returns the signature and the selection's bar.
+fn of_bars(current: Editor) -> Text? {
+  title = (try current.meter()).signature.title
+  if current.cursor == 0 { return title }
+  place = try current.score.place(current.cursor - 1)
+  "{title} bar {place.bar}"
 }
 
 pub fn of_selection(current: Editor) -> Text {

@@ -56,6 +56,11 @@ fn draw_row(edit frame: Frame, top: Int, row: Row, current: Editor, first: Int, 
     } else {
       frame.put(x, y, cell.trim_chars("-"), style)
     }
+
+    // No mark reaches a cell's last column, so a staff holds as many notes with bars as without.
+    if is_string(row) and current.score.has_bar_line_after(at) {
+      frame.put(x + cell_width - 1, y, "|", styles.faint)
+    }
   }
 }
 

@@ -45,6 +45,7 @@ pub fn cell(current: Score, at: Size, row: Row, first: Size, marks_locks: Bool) 
   grip = current.grips[at]
   text: Text = match row {
     tablature.name_row => note.name()
+    tablature.length_row if current.place(at)?.runs_over == true => "{note.length}~"
     tablature.length_row => "{note.length}"
     tablature.finger_row => grip.map(finger_mark) else ""
     tablature.hand_row => hand_mark(current.grips[first..at], grip)

@@ -105,6 +105,50 @@ test "a new note's octave is chosen as if the rests weren't there" {
   expect row_after("zd", "note") == "z D4"
 }
 
+test "m steps through the signatures and back to none, and each step can be undone" {
+  for steps, title in ["4/4", "3/4", "2/4", "3/8", "6/8", "9/8", "12/8"] {
+    earlier = "c{"m".repeat(steps)}"
+    expect screen_after("{earlier}m").contains(" {title} bar 1, 1 note")
+    expect screen_after("{earlier}mu") == screen_after(earlier)
+  }
+
+  expect screen_after("c{"m".repeat(8)}") == screen_after("c")
+  expect screen_after("m").contains(" 4/4, 0 notes")
+}
+
+// Returns the notes' names, with the bar lines that go through all six strings.
+fn bars_after(typed: Str, columns: Int = 80) -> Text {
+  lines = frame_after(typed, (columns, 24)).text().lines().map(line => line.pad_end(columns))
+  var names = ""
+  for at in 8..columns - 5 {
+    names.add(if lines[2..8].all(line => line[at] == '|') { " | " } else { lines[1][at..=at] })
+  }
+
+  names.words().list().join(" ")
+}
+
+test "each signature's bar is as long as it says" {
+  (steps, eighths) = each((1, 8), (2, 6), (3, 4), (4, 3), (5, 6), (6, 9), (7, 12))
+  expect bars_after("{"m".repeat(steps)}z8{"z".repeat(eighths)}") == "{"z ".repeat(eighths)}| z"
+}
+
+test "a note that runs over bar lines stays whole, and one line follows it" {
+  typed = "mmmcd1e4f"
+  expect row_after(typed, "length") == "q w~ q q" and bars_after(typed) == "C4 D4 | E4 | F4"
+  for back, bar in [4, 3, 1, 1] {
+    expect screen_after("{typed}{left.repeat(back)}").contains("2/4 bar {bar},")
+  }
+
+  expect row_after("mmmz2.", "length") == "h.~"
+  expect row_after("cd1e4f", "length") == "q w q q" and bars_after("cd1e4f") == "C4 D4 E4 F4"
+}
+
+test "triplets and dots fill a bar exactly" {
+  typed = "mmmc83ccd.e6f4"
+  expect row_after(typed, "length") == "e3 e3 e3 e. s q"
+  expect bars_after(typed) == "C4 C4 C4 D4 E4 | F4" and screen_after(typed).contains("bar 2,")
+}
+
 test "Backspace selects the note before, and x the note after" {
   expect screen_after("cde{left}{backspace}").contains("Note 1, C4")
   expect screen_after("cde{left}x").contains("Note 2, E4")
@@ -255,7 +299,7 @@ test "a paste doesn't run commands" {
 }
 
 // These leave out q and the keys that write files.
-const editing_keys = "cdeFgabz+-[] xurt123468.nkKL?\r\x1b"
+const editing_keys = "cdeFgabzm+-[] xurt123468.nkKL?\r\x1b"
 
 // Each key refingers the whole melody, so thousands of them are slow. test/long_piece.py has size.
 type Choices = List<u8> where it.size <= 200

@@ -1,0 +1,39 @@
+// Time signatures, and where the bar lines fall. They go by time alone.
+import json { Json }
+import ./rhythm { Length, Value }
+
+// They're in the order that a key steps through them.
+pub table Signature | title: Str | eighths: Int {
+  four_four         | "4/4"      | 8
+  three_four        | "3/4"      | 6
+  two_four          | "2/4"      | 4
+  three_eight       | "3/8"      | 3
+  six_eight         | "6/8"      | 6
+  nine_eight        | "9/8"      | 9
+  twelve_eight      | "12/8"     | 12
+}
+
+pub Signature is Json {
+  fn written_as(self) -> Text { @title }
+}
+
+pub fn Signature.bar_ticks(self) -> Int { @eighths * Value.eighth.ticks }
+
+// None comes before the first signature, and after the last.
+pub fn next_signature(current: Signature?) -> Signature? {
+  Signature.all.get(if current is some(signature) { Int(signature) + 1 } else { 0 })
+}
+
+pub data Meter { signature: Signature }
+
+// Where a note or a rest falls. It's in the bar where it starts. If it reaches or runs over any bar
+// lines, one follows it.
+pub data Place { bar: Int, runs_over: Bool, has_line_after: Bool }
+
+pub fn Meter.place(self, start: Size, length: Length) -> Place {
+  end = start + length.ticks()
+  bar = @bar_at(start)
+  Place { bar, runs_over: @bar_at(end - 1) > bar, has_line_after: @bar_at(end) > bar }
+}
+
+fn Meter.bar_at(self, time: Int) -> Int { time / @signature.bar_ticks() + 1 }
