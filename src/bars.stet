@@ -24,7 +24,12 @@ pub fn next_signature(current: Signature?) -> Signature? {
   Signature.all.get(if current is some(signature) { Int(signature) + 1 } else { 0 })
 }
 
-pub data Meter { signature: Signature }
+// A time in ticks that some lengths add up to. The shortest are 4, 6, 8 and 9.
+pub type Pickup = Int where it >= 12 or it is 0 | 4 | 6 | 8 | 9 | 10
+
+// The pickup is the time before bar 1, and is bar 0.
+pub data Meter { signature: Signature, pickup: Pickup = 0 }
+  where pickup < signature.bar_ticks(), "must have a pickup that's shorter than a bar"
 
 // Where a note or a rest falls. It's in the bar where it starts. If it reaches or runs over any bar
 // lines, one follows it.
@@ -36,4 +41,4 @@ pub fn Meter.place(self, start: Size, length: Length) -> Place {
   Place { bar, runs_over: @bar_at(end - 1) > bar, has_line_after: @bar_at(end) > bar }
 }
 
-fn Meter.bar_at(self, time: Int) -> Int { time / @signature.bar_ticks() + 1 }
+fn Meter.bar_at(self, time: Int) -> Int { (time - @pickup).floor_div(@signature.bar_ticks()) + 1 }

@@ -38,6 +38,8 @@ pub table Refusal | message: Str {
   no_conflicts    | "There are no conflicts."
   not_in_conflict | "This note isn't in conflict."
   none_settled    | "That settles none of the conflicts."
+  no_signature    | "There are no bars yet. Press m for a time signature."
+  pickup_too_long | "A pickup has to be shorter than a bar."
   nothing_to_undo | "There's nothing to undo."
   nothing_to_redo | "There's nothing to redo."
 }
@@ -204,8 +206,28 @@ pub fn Editor.retune(edit self, tuning: Tuning) {
 pub fn Editor.step_signature(edit self) {
   claim is_one_step(self, old self) and only_changes_bars(self, old self)
   claim @meter()?.signature == bars.next_signature(old @meter()?.signature)
+  claim @meter()?.pickup is none | some(0)
 
   @set_meter(bars.next_signature(@meter()?.signature).map(signature => Meter { signature }))
+}
+
+// The time before the selection becomes the pickup.
+pub fn Editor.start_first_bar(edit self) {
+  claim is_one_step(self, old self) and only_changes_bars(self, old self)
+  claim succeeds
+    == old (@cursor > 0 and @meter() is some(had) and @time_before() < had.signature.bar_ticks())
+  claim if fails { self == old self }
+  claim @meter()?.signature == old @meter()?.signature
+  claim if succeeds {
+    @meter()?.pickup == @time_before() and @score.place(@cursor - 1)?.bar == 1
+  }
+
+  if @cursor == 0 { fail Refusal.no_note }
+  meter = @meter() else fail Refusal.no_signature
+  pickup = @score.starts[@cursor - 1]
+  if pickup >= meter.signature.bar_ticks() { fail Refusal.pickup_too_long }
+  proof piece.any_duration_is_a_pickup(@notes()[..@cursor - 1])
+  @set_meter(Meter { ..meter, pickup })
 }
 
 // After the last conflict, this goes back to the first.
@@ -358,6 +380,12 @@ spec fn Editor.selected(self) -> Note {
   require @cursor > 0
 
   @notes()[@cursor - 1]
+}
+
+spec fn Editor.time_before(self) -> Int {
+  require @cursor > 0
+
+  piece.duration(@notes()[..@cursor - 1])
 }
 
 // Where the selected note is played. It's none for a conflict, or if no note is selected.

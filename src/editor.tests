@@ -141,6 +141,7 @@ type Step =
   | enter(PitchClass)
   | enter_rest
   | step_signature
+  | start_first_bar
   | remove
   | go(Semitones)
   | transpose(Semitones)
@@ -159,6 +160,7 @@ fn Editor.perform(edit self, step: Step) {
     :enter(class) => @enter(class)
     :enter_rest => @enter_rest()
     :step_signature => @step_signature()
+    :start_first_bar => @start_first_bar()
     :remove => @remove()
     :go(by) => @move_cursor(by)
     :transpose(by) => @transpose(by)

@@ -1,7 +1,7 @@
 import system { FakeDisk }
 import ./guitar { Spot }
 import ./piece { Note }
-import ./rhythm { Length }
+import ./rhythm { Form, Length, Value }
 
 with Fs, Disk, FileInfo, FileControl = FakeDisk.new()
 
@@ -45,11 +45,31 @@ test "anything else is refused" {
     `{"notes":[{"rest":true,"lock":{"string":1,"fret":0}}]}`,
     `{"meter":{"signature":"5/4"}}`,
     `{"meter":{}}`,
+    `{"meter":{"pickup":12}}`,
     `{"tuning":{"strings":[40,45,50,55,59]}}`,
     `{"tuning":{"strings":[40,45,50,55,59,106]}}`,
   )
 
   expect decode(contents) fails json.Error { .. }
+}
+
+test "a pickup opens only if it's under a bar, and some lengths add up to it" {
+  var sums = Set.of([0])
+  for time in 0..36 {
+    for value in Value.all {
+      for form in Form.all {
+        if sums.has(time) { sums.add(time + Length { value, form }.ticks()) }
+      }
+    }
+  }
+
+  pickup = each(-13..=40)
+  contents = `{"meter":{"signature":"3/8","pickup":` + "{pickup}}}"
+  if pickup < 36 and sums.has(pickup) {
+    expect decode(contents).meter?.pickup == pickup
+  } else {
+    expect decode(contents) fails json.Error { .. }
+  }
 }
 
 test "a file is replaced only if this run knows what's in it, or is told to" {

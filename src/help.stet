@@ -13,6 +13,7 @@ const entries: List<(Text, Text)> = [
   ("space  l", "lock the note where it is, or unlock it"),
   ("x  Backspace", "delete the note or rest"),
   ("m", "step through the time signatures"),
+  ("p", "start bar 1 here, with what's before it as a pickup"),
   ("t", "change the tuning"),
   ("n", "go to the next conflict"),
   ("k  K", "keep this conflict, or all, on its string at a new fret"),

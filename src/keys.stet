@@ -56,6 +56,7 @@ fn press(edit app: App, key: tui.Key, staff_size: Int) {
     :char('3') => editor.adjust_length(:toggle(:triplet))
     :char('z') => editor.enter_rest()
     :char('m') => editor.step_signature()
+    :char('p') => editor.start_first_bar()
     :backspace => editor.remove()
     :delete | :char('x') => {
       editor.remove()
@@ -92,5 +93,5 @@ spec fn changes_locks(key: tui.Key) -> Bool {
 }
 
 spec fn changes_rhythm(key: tui.Key) -> Bool {
-  key is :char('1' | '2' | '4' | '8' | '6' | '.' | '3' | 'm')
+  key is :char('1' | '2' | '4' | '8' | '6' | '.' | '3' | 'm' | 'p')
 }

@@ -63,6 +63,35 @@ test "a saved scale that lies under the hand at fret 15 opens with no shifts" wi
   })
 }
 
+test "a piece from before rhythm opens as quarters, with no bars and nothing to save"
+    with scenarios {
+  scale: List<Int> = [41, 43, 46, 48, 51, 53, 55, 58, 60, 63, 65, 67, 70, 72]
+  notes = scale.map(sound => "\{\"pitch\":{sound}}").join(",")
+  on_machine(() => {
+    write_file("scale.json", `{"tuning":{"strings":[40,45,50,55,59,64]},"notes":[` + "{notes}]}\n")
+    program = start("scale.json")
+    press(program, "", "14 notes, 1 shift")
+    expect screen(program).contains("length  q{"   q".repeat(13)}\n")
+    expect screen(program).count("|") == 2 * 6  // These are the staff's edges.
+    expect not screen(program).contains("unsaved")
+    quit(program, "q")
+  })
+}
+
+test "a pickup is unsaved work, and opens again with its signature, lengths and rests"
+    with scenarios {
+  on_machine(() => {
+    first = start("elise.json")
+    press(first, "mmmme]6DeDebdca8z6c[eab8z6e[Gbc8z6e[e]Ds", "Saved")
+    press(first, "{"\x1b[D".repeat(20)}p", "(unsaved)")
+    press(first, "s\x1b[F", "3/8 bar 4, 20 notes")
+
+    second = start("elise.json")
+    press(second, "", "3/8 bar 4, 20 notes")
+    expect screen(second) == screen(first)
+  })
+}
+
 test "quitting with changes asks whether to save them" with scenarios {
   on_machine(() => {
     quit(start(""), "cuq")

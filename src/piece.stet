@@ -44,6 +44,12 @@ pub spec fn Note.fits_on(self, string: StringNumber, tuning: Tuning) -> Bool {
 // Returns how long these last, in ticks.
 pub fn duration(notes: [Note]) -> Int { notes.sum(note => note.length.ticks()) }
 
+pub proof fn any_duration_is_a_pickup(notes: [Note]) {
+  claim bars.Pickup.of(duration(notes)) is not none
+
+  if notes.size > 0 { any_duration_is_a_pickup(notes[..notes.size - 1]) }
+}
+
 // Returns when each note or rest starts, in ticks.
 pub fn Piece.starts(self) -> List<Size> {
   claim are_starts(result, @notes)

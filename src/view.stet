@@ -75,12 +75,12 @@ fn show_keys(app: App) {
   ui.column(style: styles.faint, () => {
     ui.label(
       if app.editor.score.music.conflicts().is_empty() {
-        "a-g note  A-G sharp  +- semitone  [] octave  ↑↓ string  space lock  x delete"
+        "a-g A-G note  z rest  +-[] pitch  12486.3 length  mp bars  ↑↓ string  space lock"
       } else {
         "n next conflict  K keep all on their strings  L unlock all in conflict"
       }
     )
 
-    ui.label("←→ cursor  t tuning  u undo  r redo  s save  w export  ? help  q quit")
+    ui.label("←→ cursor  x delete  t tuning  u undo  r redo  s save  w export  ? help  q quit")
   })
 }

@@ -149,6 +149,44 @@ test "triplets and dots fill a bar exactly" {
   expect bars_after(typed) == "C4 C4 C4 D4 E4 | F4" and screen_after(typed).contains("bar 2,")
 }
 
+// Für Elise in 3/8, with p pressed on its third note.
+const elise = "mmmme]6DepDebdca8z6c[eab8z6e[Gbc8z6e[e]D"
+
+test "p starts bar 1 at the selection, after a pickup" {
+  expect bars_after(elise, columns: 110)
+    == "E5 D#5 | E5 D#5 E5 B4 D5 C5 | A4 z C4 E4 A4 | B4 z E4 G#4 B4 | C5 z E4 E5 D#5 |"
+
+  (moves, bar) = each((1, 0), (2, 0), (3, 1), (8, 1), (9, 2), (14, 3), (19, 4), (23, 4))
+  screen = frame_after("{elise}{home}{right.repeat(moves)}", (110, 24)).text()
+  expect screen.contains("3/8 bar {bar}, 20 notes, 0 shifts") and screen.contains("hand at 10")
+  expect not screen.contains("~")
+}
+
+test "p is refused with no selection, with no signature, or after a bar or more" {
+  (typed, reason) = each(
+    ("mc{home}", "There's no note"),
+    ("cd", "There are no bars"),
+    ("mmmcde", "shorter than a bar"),
+    ("{elise}{home}{right.repeat(9)}", "shorter than a bar"),
+  )
+
+  expect screen_after("{typed}p").contains(reason)
+  expect screen_after("{typed}pu") == screen_after("{typed}u")
+}
+
+test "m clears the pickup, and one u brings it back with its signature" {
+  expect screen_after("{elise}m").contains("6/8 bar 3,")
+  expect bars_after("{elise}m{home}").starts_with("E5 D#5 E5 D#5 E5 B4 D5 C5 A4 z C4 | E4")
+  expect screen_after("{elise}mu") == screen_after(elise)
+}
+
+test "a pickup keeps its length through later edits, until p on the first note clears it" {
+  expect bars_after("mczp") == "C4 | z" and bars_after("mczpu") == "C4 z"
+  expect bars_after("mczp{home}e") == "E4 | C4 z"
+  expect row_after("mczp{left}8", "length") == "e q~"
+  expect screen_after("mczp{left}p") == screen_after("mcz{left}")
+}
+
 test "Backspace selects the note before, and x the note after" {
   expect screen_after("cde{left}{backspace}").contains("Note 1, C4")
   expect screen_after("cde{left}x").contains("Note 2, E4")
@@ -290,7 +328,10 @@ test "a note below the new tuning's range is kept, for the user to move up an oc
 test "the help fits the screen, and keys don't reach the melody behind it" {
   screen = screen_after("?")
   expect screen.contains("enter a note") and screen.contains("under the hand")
-  expect not screen.contains("…")
+  expect ["1 2 4 8 6", "triplet", "enter a rest", "signatures", "pickup"].all(
+    text => screen.contains(text)
+  )
+  expect not screen.contains("…") and not screen_after("").contains("…")
   expect screen_after("c?de{escape}") == screen_after("c")
 }
 
@@ -299,7 +340,7 @@ test "a paste doesn't run commands" {
 }
 
 // These leave out q and the keys that write files.
-const editing_keys = "cdeFgabzm+-[] xurt123468.nkKL?\r\x1b"
+const editing_keys = "cdeFgabzmp+-[] xurt123468.nkKL?\r\x1b"
 
 // Each key refingers the whole melody, so thousands of them are slow. test/long_piece.py has size.
 type Choices = List<u8> where it.size <= 200
