@@ -1,5 +1,6 @@
 // Reads tablature from its text, for the tests of the screen and of the export.
 import ./hand { Grip }
+import ./piece { Piece }
 import ./pitch
 import ./score { Score }
 
@@ -16,7 +17,11 @@ pub data Reading {
 fn words_of(line: Str) -> Map<Int, Text> {
   var words = Map<Int, Text>(), start = 8
   for column in 8..line.size {
-    if line[column] is ' ' | '-' { start = column + 1 } else { words[start] = line[start..=column] }
+    if line[column] is ' ' | '-' | '|' {
+      start = column + 1
+    } else {
+      words[start] = line[start..=column]
+    }
   }
 
   words
@@ -59,11 +64,47 @@ pub fn read_staff(lines: [Str]) -> List<Reading> {
   readings
 }
 
+// Says of each note on a staff whether a bar line follows it, through all of the strings.
+pub fn read_bar_lines(lines: [Str]) -> List<Bool> {
+  columns = words_of(lines[0]).keys()
+  List.filled_by(columns.size, at => {
+    counts =
+      lines[1..=6].map(line => line[columns[at]..(columns.get(at + 1) else line.size)].count("|"))
+    expect counts.all(count => count == counts[0] and count <= 1)
+    counts[0] == 1
+  })
+}
+
+// The bars of a note's first and last ticks, and of the tick after it.
+pub data Counted { bar: Int, last_bar: Int, next_bar: Int }
+
+// Counts through the piece a tick at a time. With no signature, it's all one bar.
+pub fn count_bars(music: Piece) -> List<Counted> {
+  meter = music.meter else return music.notes.map(_ => Counted { bar: 1, last_bar: 1, next_bar: 1 })
+  [beats, unit] =
+    meter.signature.title.split('/').filter_map(part => part.to_int()) else panic("it's a fraction")
+  var counted = List<Counted>(), bar = 1, left = 96 * beats / unit
+  if meter.pickup > 0 { (bar, left) = (0, meter.pickup) }
+  for note in music.notes {
+    var found = Counted { bar, last_bar: bar, next_bar: bar }
+    for _ in 0..note.length.ticks() {
+      found.last_bar = bar
+      left -= 1
+      if left == 0 { (bar, left) = (bar + 1, 96 * beats / unit) }
+    }
+
+    counted.push(Counted { ..found, next_bar: bar })
+  }
+
+  counted
+}
+
 // Returns what the tablature of this score should say.
 pub fn expected(current: Score, marks_locks: Bool) -> List<Reading> {
+  counted = count_bars(current.music)
   List.filled_by(current.grips.size, at => {
     note = current.music.notes[at]
-    length = "{note.length}"
+    length = "{note.length}{if counted[at].last_bar > counted[at].bar { "~" } else { "" }}"
     sound = note.pitch else return Reading { name: "z", marks: [], length, finger: "", hand: "" }
     grip = current.grips[at] else panic("a note has a grip")
     var marks = List<(Int, Text, Text)>()

@@ -1,6 +1,7 @@
 // Pieces for the tests. Some are random, since generated lists are too short to fill several
 // staves.
 import random
+import ./bars { Meter, Signature }
 import ./guitar { Spot }
 import ./piece { Note, Piece }
 import ./pitch { Pitch }
@@ -57,4 +58,11 @@ pub fn with_rests(seed: u64, take music: Piece) -> Piece {
   }
 
   music
+}
+
+// Gives the piece any signature or none, and perhaps a pickup of a few sixteenths.
+pub fn with_bars(seed: u64, music: Piece) -> Piece {
+  var rng = random.new(seed)
+  signature = Signature.all.get(rng.below(9)) else return music
+  Piece { ..music, meter: Meter { signature, pickup: 6 * rng.below(6) } }
 }

@@ -19,6 +19,12 @@ fn staves_in(frame: Frame) -> List<List<Reading>> {
   frame.text().trim_end().split_text("\n\n").map(staff => reading.read_staff(staff.lines()))
 }
 
+// The right edge of a staff on the screen isn't a bar line.
+fn bar_lines_in(frame: Frame) -> List<Bool> {
+  text = frame.text().trim_end().replace("|\n", "\n")
+  text.split_text("\n\n").list().flat_map(staff => reading.read_bar_lines(staff.lines()))
+}
+
 // Counts the notes on the screen up to and including the one whose name is highlighted.
 fn highlighted_number(frame: Frame) -> Int? {
   var number = 0
@@ -43,7 +49,9 @@ test "the staves show the notes around the cursor, with none left out" (
   columns: Columns,
   rows: Rows,
 ) {
-  var current = Editor.new(samples.with_rests(seed, samples.with_conflicts(seed, count)))
+  music = samples.with_bars(seed, samples.with_rests(seed, samples.with_conflicts(seed, count)))
+  bar_lines = reading.count_bars(music).map(note => note.next_bar > note.bar)
+  var current = Editor.new(music)
   whole = reading.expected(current.score, marks_locks: true)
   for cursor in [1, Int(seed % u64(count)) + 1, count] {
     current.move_cursor(cursor - current.cursor)
@@ -52,6 +60,7 @@ test "the staves show the notes around the cursor, with none left out" (
 
     room = (columns - 9) / 4 * ((rows + 1) / 11)
     expect staves_in(frame).flat_map(staff => staff) == whole[first..].first_items(room)
+    expect bar_lines_in(frame) == bar_lines[first..].first_items(room)
     expect first == 0 or count > room
   }
 }

@@ -17,6 +17,7 @@ pub const label_width = 8
 pub const cell_width = 4
 
 const export_width = 80
+const exported_bar_line = "|-"
 
 pub fn is_string(row: Row) -> Bool { 1 <= row <= string_count }
 
@@ -97,22 +98,62 @@ pub fn export(current: Score) -> Text {
   if not current.music.conflicts().is_empty() { fail HasConflicts {} }
 
   var text = "Tuning: {current.music.tuning.names()}\n"
+  if current.music.meter is some(meter) { text.add("Time: {meter.signature.title}\n") }
   text.add("Fingers: 1 index to 4 little, 0 open string, < and > a stretch of one fret\n")
   text.add("Hand: the fret that the index finger lies over\n")
 
-  count = current.music.notes.size
-  per_staff = notes_per_staff(export_width)
-  for first in 0..count by per_staff {
-    text.add("\n")
-    for row in 0..staff_rows {
-      var line = label(row, current.music.tuning)
-      for at in first..min(first + per_staff, count) {
-        line.add(cell(current, at, row, first, marks_locks: false))
-      }
-
-      text.add(if is_string(row) { "{line}|\n" } else { "{line.trim_end()}\n" })
-    }
+  var first = 0
+  while first < current.music.notes.size {
+    end = staff_end(current, first)
+    text.add("\n{staff_heading(current, first)}")
+    for row in 0..staff_rows { text.add("{exported_row(current, first, end, row)}\n") }
+    first = end
   }
 
   text
+}
+
+// A staff takes as many whole bars as fit, or else as many notes as fit.
+fn staff_end(current: Score, first: Size) -> Size {
+  require first < current.music.notes.size
+  claim first < result <= current.music.notes.size
+
+  var end = first + 1, last_bar_line: Size? = none
+  var width = label_width + cell_width + 1  // The staff's right edge takes a column.
+  while end < current.music.notes.size {
+    if current.has_bar_line_after(end - 1) {
+      last_bar_line = end
+      width += exported_bar_line.size
+    }
+
+    width += cell_width
+    if width > export_width { return last_bar_line else end }
+    end += 1
+  }
+
+  end
+}
+
+fn splits_a_bar(current: Score, before: Size) -> Bool {
+  0 < before < current.music.notes.size and current.place(before - 1)?.has_line_after == false
+}
+
+fn staff_heading(current: Score, first: Size) -> Text {
+  place = current.place(first) else return ""
+  "Bar {place.bar}{if splits_a_bar(current, before: first) { ", continued" } else { "" }}\n"
+}
+
+// The right edge stands for the last bar line, so a staff that stops within a bar is left open.
+fn exported_row(current: Score, first: Size, end: Size, row: Row) -> Text {
+  var line = label(row, current.music.tuning)
+  for at in first..end {
+    if at > first and current.has_bar_line_after(at - 1) {
+      line.add(if is_string(row) { exported_bar_line } else { " ".repeat(exported_bar_line.size) })
+    }
+
+    line.add(cell(current, at, row, first, marks_locks: false))
+  }
+
+  if is_string(row) and not splits_a_bar(current, before: end) { line.add("|") }
+  line.trim_end()
 }
