@@ -167,9 +167,17 @@ fn least_effort(previous: Grip?, row: Row) -> i128 {
   proved require is_within(row, max_notes)
   claim result == least(previous, row)
 
-  if row.choices.is_empty() { return 0 }
-  choice = cheapest(previous, row)
-  effort(previous, row.gap, choice.grip) + choice.remaining
+  first = row.choices.first() else return 0
+  var lowest = effort(previous, row.gap, first.grip) + first.remaining
+  for at, choice in row.choices {
+    invariant lowest == least_among(previous, row.gap, row.choices[..max(at, 1)])
+
+    // The search spends its time here, so it doesn't weigh a choice that has already lost.
+    if choice.remaining >= lowest { continue }
+    lowest = min(lowest, effort(previous, row.gap, choice.grip) + choice.remaining)
+  }
+
+  lowest
 }
 
 // A tie goes to the earlier choice.

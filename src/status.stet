@@ -4,16 +4,18 @@ import ./hand { Grip }
 import ./pitch
 
 pub fn of_piece(current: Editor) -> Text {
-  grips = current.score.grips.filter_map(grip => grip)
-  var shifts = 0
-  for at in 1..grips.size {
-    if grips[at].position != grips[at - 1].position { shifts += 1 }
+  var notes = 0, shifts = 0, stretches = 0, position: hand.Position? = none
+  for held in current.score.grips {
+    grip = held else continue
+    notes += 1
+    if position is some(before) and before != grip.position { shifts += 1 }
+    if grip.is_stretch() { stretches += 1 }
+    position = grip.position
   }
 
-  stretches = grips.count(grip => grip.is_stretch())
   conflicts = current.score.music.conflicts().size
   var counts: List<Text> = [
-    grips.size.with_noun("note", "notes"),
+    notes.with_noun("note", "notes"),
     shifts.with_noun("shift", "shifts"),
     stretches.with_noun("stretch", "stretches"),
   ]
