@@ -31,14 +31,17 @@ pub type Pickup = Int where it >= 12 or it is 0 | 4 | 6 | 8 | 9 | 10
 pub data Meter { signature: Signature, pickup: Pickup = 0 }
   where pickup < signature.bar_ticks(), "must have a pickup that's shorter than a bar"
 
+// When a note or a rest starts, in ticks. No List has more than 2^48 notes.
+pub type Start = Int where 0 <= it <= rhythm.max_ticks * (1 << 48)
+
 // Where a note or a rest falls. It's in the bar where it starts. If it reaches or runs over any bar
 // lines, one follows it.
 pub data Place { bar: Int, runs_over: Bool, has_line_after: Bool }
 
-pub fn Meter.place(self, start: Size, length: Length) -> Place {
+pub fn Meter.place(self, start: Start, length: Length) -> Place {
   end = start + length.ticks()
   bar = @bar_at(start)
   Place { bar, runs_over: @bar_at(end - 1) > bar, has_line_after: @bar_at(end) > bar }
 }
 
-fn Meter.bar_at(self, time: Int) -> Int { (time - @pickup).floor_div(@signature.bar_ticks()) + 1 }
+fn Meter.bar_at(self, time: Size) -> Int { (time - @pickup).floor_div(@signature.bar_ticks()) + 1 }

@@ -180,9 +180,23 @@ pub proof fn a_longer_leap_never_weighs_less(near: Grip, far: Grip, gap: Gap, af
   require (near.position - after.position).abs() < (far.position - after.position).abs()
   require near.spot?.string == far.spot?.string and near.finger() == far.finger()
 
-  // The one exception is the 200 for going past fret 12, if only the shorter leap does that.
+  // One exception is the 200 for going past fret 12, if only the shorter leap does that.
   spec surcharge = times(200, near.position <= 12 and far.position >= 13 and after.position >= 13)
-  claim effort(near, gap, after) <= effort(far, gap, after) + surcharge * per_unit_of_movement
+
+  // The other is a hop that only the shorter leap has. Given a half, its 20 outweighs a fret's 10.
+  spec hop = times(
+    10,
+    gap.ticks >= 48
+      and not gap.has_rest
+      and far.spot == after.spot
+      and near.spot != after.spot
+      and near.finger() == after.finger(),
+  )
+  claim effort(near, gap, after)
+    <= effort(far, gap, after) + (surcharge + hop) * per_unit_of_movement
+
+  // The shift itself has no exceptions.
+  claim to_move_hand(near, gap, after) < to_move_hand(far, gap, after)
 }
 
 // Rule 9 in NOTES.md. The time may come from a longer note, a longer rest or a new rest.

@@ -1,7 +1,7 @@
 // A piece is what the guitarist has decided: the tuning, the pitches, the locks and the rhythm. The
 // fingering and the conflicts aren't part of it, since they follow from those.
 import json { Json }
-import ./bars { Meter }
+import ./bars { Meter, Start }
 import ./guitar { Spot, StringNumber, Tuning }
 import ./pitch { Pitch }
 import ./rhythm { Length }
@@ -51,12 +51,12 @@ pub proof fn any_duration_is_a_pickup(notes: [Note]) {
 }
 
 // Returns when each note or rest starts, in ticks.
-pub fn Piece.starts(self) -> List<Size> {
+pub fn Piece.starts(self) -> List<Start> {
   claim are_starts(result, @notes)
 
-  var starts = List<Size>(), time = 0
+  var starts = List<Start>(), time = 0
   for at, note in @notes {
-    invariant time == duration(@notes[..at]) and 0 <= time <= at * 144
+    invariant time == duration(@notes[..at]) and 0 <= time <= at * rhythm.max_ticks
     invariant starts.size == at and every i in 0..at { starts[i] == duration(@notes[..i]) }
 
     starts.push(time)
@@ -66,7 +66,7 @@ pub fn Piece.starts(self) -> List<Size> {
   starts
 }
 
-pub spec fn are_starts(starts: [Size], notes: [Note]) -> Bool {
+pub spec fn are_starts(starts: [Start], notes: [Note]) -> Bool {
   starts.size == notes.size and every at in 0..notes.size { starts[at] == duration(notes[..at]) }
 }
 

@@ -30,7 +30,8 @@ pub Length is Shown, FromText {
   }
 }
 
-pub type Ticks = Int where 4 <= it <= 144  // From a triplet sixteenth to a dotted whole.
+pub const max_ticks = 144  // A dotted whole.
+pub type Ticks = Int where 0 < it <= max_ticks
 
 pub fn Length.ticks(self) -> Ticks {
   claim match @form {

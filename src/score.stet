@@ -1,5 +1,5 @@
 // A piece together with its fingering, and the one way in which they change.
-import ./bars { Meter, Place }
+import ./bars { Meter, Place, Start }
 import ./fingering
 import ./guitar { Spot, Tuning }
 import ./hand { Grip }
@@ -9,7 +9,7 @@ import ./piece { Note, Piece }
 pub type Score {
   pub readonly music: Piece,
   pub readonly grips: List<Grip?>,
-  pub readonly starts: List<Size>,
+  pub readonly starts: List<Start>,
 }
   // The fingering is never out of date.
   claim fingering.is_best(@grips, @music.melody())
@@ -27,11 +27,17 @@ pub fn Score.new(take music: Piece) -> Score {
 
 // Returns none if the piece has no bars.
 pub fn Score.place(self, at: Size) -> Place? {
+  require at < @music.notes.size
+
   meter = try @music.meter
   meter.place(@starts[at], @music.notes[at].length)
 }
 
-pub fn Score.has_bar_line_after(self, at: Size) -> Bool { @place(at)?.has_line_after == true }
+pub fn Score.has_bar_line_after(self, at: Size) -> Bool {
+  require at < @music.notes.size
+
+  @place(at)?.has_line_after == true
+}
 
 // Returns the change that undoes this one.
 pub fn Score.apply(edit self, change: Change) -> Change {
