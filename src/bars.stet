@@ -39,9 +39,16 @@ pub type Start = Int where 0 <= it <= rhythm.max_ticks * (1 << 48)
 pub data Place { bar: Int, runs_over: Bool, has_line_after: Bool }
 
 pub fn Meter.place(self, start: Start, length: Length) -> Place {
+  // Bar n ends n bars after the pickup does.
+  claim @end_of(result.bar - 1) <= start < @end_of(result.bar)
+  claim result.runs_over == (start + length.ticks() > @end_of(result.bar))
+  claim result.has_line_after == (start + length.ticks() >= @end_of(result.bar))
+
   end = start + length.ticks()
   bar = @bar_at(start)
   Place { bar, runs_over: @bar_at(end - 1) > bar, has_line_after: @bar_at(end) > bar }
 }
 
 fn Meter.bar_at(self, time: Size) -> Int { (time - @pickup).floor_div(@signature.bar_ticks()) + 1 }
+
+spec fn Meter.end_of(self, bar: Int) -> Int { @pickup + bar * @signature.bar_ticks() }

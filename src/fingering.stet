@@ -27,6 +27,14 @@ pub spec fn is_fingering(grips: [Grip?], music: Melody) -> Bool {
 
 // Returns the gap between the last note of these, and a note that follows them all.
 fn gap_after(notes: [Note]) -> Gap {
+  // The claims on the search use this too, so it has its own.
+  claim every at, note in notes {
+    if not note.is_rest and every later in at + 1..notes.size { notes[later].is_rest } {
+      result.ticks == notes[at..].sum(each => each.length.ticks())
+        and result.has_rest == (at < notes.size - 1)
+    }
+  }
+
   start = notes.find_last_where(note => not note.is_rest) else 0
   Gap { ticks: piece.duration(notes[start..]), has_rest: notes.last()?.is_rest == true }
 }

@@ -81,6 +81,11 @@ pub proof fn shows_what_was_asked_for(score: Score, at: Size, anywhere: Spot) {
   }
 }
 
+// Rule 10 in NOTES.md, for a piece that's opened or refingered.
+pub proof fn bars_change_no_fingering(music: Piece, meter: Meter?) {
+  claim Score.new(Piece { ..music, meter }).grips == Score.new(music).grips
+}
+
 pub spec fn is_result(after: Piece, before: Piece, change: Change) -> Bool {
   end = change.at + change.count
   end <= before.notes.size
