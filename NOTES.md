@@ -30,7 +30,8 @@ None.
 - A shift's weight depends on the time from one note's start to the next's, rests included.
 - Bar lines go by time alone. A pickup keeps its length through later edits, until the signature
   changes. `p` on the first note or rest leaves no pickup.
-- An export stays within 80 columns, and splits a bar only if it's too long for a staff.
+- An export stays within 80 columns, and splits a bar only if it's too long for a staff, which
+  holds 17 notes and rests. That staff has no closing line, and the next says "Bar 3, continued".
 - A file from before rhythm opens as plain quarters with no signature. One with an impossible length,
   signature or pickup is refused, and that includes a pickup that no lengths add up to.
 - The first note goes in the octave nearest to middle C. A letter never enters a note that the
@@ -60,8 +61,8 @@ None.
 - Keys that are typed after the one that quits are left for the shell.
 - A terminal sends Alt with a letter as Esc and then that letter, so it counts as those two keys.
 - Pasted text is ignored if the terminal marks it as a paste, so that it can't run commands.
-- A crowded title cuts the file's name, then leaves out the tuning, and then cuts the counts. From
-  40 columns up it always shows "(unsaved)" and that there are conflicts.
+- A crowded title cuts the file's name, then leaves out the tuning, and then cuts the counts and
+  the bar. From 40 columns up it always shows "(unsaved)" and that there are conflicts.
 - On a screen of under 24 rows, the fretboard is left out. Under 75 columns it shows just the frets
   around the hand, but always the selected note's, or its lock's if it's in conflict.
 - Under 15 rows the list of keys is left out too. A whole staff needs a screen of 13.

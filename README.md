@@ -18,6 +18,7 @@ note    E4  E4  F4  G4  G4  F4  E4  D4
    D3 |---------------------------------------------------------------------|
    A2 |---------------------------------------------------------------------|
    E2 |---------------------------------------------------------------------|
+length  q   q   q   q   q   q   q   q
 finger  0   0   4   1   1   4   3   1
 hand    3
 
@@ -41,15 +42,40 @@ or `4>` stretches by a fret. On the neck, `·` is under the hand, and `o` has th
 |-|-|
 | `a` to `g` | Enters a note after the cursor, in the nearest octave. A capital enters its sharp. |
 | `+` `-` `]` `[` | Raises or lowers the note by a semitone, or by an octave. |
+| `1` `2` `4` `8` `6` | Makes the note or rest a plain whole, half, quarter, eighth or sixteenth. |
+| `.` `3` | Turns its dot, or its triplet, on or off. Each replaces the other. |
+| `z` | Enters a rest after the cursor. |
+| `m` | Steps through no time signature, 4/4, 3/4, 2/4, 3/8, 6/8, 9/8 and 12/8, and clears any pickup. |
+| `p` | Starts bar 1 at the selection. What's before it is the pickup, and has to be under a bar. |
 | ← → Home End PgUp PgDn | Moves the cursor. Go left of the first note to enter one before it. |
 | ↑ ↓ | Moves the note to the next string that can play it, and locks it there. |
 | Space or `l` | Locks the note where it is, or unlocks it. |
-| `x`, Delete, Backspace | Deletes the note. |
+| `x`, Delete, Backspace | Deletes the note or rest. |
 | `t` | Changes the tuning, from a list or string by string. |
 | `u` `r` | Undoes and redoes. |
 | `s` | Saves the piece. |
 | `w` | Exports plain text tablature to the current folder, here as ode.tab.txt. |
 | `?` `q` | Shows the help, and quits. |
+
+## Rhythm
+The `length` row has `w`, `h`, `q`, `e` or `s`, and then `.` for a dot or `3` for a triplet. A rest is
+named `z`. A note or rest that runs over any bar lines is marked `~`, and one line follows it. The
+title shows the signature and the selection's bar. An export numbers each staff by its first bar,
+as here in 2/4, with a pickup:
+
+```
+Bar 0
+note    B3    C4  D4    z   E4    F4
+   E4 |-----|---------|-----0---|-1---|
+   B3 |-0---|-1---3---|---------|-----|
+   G3 |-----|---------|---------|-----|
+   D3 |-----|---------|---------|-----|
+   A2 |-----|---------|---------|-----|
+   E2 |-----|---------|---------|-----|
+length  e     q   w~    e   e     q.
+finger  0     1   3         0     1
+hand    1
+```
 
 ## Conflicts
 A new tuning never moves a lock or changes a pitch. If a locked fret no longer sounds its note, or no
@@ -60,11 +86,23 @@ Press `k` to keep it on its string at the new fret, ↑ or ↓ for another strin
 ## How movement is weighed
 | Movement | Weight |
 |-|-|
-| Shifting the hand | 60, or 30 while an open string rings, and 20 more for each fret |
+| Shifting the hand | 60, or 30 while an open string rings or across a rest, and 20 more for each fret |
 | Taking the hand past fret 12, over the body | 200, on top of any shift |
 | Stretching a finger by a fret | 30 |
 | One finger playing two different spots in a row | 20 |
 | Each string that's skipped between two notes | 10 |
+
+A shift's weight, and nothing else, is scaled by the time from one note's start to the next's, rests
+included:
+
+| Time | Weight |
+|-|-|
+| Under an eighth | double |
+| An eighth to under a quarter | times 1.5 |
+| A quarter to under a half | as above |
+| A half or more | half |
+
+Across a rest, neither a finger playing two spots nor a skipped string weighs anything.
 
 The 200 counts if the hand starts at 13 or higher, and for each shift from 12 or lower to 13 or
 higher, even onto an open string or a conflict. Staying there is free, and a shift from there, up or
@@ -75,19 +113,25 @@ counts 3 with the hand past fret 4, and a note counts 1 for the little finger an
 past fret 7.
 
 ## What's proved
-These hold for every melody, tuning and set of locks, in operations that finish.
+These hold for every melody, rhythm, tuning and set of locks, in operations that finish.
 
 **The fingering**
 - The string and fret that are chosen for a note sound its pitch, and are its lock if it has one. A
-  note goes without them, and is listed as a conflict, exactly when there's no such spot.
-- No other fingering of the whole melody that keeps your locks takes less movement, or as much
-  movement with more comfort. That's so after every edit, undo and change of tuning.
+  note goes without them, and is listed as a conflict, exactly when there's no such spot. A rest
+  has no string, fret or hand position, and is never a conflict.
+- No other fingering of the whole melody that keeps your locks and rhythm takes less movement, or as
+  much movement with more comfort. That's so after every edit, undo and change of tuning.
 - The weights are those above, and no shift is free, even past an open string or a conflict. Each
   chosen fret is in the hand's reach, and gets the finger and the stretch mark that go with it.
 - While the hand stays in one position, a note weighs nothing unless a finger stretches, hops or
   skips a string, and those weigh the same anywhere on the neck.
+- More time, from a longer note or from a rest, never makes a shift weigh more, and never makes it
+  free. The signature and the pickup never change the fingering.
+- Which bar a note or rest is in, whether it runs over and whether a bar line follows it all go by
+  the lengths up to it, the pickup and the length of a bar.
 
-Drawing all that on the screen, and laying it out in an export, are only tested.
+How long each plain length and each signature's bar is, drawing all that on the screen, and laying it
+out in an export, are only tested.
 
 **Editing**
 - Moving a note locks it on the next string that can play it. Locking a note locks it at the spot
@@ -95,23 +139,29 @@ Drawing all that on the screen, and laying it out in an export, are only tested.
   None of these changes a pitch.
 - Raising or lowering a note changes it by just that much, keeps a lock on its string, and never
   puts a playable note in conflict. A new note is the one asked for, in an octave that's playable.
-- An edit to one note leaves the tuning and the others' pitches and locks alone. Settling all
-  conflicts settles each that it can, and changes no other note.
+- Changing a length changes no pitch or lock, and changing a pitch, a lock or the tuning changes no
+  length, rest, signature or pickup. Entering or deleting leaves the signature and the pickup alone.
+- A new signature has no pickup. Starting bar 1 makes the time before the selection the pickup.
+  Neither changes a note or a rest.
+- An edit to one note or rest leaves the tuning, the signature, the pickup and the others alone.
+  Settling all conflicts settles each that it can, and changes no other note.
 - Changing the tuning changes no pitch and no lock, and selects a conflict if there is one.
 - An edit is refused only if there's no note for it, or the guitar can't play what it asks for, or
-  there's nothing that it could settle. A refused edit changes nothing.
+  there's nothing that it could settle, or a pickup would have no signature or fill a bar. A
+  refused edit changes nothing.
 - Each edit that changes the piece is one step to undo. Undo and redo give back exactly those
   versions, in order.
 - Fingering, editing, undo and redo never panic, short of running out of memory.
-- Only the keys for notes, locks, undo and redo change a pitch or a lock, and no dialog does.
+- Only the keys for notes, rests, locks, undo and redo change a pitch or a lock, and no dialog does.
 
-Which of those keys makes which edit, and which octave a new note goes in, are only tested.
+Which key makes which edit, which length or signature that gives, and a new note's octave and length,
+are only tested.
 
 **Your work**
 - The text that's saved for a piece always reads back, as that same piece.
-- A piece counts as saved only if its tuning, pitches and locks are all as they were opened or last
-  written. After a save that doesn't write, it's unsaved, unless it's blank and has no changes. `q`
-  quits only if it's saved, or when you answer no to saving.
+- A piece counts as saved only if its tuning, pitches, locks and rhythm are all as they were opened
+  or last written. After a save that doesn't write, it's unsaved, unless it's blank and has no
+  changes. `q` quits only if it's saved, or when you answer no to saving.
 - A save or an export refuses to replace contents that it hasn't seen, unless you answer yes to that
   question. The only other file that the program writes is a new one, for unsaved work.
 - In the questions about saving before you quit, replacing the piece and replacing the export, only
@@ -128,9 +178,12 @@ are only tested.
 ## What's only tested
 - The keys, the dialogs, the title and the status lines, and the notes of each listed tuning. That
   the program does save or quit when you ask it to is among those.
-- The staves, the fretboard and the export. Tests read their text back into notes, frets, fingers
-  and hand positions, for random pieces, tunings and sizes of screen. All that's proved there is
-  that the ranges of notes and frets that are chosen for drawing include the selected note.
+- The staves, the fretboard and the export. Tests read their text back into notes, lengths, frets,
+  fingers, hand positions and bar lines, for random pieces, tunings and sizes of screen. All that's
+  proved there is that the ranges of notes and frets that are chosen for drawing include the
+  selected note.
+- That an export stays within 80 columns and splits only the bars that it must, and that a file from
+  before rhythm opens as plain quarters.
 - That of two equal fingerings, the one that starts nearer the nut is chosen.
 - That opening, saving and exporting reach the disk, that a power cut or a failing disk leaves the
   old piece or the new one, and that if two copies save at once, the later one has to ask.
@@ -141,4 +194,5 @@ are only tested.
 
 ## What's checked as it runs
 A file is checked as it's opened, and refused if it has an unknown field, or a pitch, a string or a
-fret that's out of range.
+fret that's out of range, a rest with a pitch or a lock, or an impossible length, signature or
+pickup. A pickup is saved in 24ths of a quarter.
