@@ -226,6 +226,8 @@ pub fn Editor.start_first_bar(edit self) {
   meter = @meter() else fail Refusal.no_signature
   pickup = @score.starts[@cursor - 1]
   if pickup >= meter.signature.bar_ticks() { fail Refusal.pickup_too_long }
+
+  // So this never makes a pickup that a file would be refused for.
   proof piece.any_duration_is_a_pickup(@notes()[..@cursor - 1])
   @set_meter(Meter { ..meter, pickup })
 }

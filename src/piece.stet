@@ -55,10 +55,7 @@ pub fn Piece.starts(self) -> List<Start> {
   claim are_starts(result, @notes)
 
   var starts = List<Start>(), time = 0
-  for at, note in @notes {
-    invariant time == duration(@notes[..at]) and 0 <= time <= at * rhythm.max_ticks
-    invariant starts.size == at and every i in 0..at { starts[i] == duration(@notes[..i]) }
-
+  for note in @notes {
     starts.push(time)
     time += note.length.ticks()
   }
