@@ -32,8 +32,8 @@ None.
   changes. `p` on the first note or rest leaves no pickup.
 - An export stays within 80 columns, and splits a bar only if it's too long for a staff, which
   holds 17 notes and rests. That staff has no closing line, and the next says "Bar 3, continued".
-- A file from before rhythm opens as plain quarters with no signature. One with an impossible length,
-  signature or pickup is refused, and that includes a pickup that no lengths add up to.
+- A file from before rhythm opens as plain quarters with no signature. One with an impossible
+  length, signature or pickup is refused, and that includes a pickup that no lengths add up to.
 - The first note goes in the octave nearest to middle C. A letter never enters a note that the
   tuning can't play, and of two octaves that are as near, it takes the higher.
 - A lock holds both the string and the fret. So retuning a string is a conflict for each note that's

@@ -58,10 +58,10 @@ or `4>` stretches by a fret. On the neck, `·` is under the hand, and `o` has th
 | `?` `q` | Shows the help, and quits. |
 
 ## Rhythm
-The `length` row has `w`, `h`, `q`, `e` or `s`, and then `.` for a dot or `3` for a triplet. A rest is
-named `z`. A note or rest that runs over any bar lines is marked `~`, and one line follows it. The
-title shows the signature and the selection's bar. An export numbers each staff by its first bar,
-as here in 2/4, with a pickup:
+The `length` row has `w`, `h`, `q`, `e` or `s`, and then `.` for a dot or `3` for a triplet. A rest
+is named `z`. A note or rest that runs over any bar lines is marked `~`, and one line follows it.
+The title shows the signature and the selection's bar. An export numbers each staff by its first
+bar, as here in 2/4, with a pickup:
 
 ```
 Bar 0
@@ -78,10 +78,10 @@ hand    1
 ```
 
 ## Conflicts
-A new tuning never moves a lock or changes a pitch. If a locked fret no longer sounds its note, or no
-string reaches a note, the note is marked `!` until you settle it, and `n` goes to the next one.
-Press `k` to keep it on its string at the new fret, ↑ or ↓ for another string, or Space to unlock it.
-`K` keeps all that it can, and `L` unlocks them. You can also change the note, or tune back.
+A new tuning never moves a lock or changes a pitch. If a locked fret no longer sounds its note, or
+no string reaches a note, the note is marked `!` until you settle it, and `n` goes to the next one.
+Press `k` to keep it on its string at the new fret, ↑ or ↓ for another string, or Space to unlock
+it. `K` keeps all that it can, and `L` unlocks them. You can also change the note, or tune back.
 
 ## How movement is weighed
 | Movement | Weight |
@@ -130,8 +130,8 @@ These hold for every melody, rhythm, tuning and set of locks, in operations that
 - Which bar a note or rest is in, whether it runs over and whether a bar line follows it all go by
   the lengths up to it, the pickup and the length of a bar.
 
-How long each plain length and each signature's bar is, drawing all that on the screen, and laying it
-out in an export, are only tested.
+How long each plain length and each signature's bar is, drawing all that on the screen, and laying
+it out in an export, are only tested.
 
 **Editing**
 - Moving a note locks it on the next string that can play it. Locking a note locks it at the spot
@@ -154,8 +154,8 @@ out in an export, are only tested.
 - Fingering, editing, undo and redo never panic, short of running out of memory.
 - Only the keys for notes, rests, locks, undo and redo change a pitch or a lock, and no dialog does.
 
-Which key makes which edit, which length or signature that gives, and a new note's octave and length,
-are only tested.
+Which key makes which edit, which length or signature that gives, and a new note's octave and
+length, are only tested.
 
 **Your work**
 - The text that's saved for a piece always reads back, as that same piece.
