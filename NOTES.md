@@ -1,11 +1,14 @@
 # Notes
 
 ## Open questions about the spec
-None.
+- Should the switch that avoids open strings make exceptions? The ticket names none, but rules 1 and
+  3 outrank it. So a note that's locked on an open string stays there, and one that no fret can
+  sound, such as E2 in standard tuning, is played open. Neither is a conflict.
 
 ## Rules that must always hold
 1. Every fingering sounds the pitch that I entered, and only I can change that pitch.
 2. No other way to finger the whole melody, with my locks and rhythm, takes less hand movement.
+   While I avoid open strings, that's among the fingerings that the switch allows.
 3. A locked note stays on the string and the fret where I put it.
 4. If a tuning makes a note or its lock impossible, I'm shown the conflict, and nothing is moved,
    unlocked or dropped until I settle it.
@@ -18,6 +21,10 @@ None.
 9. More time never makes a shift weigh more, and never makes it free.
 10. Changing a length changes no pitch or lock, changing a pitch, a lock or the tuning changes no
     rhythm, and bars never change the fingering.
+11. While I avoid open strings, a note is played open only if I locked it there, or no fret sounds
+    it. The switch changes no pitch, lock or rhythm, and makes no conflict.
+12. With that switch off, open strings are as free to use as frets. Turning it on and then off gives
+    me back the fingering that I had.
 
 ## Other rules
 - The guitar has six strings and 22 frets. A string can be tuned to anything from C0 to A7.
@@ -34,6 +41,10 @@ None.
   holds 17 notes and rests. That staff has no closing line, and the next says "Bar 3, continued".
 - A file from before rhythm opens as plain quarters with no signature. One with an impossible
   length, signature or pickup is refused, and that includes a pickup that no lengths add up to.
+- A new piece, and a file that doesn't mention the switch for open strings, have it off. A file
+  whose switch is neither on nor off is refused. Each press of `o` is one step to undo.
+- While that switch is on, ↑ and ↓ still move a note to an open string and lock it there, and a
+  locked note can still slide or be kept at fret 0. Unlocking it puts it back on a fret.
 - The first note goes in the octave nearest to middle C. A letter never enters a note that the
   tuning can't play, and of two octaves that are as near, it takes the higher.
 - A lock holds both the string and the fret. So retuning a string is a conflict for each note that's
@@ -61,8 +72,9 @@ None.
 - Keys that are typed after the one that quits are left for the shell.
 - A terminal sends Alt with a letter as Esc and then that letter, so it counts as those two keys.
 - Pasted text is ignored if the terminal marks it as a paste, so that it can't run commands.
-- A crowded title cuts the file's name, then leaves out the tuning, and then cuts the counts and
-  the bar. From 40 columns up it always shows "(unsaved)" and that there are conflicts.
+- A crowded title cuts the file's name, then leaves out the tuning, and then cuts the counts, the
+  bar and "fretted". From 40 columns up it always shows "(unsaved)" and that there are conflicts,
+  which come before "fretted".
 - On a screen of under 24 rows, the fretboard is left out. Under 75 columns it shows just the frets
   around the hand, but always the selected note's, or its lock's if it's in conflict.
 - Under 15 rows the list of keys is left out too. A whole staff needs a screen of 13.
