@@ -23,6 +23,12 @@ test "a rest is saved as one" {
   expect encode(Piece { notes: [Note { is_rest: true }] }).contains(`[{"rest":true,"length":"q"}]`)
 }
 
+test "the switch for open strings is saved if it's on, and is off in a file without it" {
+  expect encode(Piece { avoids_open_strings: true })
+    == `{"tuning":{"strings":[40,45,50,55,59,64]},"avoids_open_strings":true}` + "\n"
+  expect decode(each(`{"notes":[]}`, `{"avoids_open_strings":false}`)) == Piece {}
+}
+
 test "a piece reads back, conflicts and all" (music: Piece) {
   expect decode(encode(music)) == music
 }
@@ -46,6 +52,10 @@ test "anything else is refused" {
     `{"meter":{"signature":"5/4"}}`,
     `{"meter":{}}`,
     `{"meter":{"pickup":12}}`,
+    `{"avoids_open_strings":null}`,
+    `{"avoids_open_strings":1}`,
+    `{"avoids_open_strings":"true"}`,
+    `{"avoids_open_strings":true,"avoids_open_strings":false}`,
     `{"tuning":{"strings":[40,45,50,55,59]}}`,
     `{"tuning":{"strings":[40,45,50,55,59,106]}}`,
   )

@@ -3,26 +3,26 @@
 // Each note has a few dozen possible grips, and the effort of one depends only on the grip before
 // it and the time between them. So this works back from the last note, finding for every grip the
 // least effort that the later notes take. Then it goes forward, and picks the best grip for each.
-import ./guitar { Spot, Tuning }
+import ./guitar { Spot }
 import ./hand { Gap, Grip, effort, max_notes }
-import ./piece { Melody, Note, may_play }
+import ./piece { Melody, Note }
 
 // The grip plays the note where it may be played. It's silent only if there's no such spot.
-pub spec fn suits(grip: Grip, note: Note, tuning: Tuning) -> Bool {
+pub spec fn suits(grip: Grip, note: Note, music: Melody) -> Bool {
   match grip.spot {
-    some(spot) => may_play(note, tuning, spot) and hand.reaches(grip.position, spot.fret)
-    none => note.conflict(tuning) is not none
+    some(spot) => music.allows(note, spot) and hand.reaches(grip.position, spot.fret)
+    none => note.conflict(music.tuning) is not none
   }
 }
 
 // A rest has no grip, and a note has one that suits it.
-spec fn goes_with(grip: Grip?, note: Note, tuning: Tuning) -> Bool {
-  if grip is some(held) { not note.is_rest and suits(held, note, tuning) } else { note.is_rest }
+spec fn goes_with(grip: Grip?, note: Note, music: Melody) -> Bool {
+  if grip is some(held) { not note.is_rest and suits(held, note, music) } else { note.is_rest }
 }
 
 pub spec fn is_fingering(grips: [Grip?], music: Melody) -> Bool {
   grips.size == music.notes.size
-    and every at in 0..grips.size { goes_with(grips[at], music.notes[at], music.tuning) }
+    and every at in 0..grips.size { goes_with(grips[at], music.notes[at], music) }
 }
 
 // Returns the gap between the last note of these, and a note that follows them all.
@@ -116,7 +116,7 @@ pub fn best(music: Melody) -> List<Grip?> {
   var grips = List<Grip?>(), previous: Grip? = none
   for at in 0..music.notes.size {
     invariant grips.size == at and previous == last_grip(grips)
-    invariant every i in 0..at { goes_with(grips[i], music.notes[i], music.tuning) }
+    invariant every i in 0..at { goes_with(grips[i], music.notes[i], music) }
 
     // The grips so far can still be finished with the least total effort.
     invariant total_effort(grips, music) + least(previous, by_note[at]) == least(none, by_note[0])
@@ -163,7 +163,7 @@ fn row_for(music: Melody, at: Size, next: Row) -> Row {
   claim is_row(result, music, at, next)
 
   if music.notes[at].is_rest { return next }
-  grips = grips_for(music.notes[at], music.tuning)
+  grips = grips_for(music.notes[at], music)
   Row {
     gap: gap_after(music.notes[..at]),
     choices: grips.map(grip => Choice { grip, remaining: least_effort(grip, next) }),
@@ -199,51 +199,53 @@ fn cheapest(previous: Grip?, row: Row) -> Choice {
 }
 
 // Lists the grips from the nut upward, so that a tie goes to the lower position.
-fn grips_for(note: Note, tuning: Tuning) -> List<Grip> {
+fn grips_for(note: Note, music: Melody) -> List<Grip> {
   require not note.is_rest
-  claim every grip: Grip { result.has(grip) == suits(grip, note, tuning) }
+  claim every grip: Grip { result.has(grip) == suits(grip, note, music) }
   claim not result.is_empty()
 
   var grips = List<Grip>()
   sound = note.pitch else never
-  is_in_conflict = note.conflict(tuning) is not none
+  is_in_conflict = note.conflict(music.tuning) is not none
+  needs_fret = music.avoids_open_strings and note.lock is none and music.tuning.can_fret(sound)
   for position in 1..hand.last_position + 1 {
     invariant every grip: Grip {
-      grips.has(grip) == (suits(grip, note, tuning) and grip.position < position)
+      grips.has(grip) == (suits(grip, note, music) and grip.position < position)
     }
 
     if is_in_conflict { grips.push(Grip { position, spot: none }) }
     for string in 1..guitar.string_count + 1 {
       invariant every grip: Grip {
         grips.has(grip)
-          == (suits(grip, note, tuning)
+          == (suits(grip, note, music)
             and (grip.position, grip.spot?.string else 0) < (position, string))
       }
 
-      spot = tuning.spot_on(string, sound) else continue
+      spot = music.tuning.spot_on(string, sound) else continue
+      if needs_fret and spot.fret == 0 { continue }
       if (note.lock is none or note.lock == spot) and hand.reaches(position, spot.fret) {
         grips.push(Grip { position, spot })
       }
     }
   }
 
-  proof has_a_grip(note, tuning)
+  proof has_a_grip(note, music)
   grips
 }
 
 // The hand can reach every fret, and can wait through a conflict.
-proof fn has_a_grip(note: Note, tuning: Tuning) {
+proof fn has_a_grip(note: Note, music: Melody) {
   require not note.is_rest
-  claim any grip: Grip { suits(grip, note, tuning) }
+  claim any grip: Grip { suits(grip, note, music) }
 
   prove every spot: Spot {
-    if may_play(note, tuning, spot) {
-      suits(Grip { position: spot.fret.clamp(1, hand.last_position), spot }, note, tuning)
+    if music.allows(note, spot) {
+      suits(Grip { position: spot.fret.clamp(1, hand.last_position), spot }, note, music)
     }
   }
 
-  prove if note.conflict(tuning) is not none {
-    suits(Grip { position: 1, spot: none }, note, tuning)
+  prove if note.conflict(music.tuning) is not none {
+    suits(Grip { position: 1, spot: none }, note, music)
   }
 }
 
@@ -279,11 +281,11 @@ spec fn is_row(row: Row, music: Melody, at: Int, next: Row) -> Bool {
   if note.is_rest { return row == next }
   row.gap == gap_after(music.notes[..at])
     and every choice in row.choices {
-      suits(choice.grip, note, music.tuning) and choice.remaining == least(choice.grip, next)
+      suits(choice.grip, note, music) and choice.remaining == least(choice.grip, next)
     }
     and not row.choices.is_empty()
     and every grip: Grip {
-      if suits(grip, note, music.tuning) {
+      if suits(grip, note, music) {
         any choice in row.choices { choice.grip == grip }
       }
     }
@@ -299,7 +301,7 @@ spec fn is_table(by_note: [Row], music: Melody) -> Bool {
 // table's best from the start.
 proof fn nothing_beats_the_table(music: Melody, by_note: [Row], start: [Grip?]) {
   require is_table(by_note, music), start.size <= music.notes.size
-  require every at in 0..start.size { goes_with(start[at], music.notes[at], music.tuning) }
+  require every at in 0..start.size { goes_with(start[at], music.notes[at], music) }
   claim least(none, by_note[0])
     <= total_effort(start, music) + least(last_grip(start), by_note[start.size])
 

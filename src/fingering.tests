@@ -1,4 +1,4 @@
-import ./guitar { Spot, standard }
+import ./guitar { Spot, Tuning, standard }
 import ./piece { Piece }
 import ./pitch { Pitch }
 import ./samples { named }
@@ -193,8 +193,60 @@ test "a note in conflict gets no fingering, and the others still do" {
   expect fingered(music) == "2/1/1 ! 2/3/3 !"
 }
 
+fn fretted(music: Piece) -> Piece { Piece { ..music, avoids_open_strings: true } }
+
+test "avoiding open strings takes Für Elise from the tenth fret to the ninth" {
+  music =
+    named("E5:s D#5 E5 D#5 E5 B4 D5 C5 A4:e z:s C4 E4 A4 B4:e z:s E4 G#4 B4 C5:e z:s E4 E5 D#5")
+
+  open = played(music)
+  expect positions(open) == [10] and weight(open, music) == 50
+  expect spots([open[10], open[13], open[17]]) == "1/0 1/0 1/0"
+
+  grips = played(fretted(music))
+  expect positions(grips) == [9] and weight(grips, music) == 110
+  expect spots([grips[10], grips[13], grips[17]]) == "3/9 3/9 3/9"
+  expect spots([grips[14], grips[7], grips[16]]) == "2/9 1/8 1/8"
+}
+
+test "with no open string to shift on, the scale shifts before its G3" {
+  music = fretted(named("F2 G2 A#2 C3 D#3 F3 G3 A#3 C4 D#4 F4 G4 A#4 C5"))
+  grips = played(music)
+  expect grips.chunks_by(grip => grip.position).map(part => spots(part))
+    == ["6/1 6/3 5/1 5/3 4/1 4/3", "4/5 4/8 3/5 3/8 2/6 2/8 1/6 1/8"]
+  expect positions(grips) == [1, 5] and weight(grips, music) == 140
+}
+
+test "an open string is avoided however far the hand has to go" {
+  music = named("C6 A2 C6")
+  expect spots(played(music)) == "1/20 5/0 1/20"
+  expect spots(played(fretted(music))) == "1/20 6/5 1/20"
+}
+
+test "a pitch that no fret sounds is still played open, and its neighbors aren't" {
+  var music = fretted(named("E2 A2 E2"))
+  expect spots(played(music)) == "6/0 6/5 6/0"
+
+  music.tuning.strings[0] = 38
+  expect spots(played(music)) == "6/2 6/7 6/2"
+
+  // A2 is now a fret past the end of the low string, and then at its last fret.
+  music = fretted(named("A2"))
+  music.tuning.strings[0] = 22
+  expect spots(played(music)) == "5/0"
+
+  music.tuning.strings[0] = 23
+  expect spots(played(music)) == "6/22"
+}
+
+test "a note that's locked on an open string stays there while the others avoid it" {
+  var music = fretted(named("E4 E4 E4"))
+  music.notes[1].lock = Spot { string: 1, fret: 0 }
+  expect spots(played(music)) == "2/5 1/0 2/5"
+}
+
 // The model tries every string, fret and position for every note, with no shortcuts.
-fn every_grip(note: Note, tuning: Tuning) -> List<Grip> {
+fn every_grip(note: Note, tuning: Tuning, avoids_open_strings: Bool) -> List<Grip> {
   var grips = List<Grip>()
   for index, open in tuning.strings {
     for fret in 0..=22 {
@@ -205,6 +257,9 @@ fn every_grip(note: Note, tuning: Tuning) -> List<Grip> {
       }
     }
   }
+
+  on_frets = grips.filter(grip => grip.spot?.fret != 0)
+  if avoids_open_strings and not on_frets.is_empty() { return on_frets }
 
   if grips.is_empty() {
     List.filled_by(19, i => Grip { position: i + 1, spot: none })
@@ -236,7 +291,7 @@ type DrawnPitch = Int where 38 <= it <= 87
 type Retuning = Int where -2 <= it <= 2
 
 test "it's as good as trying every fingering" (a: Drawn, b: Drawn, c: Drawn) {
-  var music = Piece {}
+  var music = Piece { avoids_open_strings: each(false, true) }
   for index, drawn in [a, b, c] {
     lock = if drawn.string is some(string) { standard.spot_on(string, drawn.pitch) } else { none }
     for rest in drawn.rests_before {
@@ -247,7 +302,9 @@ test "it's as good as trying every fingering" (a: Drawn, b: Drawn, c: Drawn) {
     music.tuning.strings[2 * index] += drawn.retuned_by
   }
 
-  ways = music.notes.filter(note => not note.is_rest).map(note => every_grip(note, music.tuning))
+  ways = music.notes
+    .filter(note => not note.is_rest)
+    .map(note => every_grip(note, music.tuning, music.avoids_open_strings))
   grips = played(music)
   expect grips.size == 3 and [0, 1, 2].all(at => ways[at].has(grips[at]))
   gaps = gaps_in(music)

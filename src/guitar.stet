@@ -53,6 +53,17 @@ pub fn Tuning.can_play(self, sound: Pitch) -> Bool {
   false
 }
 
+// Some string sounds the pitch at a fret, and not just when it's open.
+pub fn Tuning.can_fret(self, sound: Pitch) -> Bool {
+  claim result == any spot: Spot { spot.fret > 0 and @pitch_at(spot) == sound }
+
+  for string in 1..string_count + 1 {
+    if @spot_on(string, sound) is some(spot) and spot.fret > 0 { return true }
+  }
+
+  false
+}
+
 // Returns the playable pitch of this class that's closest to `near`, or the higher one in a tie.
 pub fn Tuning.nearest(self, class: PitchClass, near: Pitch) -> Pitch {
   claim result % octave == class and @can_play(result)

@@ -1,18 +1,31 @@
-// A piece is what the guitarist has decided: the tuning, the pitches, the locks and the rhythm. The
-// fingering and the conflicts aren't part of it, since they follow from those.
+// A piece is what the guitarist has decided: the tuning, the pitches, the locks, the rhythm and
+// whether to avoid open strings. The fingering and the conflicts aren't part of it, since they
+// follow from those.
 import json { Json }
 import ./bars { Meter, Start }
 import ./guitar { Spot, StringNumber, Tuning }
 import ./pitch { Pitch }
 import ./rhythm { Length }
 
-pub data Piece { tuning: Tuning = guitar.standard, meter: Meter? = none, notes: List<Note> = [] }
-pub Piece is Json { is_saved = true }
+pub data Piece {
+  tuning: Tuning = guitar.standard,
+  meter: Meter? = none,
+  avoids_open_strings: Bool = false,
+  notes: List<Note> = [],
+}
+
+// Without its defaults, a piece that doesn't avoid open strings still opens in the earlier program.
+pub Piece is Json {
+  is_saved = true
+  omits_defaults = true
+}
 
 // A piece without its bars, which is all that its fingering may depend on.
-pub data Melody { tuning: Tuning, notes: [Note] }
+pub data Melody { tuning: Tuning, avoids_open_strings: Bool, notes: [Note] }
 
-pub fn Piece.melody(self) -> Melody { Melody { tuning: @tuning, notes: @notes } }
+pub fn Piece.melody(self) -> Melody {
+  Melody { tuning: @tuning, avoids_open_strings: @avoids_open_strings, notes: @notes }
+}
 
 // A note or a rest. A rest has to say that it's one, so that a file whose note has lost its pitch
 // is refused.
@@ -75,6 +88,15 @@ pub type Conflict =
 // The guitarist would accept the note at this spot. Rules 1 and 3 in NOTES.md are stated by this.
 pub spec fn may_play(note: Note, tuning: Tuning, spot: Spot) -> Bool {
   tuning.pitch_at(spot) == note.pitch and (note.lock is none or note.lock == spot)
+}
+
+// Rule 11 in NOTES.md. An open string is avoided only if the note may be played at some fret, so
+// avoiding them never overrides a lock, or leaves a note with nowhere to go.
+pub spec fn Melody.allows(self, note: Note, spot: Spot) -> Bool {
+  may_play(note, @tuning, spot)
+    and if @avoids_open_strings and spot.fret == 0 {
+      not any other: Spot { other.fret > 0 and may_play(note, @tuning, other) }
+    }
 }
 
 pub fn Note.conflict(self, tuning: Tuning) -> Conflict? {

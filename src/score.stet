@@ -63,7 +63,7 @@ pub fn Score.apply(edit self, change: Change) -> Change {
     @music.meter = change.meter
   } else {
     notes = @music.notes[..change.at] + change.notes + @music.notes[end..]
-    self = Score.new(Piece { tuning: change.tuning, meter: change.meter, notes })
+    self = Score.new(Piece { ..@music, tuning: change.tuning, meter: change.meter, notes })
   }
 
   reversal
