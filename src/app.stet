@@ -48,12 +48,14 @@ pub fn App.has_unsaved_changes(self) -> Bool {
   not (@saved is some(saved) and saved.value == @editor.score.music)
 }
 
-// The tuning, the pitches, the locks and the rhythm are all as they were opened or last saved.
+// The tuning, the pitches, the locks, the rhythm and the switch for open strings are all as they
+// were opened or last saved.
 pub spec fn App.is_saved(self) -> Bool {
   @saved is some(saved)
     and @editor.tuning() == saved.tuning
     and @editor.notes() == saved.notes
     and @editor.meter() == saved.meter
+    and @editor.avoids_open_strings() == saved.avoids_open_strings
 }
 
 pub fn App.save(edit self, may_overwrite: Bool = false) {

@@ -9,10 +9,11 @@ import ./tuner
 type Answer = yes | no | go_back
 
 pub fn show(edit app: App) {
-  // No dialog changes a pitch, a lock or the rhythm, and a tuning is only changed when it's
-  // accepted.
+  // No dialog changes a pitch, a lock, the rhythm or the switch for open strings, and a tuning is
+  // only changed when it's accepted.
   claim app.editor.notes() == old app.editor.notes()
     and app.editor.meter() == old app.editor.meter()
+    and app.editor.avoids_open_strings() == old app.editor.avoids_open_strings()
   claim tuner.show returned some(:accepted) or app.editor == old app.editor
 
   // Only a save makes the piece count as saved.

@@ -54,6 +54,7 @@ pub fn Editor.new(take music: Piece) -> Editor {
 pub fn Editor.notes(self) -> [Note] { @score.music.notes }
 pub fn Editor.tuning(self) -> Tuning { @score.music.tuning }
 pub fn Editor.meter(self) -> Meter? { @score.music.meter }
+pub fn Editor.avoids_open_strings(self) -> Bool { @score.music.avoids_open_strings }
 
 // It's none at a rest too.
 pub fn Editor.selection(self) -> (Note, Grip)? {
@@ -113,7 +114,7 @@ pub fn Editor.remove(edit self) {
   }
 
   if @cursor == 0 { fail Refusal.no_note }
-  @commit(Change { at: @cursor - 1, count: 1, notes: [], tuning: @tuning(), meter: @meter() })
+  @commit(Change { ..@no_change(), at: @cursor - 1, count: 1 })
 }
 
 pub fn Editor.adjust_length(edit self, adjustment: Adjustment) {
@@ -197,10 +198,19 @@ pub fn Editor.toggle_lock(edit self) {
 pub fn Editor.retune(edit self, tuning: Tuning) {
   claim is_one_step(self, old self)
   claim @tuning() == tuning and @notes() == old @notes() and @meter() == old @meter()
+  claim @avoids_open_strings() == old @avoids_open_strings()
   claim if @has_conflicts() { @is_at_conflict() }
 
-  @commit(Change { at: @cursor, count: 0, notes: [], tuning, meter: @meter() })
+  @commit(Change { ..@no_change(), tuning })
   if @score.music.conflicts().first() is some(at) { @cursor = at + 1 }
+}
+
+pub fn Editor.toggle_open_strings(edit self) {
+  claim is_one_step(self, old self) and @cursor == old @cursor
+  claim @score.music
+    == Piece { ..old @score.music, avoids_open_strings: not old @avoids_open_strings() }
+
+  @commit(Change { ..@no_change(), avoids_open_strings: not @avoids_open_strings() })
 }
 
 pub fn Editor.step_signature(edit self) {
@@ -289,7 +299,7 @@ pub fn Editor.settle_all(edit self, how: Settlement) {
   if notes == @notes()[first..last + 1] { fail Refusal.none_settled }
 
   cursor = @cursor
-  @commit(Change { at: first, count: notes.size, notes, tuning: @tuning(), meter: @meter() })
+  @commit(Change { ..@no_change(), at: first, count: notes.size, notes })
   @cursor = if @score.music.conflicts().first() is some(at) { at + 1 } else { cursor }
 }
 
@@ -321,18 +331,26 @@ pub fn Editor.redo(edit self) {
   @undos.push(Frozen.of(reversal))
 }
 
-fn Editor.set_meter(edit self, meter: Meter?) {
-  @commit(Change { at: @cursor, count: 0, notes: [], tuning: @tuning(), meter })
+// Each edit starts from this, and names just what it changes.
+fn Editor.no_change(self) -> Change {
+  Change {
+    at: @cursor,
+    count: 0,
+    notes: [],
+    tuning: @tuning(),
+    meter: @meter(),
+    avoids_open_strings: @avoids_open_strings(),
+  }
 }
 
-fn Editor.insert(edit self, note: Note) {
-  @commit(Change { at: @cursor, count: 0, notes: [note], tuning: @tuning(), meter: @meter() })
-}
+fn Editor.set_meter(edit self, meter: Meter?) { @commit(Change { ..@no_change(), meter }) }
+
+fn Editor.insert(edit self, note: Note) { @commit(Change { ..@no_change(), notes: [note] }) }
 
 fn Editor.replace_selection(edit self, note: Note) {
   require @cursor > 0
 
-  @commit(Change { at: @cursor - 1, count: 1, notes: [note], tuning: @tuning(), meter: @meter() })
+  @commit(Change { ..@no_change(), at: @cursor - 1, count: 1, notes: [note] })
 }
 
 fn Editor.commit(edit self, change: Change) {
@@ -340,9 +358,7 @@ fn Editor.commit(edit self, change: Change) {
   claim is_result(@score.music, old @score.music, change)
     and @cursor == change.at + change.notes.size
   claim is_one_step(self, old self)
-  claim if @notes() == old @notes() and @tuning() == old @tuning() {
-    @score.grips == old @score.grips
-  }
+  claim if @score.music.melody() == (old @score.music).melody() { @score.grips == old @score.grips }
 
   spec before = @score.music
   reversal = apply(edit @score, edit @cursor, change)
@@ -413,11 +429,14 @@ spec fn only_moves_cursor(after: Editor, before: Editor) -> Bool {
 }
 
 spec fn has_same_setup(after: Editor, before: Editor) -> Bool {
-  after.tuning() == before.tuning() and after.meter() == before.meter()
+  after.tuning() == before.tuning()
+    and after.meter() == before.meter()
+    and after.avoids_open_strings() == before.avoids_open_strings()
 }
 
 spec fn only_changes_bars(after: Editor, before: Editor) -> Bool {
   after.tuning() == before.tuning()
+    and after.avoids_open_strings() == before.avoids_open_strings()
     and after.cursor == before.cursor
     and after.notes() == before.notes()
     and after.score.grips == before.score.grips

@@ -149,6 +149,7 @@ type Step =
   | toggle_lock
   | adjust_length(Adjustment)
   | retune(guitar.StringNumber, Semitones)
+  | toggle_open_strings
   | next_conflict
   | keep_string
   | settle_all(Settlement)
@@ -168,6 +169,7 @@ fn Editor.perform(edit self, step: Step) {
     :toggle_lock => @toggle_lock()
     :adjust_length(adjustment) => @adjust_length(adjustment)
     :retune(string, by) => @retune(tuned(string, by))
+    :toggle_open_strings => @toggle_open_strings()
     :next_conflict => @select_next_conflict()
     :keep_string => @keep_string()
     :settle_all(how) => @settle_all(how)

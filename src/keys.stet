@@ -24,13 +24,15 @@ fn press(edit app: App, key: tui.Key, staff_size: Int) {
   claim before App.export(_, may_overwrite) { not may_overwrite }
 
   // Rules 1, 3, 4 and 10 in NOTES.md: only the keys that are meant for it change a pitch, a lock,
-  // the rhythm or the tuning.
+  // the rhythm, the tuning or the switch for open strings.
   claim changes_melody(key) or has_same_pitches(app.editor.notes(), old app.editor.notes())
   claim changes_melody(key)
     or changes_locks(key)
     or has_same_locks(app.editor.notes(), old app.editor.notes())
   claim changes_melody(key) or changes_rhythm(key) or has_same_rhythm(app.editor, old app.editor)
   claim key is :char('u' | 'r') or app.editor.tuning() == old app.editor.tuning()
+  claim key is :char('o' | 'u' | 'r')
+    or app.editor.avoids_open_strings() == old app.editor.avoids_open_strings()
 
   edit editor = app.editor
   match key {
@@ -63,6 +65,7 @@ fn press(edit app: App, key: tui.Key, staff_size: Int) {
       editor.move_cursor(1)
     }
     :char('t') => app.dialog = :tuning(Tuner { tuning: editor.tuning() })
+    :char('o') => editor.toggle_open_strings()
     :char('n') => editor.select_next_conflict()
     :char('k') => editor.keep_string()
     :char('K') => editor.settle_all(:keep_string)

@@ -105,7 +105,7 @@ test "quitting with changes asks whether to save them" with scenarios {
 
 // Each of these keys changes a saved C4 D4 in just one way.
 fn one_kind_of_change() -> Text {
-  each("t2\r", " ", down, "+", "x", "e", "u", "8", ".", "3", "z", "m")
+  each("t2\r", " ", down, "+", "x", "e", "u", "8", ".", "3", "z", "m", "o")
 }
 
 test "every kind of change is unsaved work, even to the tuning or a lock alone" with scenarios {

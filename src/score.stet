@@ -15,9 +15,16 @@ pub type Score {
   claim fingering.is_best(@grips, @music.melody())
   claim piece.are_starts(@starts, @music.notes)
 
-// Replaces `count` notes, starting at `at`, and sets the tuning and the meter. Undo keeps these and
+// Replaces `count` notes, starting at `at`, and sets the rest of the piece. Undo keeps these and
 // not whole pieces, so that it costs little however long the melody is.
-pub data Change { at: Size, count: Size, notes: List<Note>, tuning: Tuning, meter: Meter? }
+pub data Change {
+  at: Size,
+  count: Size,
+  notes: List<Note>,
+  tuning: Tuning,
+  meter: Meter?,
+  avoids_open_strings: Bool,
+}
 
 pub fn Score.new(take music: Piece) -> Score {
   claim result.music == music
@@ -46,9 +53,7 @@ pub fn Score.apply(edit self, change: Change) -> Change {
   claim is_result(old @music, @music, result)
 
   // Rule 10 in NOTES.md: bars never change the fingering.
-  claim if @music.notes == old @music.notes and @music.tuning == old @music.tuning {
-    @grips == old @grips
-  }
+  claim if @music.melody() == (old @music).melody() { @grips == old @grips }
 
   end = change.at + change.count
   reversal = Change {
@@ -57,13 +62,22 @@ pub fn Score.apply(edit self, change: Change) -> Change {
     notes: copy @music.notes[change.at..end],
     tuning: @music.tuning,
     meter: @music.meter,
+    avoids_open_strings: @music.avoids_open_strings,
   }
 
-  if change.notes == reversal.notes and change.tuning == reversal.tuning {
+  keeps_melody = change.notes == reversal.notes
+    and change.tuning == reversal.tuning
+    and change.avoids_open_strings == reversal.avoids_open_strings
+  if keeps_melody {
     @music.meter = change.meter
   } else {
     notes = @music.notes[..change.at] + change.notes + @music.notes[end..]
-    self = Score.new(Piece { ..@music, tuning: change.tuning, meter: change.meter, notes })
+    self = Score.new(Piece {
+      tuning: change.tuning,
+      meter: change.meter,
+      avoids_open_strings: change.avoids_open_strings,
+      notes,
+    })
   }
 
   reversal
@@ -91,5 +105,6 @@ pub spec fn is_result(after: Piece, before: Piece, change: Change) -> Bool {
   end <= before.notes.size
     and after.tuning == change.tuning
     and after.meter == change.meter
+    and after.avoids_open_strings == change.avoids_open_strings
     and after.notes == before.notes[..change.at] + change.notes + before.notes[end..]
 }
