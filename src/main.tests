@@ -92,6 +92,28 @@ test "a pickup is unsaved work, and opens again with its signature, lengths and 
   })
 }
 
+test "an older piece allows open strings, and avoiding them is saved even if no note moves"
+    with scenarios {
+  notes = [41, 43, 46, 48].map(sound => "\{\"pitch\":{sound},\"length\":\"q\"}").join(",")
+  frets: List<Text> = ["A2 |---------1---3---", "E2 |-1---3-----------"]
+  on_machine(() => {
+    write_file("riff.json", `{"tuning":{"strings":[40,45,50,55,59,64]},"notes":[` + "{notes}]}\n")
+    first = start("riff.json")
+    press(first, "", "Standard  4 notes")
+    expect frets.all(line => screen(first).contains(line)) and not screen(first).contains("unsaved")
+    press(first, "o", "(unsaved)")
+    expect frets.all(line => screen(first).contains(line))
+    press(first, "q", "Save your changes first?")
+    quit(first, "y")
+
+    second = start("riff.json")
+    press(second, "", "Standard  fretted, 4 notes")
+    expect not screen(second).contains("unsaved")
+    quit(second, "wq")
+    expect (read_file("riff.tab.txt") else "").lines().get(1) == "Open strings: avoided"
+  })
+}
+
 test "quitting with changes asks whether to save them" with scenarios {
   on_machine(() => {
     quit(start(""), "cuq")

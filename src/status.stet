@@ -21,6 +21,7 @@ pub fn of_piece(current: Editor) -> Text {
   ]
 
   if of_bars(current) is some(text) { counts.insert(0, text) }
+  if current.avoids_open_strings() { counts.insert(0, "fretted") }
 
   // This comes first, where a narrow screen won't cut it off.
   if conflicts > 0 {

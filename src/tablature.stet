@@ -99,6 +99,7 @@ pub fn export(current: Score) -> Text {
 
   var text = "Tuning: {current.music.tuning.names()}\n"
   if current.music.meter is some(meter) { text.add("Time: {meter.signature.title}\n") }
+  if current.music.avoids_open_strings { text.add("Open strings: avoided\n") }
   text.add("Fingers: 1 index to 4 little, 0 open string, < and > a stretch of one fret\n")
   text.add("Hand: the fret that the index finger lies over\n")
 

@@ -112,6 +112,16 @@ test "a piece with a pickup, a rest and a note that runs over" {
     """
 }
 
+test "the export says that open strings are avoided, under the tuning and any signature" {
+  var music = Piece { ..samples.named("E4"), avoids_open_strings: true }
+  tuning = "Tuning: E2 A2 D3 G3 B3 E4"
+  expect export(Score.new(music)).starts_with("{tuning}\nOpen strings: avoided\nFingers:")
+  expect export(Score.new(music)).contains("B3 |-5---|")
+
+  music.meter = Meter { signature: :three_eight }
+  expect export(Score.new(music)).starts_with("{tuning}\nTime: 3/8\nOpen strings: avoided\n")
+}
+
 test "each staff holds whole bars, and has its first one's number" {
   text = exported("C4:q D4:e E4 F4 G4 ".repeat(20), Meter { signature: :three_four })
   expect text.lines()[1] == "Time: 3/4" and text.lines().all(line => line.size <= 80)

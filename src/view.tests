@@ -295,7 +295,8 @@ test "the title shows its warnings on 40 columns or more, whatever else is in it
   columns: TitleColumns,
 ) {
   tuning = each("2", "7", down, "6{down}{down}{down}")
-  frame = frame_after("{locked_low_g}t{tuning}\r", (columns, 24), "n".repeat(name_size))
+  typed = "{each("", "o")}{locked_low_g}t{tuning}\r"
+  frame = frame_after(typed, (columns, 24), "n".repeat(name_size))
   title = frame.text().lines()[0]
   expect title.contains("(unsaved)") and title.contains("1 CONFLICT") and title.contains("./n")
   expect columns < name_size + 90 or title.contains(".json (unsaved)")
@@ -368,6 +369,24 @@ test "a note can be locked on an open string while they're avoided, until it's u
 test "the low E can be entered while open strings are avoided, and isn't a conflict" {
   expect fingering_after("oa[e") == "at 3: 6/5 6/0"
   expect not screen_after("oa[e").contains("CONFLICT")
+}
+
+test "the title says fretted just before the signature and the counts, while that's so" {
+  (typed, ending) = each(
+    ("o", "Standard  fretted, 0 notes, 0 shifts, 0 stretches"),
+    ("om", "  fretted, 4/4, 0 notes, 0 shifts, 0 stretches"),
+    ("{elise}o", "  fretted, 3/8 bar 4, 20 notes, 0 shifts, 2 stretches"),
+    ("o{locked_low_g}t2\r", "  1 CONFLICT, fretted, 2 notes, 0 shifts, 0 stretches"),
+  )
+
+  screen = screen_after(typed)
+  expect screen.lines()[0].trim_end().ends_with(ending) and screen.contains("(unsaved)")
+  expect not screen_after("{typed}o").contains("fretted")
+}
+
+test "a crowded title cuts the counts before it cuts fretted" {
+  title = frame_after("{elise}o", (40, 24)).text().lines()[0]
+  expect title.contains("(unsaved)  fretted, 3/8") and not title.contains("notes")
 }
 
 test "the help fits the screen, and keys don't reach the melody behind it" {
