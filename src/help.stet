@@ -15,11 +15,11 @@ const entries: List<(Text, Text)> = [
   ("m", "step through the time signatures"),
   ("p", "start bar 1 here, with what's before it as a pickup"),
   ("t", "change the tuning"),
+  ("o", "avoid open strings in the whole piece, or allow them"),
   ("n", "go to the next conflict"),
   ("k  K", "keep this conflict, or all, on its string at a new fret"),
   ("L", "unlock all the notes that are in conflict"),
-  ("u  r", "undo, redo"),
-  ("s  w  q", "save the piece, export the tablature, quit"),
+  ("u r s w q", "undo, redo, save the piece, export the tablature, quit"),
   ("", ""),
   ("7*  !  ~", "a locked note, a conflict, a length over a bar line"),
   ("1<  4>", "the index finger stretches back, the little one forward"),

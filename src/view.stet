@@ -81,6 +81,6 @@ fn show_keys(app: App) {
       }
     )
 
-    ui.label("←→ cursor  x delete  t tuning  u undo  r redo  s save  w export  ? help  q quit")
+    ui.label("←→ move  x del  t tune  o fret  u undo  r redo  s save  w export  ? help  q quit")
   })
 }

@@ -399,6 +399,14 @@ test "the help fits the screen, and keys don't reach the melody behind it" {
   expect screen_after("c?de{escape}") == screen_after("c")
 }
 
+test "the help and the lines of keys name o, and all still fit a screen of 80 by 24" {
+  expect screen_after("?").contains("o             avoid open strings")
+
+  screen = screen_after(each("c", "co", "o{locked_low_g}t2\r"))
+  expect ["o fret", "q quit", "hand    ", "2   ╟", "19    21"].all(text => screen.contains(text))
+  expect screen.lines()[1..].all(line => not line.contains("…"))
+}
+
 test "a paste doesn't run commands" {
   expect screen_after("c\x1b[200~xdeq\x1b[201~") == screen_after("c")
 }
