@@ -7,7 +7,7 @@ import ./hand { Grip }
 import ./piece { Direction, Note, Piece, Settlement, is_settled }
 import ./pitch { PitchClass }
 import ./rhythm { Adjustment, Length }
-import ./score { Change, Score, is_result }
+import ./score { Change, Score, is_result, is_switched }
 
 // The first note of a piece goes in the octave that's nearest to this.
 const middle_c = 60
@@ -207,8 +207,7 @@ pub fn Editor.retune(edit self, tuning: Tuning) {
 
 pub fn Editor.toggle_open_strings(edit self) {
   claim is_one_step(self, old self) and @cursor == old @cursor
-  claim @score.music
-    == Piece { ..old @score.music, avoids_open_strings: not old @avoids_open_strings() }
+  claim is_switched(@score.music, old @score.music)
 
   @commit(Change { ..@no_change(), avoids_open_strings: not @avoids_open_strings() })
 }

@@ -99,6 +99,12 @@ pub spec fn Melody.allows(self, note: Note, spot: Spot) -> Bool {
     }
 }
 
+// Rules 2 and 12 in NOTES.md: the search loses no fret to the switch, and nothing while it's off.
+pub proof fn only_open_strings_are_avoided(music: Melody, note: Note, spot: Spot) {
+  require spot.fret > 0 or not music.avoids_open_strings
+  claim music.allows(note, spot) == may_play(note, music.tuning, spot)
+}
+
 pub fn Note.conflict(self, tuning: Tuning) -> Conflict? {
   claim (result is none) == (@is_rest or any spot: Spot { may_play(self, tuning, spot) })
   claim (result == :out_of_range) == not (@is_rest or @is_in_range(tuning))

@@ -15,6 +15,9 @@ pub type Score {
   claim fingering.is_best(@grips, @music.melody())
   claim piece.are_starts(@starts, @music.notes)
 
+  // Even in a tie, the fingering depends on the piece alone, and not on the edits that led to it.
+  claim @grips == fingering.best(@music.melody())
+
 // Replaces `count` notes, starting at `at`, and sets the rest of the piece. Undo keeps these and
 // not whole pieces, so that it costs little however long the melody is.
 pub data Change {
@@ -93,6 +96,28 @@ pub proof fn shows_what_was_asked_for(score: Score, at: Size, anywhere: Spot) {
     (none, note, strings) => strings[6 - anywhere.string] + anywhere.fret != note.pitch
       or (note.lock is not none and note.lock != anywhere)
   }
+}
+
+// Rule 11 in NOTES.md, in those terms too: no open string rings where a fret would have done,
+// unless the guitarist locked it there.
+pub proof fn rings_only_if_it_must(score: Score, at: Size, anywhere: Spot) {
+  require at < score.music.notes.size, score.music.avoids_open_strings, anywhere.fret > 0
+  claim if score.grips[at]?.spot is some(shown) and shown.fret == 0 {
+    score.music.notes[at].lock == shown
+      or score.music.tuning.strings[6 - anywhere.string] + anywhere.fret
+        != score.music.notes[at].pitch
+  }
+}
+
+// Rule 12 in NOTES.md: two presses of the switch give back the very same fingering.
+pub proof fn switching_back_restores_the_fingering(first: Score, second: Score, third: Score) {
+  require is_switched(second.music, first.music), is_switched(third.music, second.music)
+  claim third.grips == first.grips
+}
+
+// The pieces differ in the switch for open strings, and in nothing else.
+pub spec fn is_switched(after: Piece, before: Piece) -> Bool {
+  after == Piece { ..before, avoids_open_strings: not before.avoids_open_strings }
 }
 
 // Rule 10 in NOTES.md, for a piece that's opened or refingered.
