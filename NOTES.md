@@ -44,7 +44,8 @@
 - A new piece, and a file that doesn't mention the switch for open strings, have it off. A file
   whose switch is neither on nor off is refused. Each press of `o` is one step to undo.
 - While that switch is on, ↑ and ↓ still move a note to an open string and lock it there, and a
-  locked note can still slide or be kept at fret 0. Unlocking it puts it back on a fret.
+  locked note can still slide or be kept at fret 0. Unlocking it puts it on a fret if it has one.
+- The switch is written to the file only while it's on. A program from before it refuses that file.
 - The first note goes in the octave nearest to middle C. A letter never enters a note that the
   tuning can't play, and of two octaves that are as near, it takes the higher.
 - A lock holds both the string and the fret. So retuning a string is a conflict for each note that's

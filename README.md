@@ -52,6 +52,7 @@ or `4>` stretches by a fret. On the neck, `·` is under the hand, and `o` has th
 | Space or `l` | Locks the note where it is, or unlocks it. |
 | `x`, Delete, Backspace | Deletes the note or rest. |
 | `t` | Changes the tuning, from a list or string by string. |
+| `o` | Avoids open strings in the whole piece, or allows them again. |
 | `u` `r` | Undoes and redoes. |
 | `s` | Saves the piece. |
 | `w` | Exports plain text tablature to the current folder, here as ode.tab.txt. |
@@ -76,6 +77,12 @@ length  e     q   w~    e   e     q.
 finger  0     1   3         0     1
 hand    1
 ```
+
+## Open strings
+Press `o`, and notes are played on frets instead of open strings, however much more movement that
+takes. The title then says `fretted`, and an export has the line `Open strings: avoided`. The switch
+is saved with the piece. A note is still played open if you lock it there, or if no fret sounds it,
+as with E2 in standard tuning.
 
 ## Conflicts
 A new tuning never moves a lock or changes a pitch. If a locked fret no longer sounds its note, or
@@ -113,14 +120,19 @@ counts 3 with the hand past fret 4, and a note counts 1 for the little finger an
 past fret 7.
 
 ## What's proved
-These hold for every melody, rhythm, tuning and set of locks, in operations that finish.
+These hold for every melody, rhythm, tuning and set of locks, with open strings avoided or not, in
+operations that finish.
 
 **The fingering**
 - The string and fret that are chosen for a note sound its pitch, and are its lock if it has one. A
   note goes without them, and is listed as a conflict, exactly when there's no such spot. A rest
   has no string, fret or hand position, and is never a conflict.
-- No other fingering of the whole melody that keeps your locks and rhythm takes less movement, or as
-  much movement with more comfort. That's so after every edit, undo and change of tuning.
+- While you avoid open strings, a note is played open only if it's locked there or no fret sounds
+  it. That switch rules out no fret, and nothing at all while it's off.
+- No other fingering of the whole melody that keeps your locks and rhythm, and that the switch
+  allows, takes less movement, or as much movement with more comfort. That's so after every edit,
+  undo and change of tuning.
+- Turning the switch on and then off gives back the very same fingering.
 - The weights are those above, and no shift is free, even past an open string or a conflict. Each
   chosen fret is in the hand's reach, and gets the finger and the stretch mark that go with it.
 - While the hand stays in one position, a note weighs nothing unless a finger stretches, hops or
@@ -146,6 +158,8 @@ it out in an export, are only tested.
 - An edit to one note or rest leaves the tuning, the signature, the pickup and the others alone.
   Settling all conflicts settles each that it can, and changes no other note.
 - Changing the tuning changes no pitch and no lock, and selects a conflict if there is one.
+- Turning the switch for open strings on or off changes nothing else in the piece, and leaves the
+  cursor where it is. Only `o`, undo and redo change that switch.
 - An edit is refused only if there's no note for it, or the guitar can't play what it asks for, or
   there's nothing that it could settle, or a pickup would have no signature or fill a bar. A
   refused edit changes nothing.
@@ -159,9 +173,9 @@ length, are only tested.
 
 **Your work**
 - The text that's saved for a piece always reads back, as that same piece.
-- A piece counts as saved only if its tuning, pitches, locks and rhythm are all as they were opened
-  or last written. After a save that doesn't write, it's unsaved, unless it's blank and has no
-  changes. `q` quits only if it's saved, or when you answer no to saving.
+- A piece counts as saved only if its tuning, pitches, locks, rhythm and switch for open strings are
+  all as they were opened or last written. After a save that doesn't write, it's unsaved, unless
+  it's blank and has no changes. `q` quits only if it's saved, or when you answer no to saving.
 - A save or an export refuses to replace contents that it hasn't seen, unless you answer yes to that
   question. The only other file that the program writes is a new one, for unsaved work.
 - In the questions about saving before you quit, replacing the piece and replacing the export, only
@@ -184,6 +198,7 @@ are only tested.
   selected note.
 - That an export stays within 80 columns and splits only the bars that it must, and that a file from
   before rhythm opens as plain quarters.
+- That an export says when open strings are avoided, and that an older file opens with them allowed.
 - That of two equal fingerings, the one that starts nearer the nut is chosen.
 - That opening, saving and exporting reach the disk, that a power cut or a failing disk leaves the
   old piece or the new one, and that if two copies save at once, the later one has to ask.
@@ -194,5 +209,5 @@ are only tested.
 
 ## What's checked as it runs
 A file is checked as it's opened, and refused if it has an unknown field, or a pitch, a string or a
-fret that's out of range, a rest with a pitch or a lock, or an impossible length, signature or
-pickup. A pickup is saved in 24ths of a quarter.
+fret that's out of range, a rest with a pitch or a lock, a switch that's neither on nor off, or an
+impossible length, signature or pickup. A pickup is saved in 24ths of a quarter.
