@@ -295,11 +295,12 @@ test "the title shows its warnings on 40 columns or more, whatever else is in it
   columns: TitleColumns,
 ) {
   tuning = each("2", "7", down, "6{down}{down}{down}")
-  typed = "{each("", "o")}{locked_low_g}t{tuning}\r"
+  (switch, label) = each(("", ""), ("o", "fretted, "))
+  typed = "{switch}{locked_low_g}t{tuning}\r"
   frame = frame_after(typed, (columns, 24), "n".repeat(name_size))
   title = frame.text().lines()[0]
   expect title.contains("(unsaved)") and title.contains("1 CONFLICT") and title.contains("./n")
-  expect columns < name_size + 90 or title.contains(".json (unsaved)")
+  expect columns < name_size + 90 + label.size or title.contains(".json (unsaved)")
 }
 
 test "a conflict stays in sight until it's settled" {
