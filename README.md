@@ -120,18 +120,19 @@ counts 3 with the hand past fret 4, and a note counts 1 for the little finger an
 past fret 7.
 
 ## What's proved
-These hold for every melody, rhythm, tuning and set of locks, with open strings avoided or not, in
-operations that finish.
+These hold for every melody, rhythm, tuning and set of locks, with open strings avoided or not. It
+isn't proved that the program always finishes what it starts.
 
 **The fingering**
-- The string and fret that are chosen for a note sound its pitch, and are its lock if it has one. A
-  note goes without them, and is listed as a conflict, exactly when there's no such spot. A rest
-  has no string, fret or hand position, and is never a conflict.
-- While you avoid open strings, a note is played open only if it's locked there or no fret sounds
-  it. That switch rules out no fret, and nothing at all while it's off.
-- No other fingering of the whole melody that keeps your locks and rhythm, and that the switch
-  allows, takes less movement, or as much movement with more comfort. That's so after every edit,
-  undo and change of tuning.
+- Each note's string and fret sound its pitch, and a locked note is played where it's locked. A note
+  is a conflict, with no string or fret, exactly when that can't be done. A rest has no string, fret
+  or hand position, and is never a conflict.
+- While you avoid open strings, a note is played open only if no fret sounds it or it's locked
+  there, even by a lock that slid to fret 0. That switch rules out no fret, and nothing at all while
+  it's off.
+- No other fingering of the whole melody takes less movement, or as much with more comfort. That's
+  among those that keep your locks, obey the switch and have the hand at frets 1 to 19. It's so
+  after every edit, undo and change of tuning.
 - Turning the switch on and then off gives back the very same fingering.
 - The weights are those above, and no shift is free, even past an open string or a conflict. Each
   chosen fret is in the hand's reach, and gets the finger and the stretch mark that go with it.
@@ -139,11 +140,11 @@ operations that finish.
   skips a string, and those weigh the same anywhere on the neck.
 - More time, from a longer note or from a rest, never makes a shift weigh more, and never makes it
   free. The signature and the pickup never change the fingering.
-- Which bar a note or rest is in, whether it runs over and whether a bar line follows it all go by
-  the lengths up to it, the pickup and the length of a bar.
+- Each note or rest starts when those before it end. Given its start and its length, its bar, its
+  `~` and the bar line after it are worked out correctly.
 
-How long each plain length and each signature's bar is, drawing all that on the screen, and laying
-it out in an export, are only tested.
+It's only tested that each length and each signature's bar lasts as long as it should, and that the
+screen and the export show each note with its own fingering and bar marks.
 
 **Editing**
 - Moving a note locks it on the next string that can play it. Locking a note locks it at the spot
@@ -168,26 +169,32 @@ it out in an export, are only tested.
 - Fingering, editing, undo and redo never panic, short of running out of memory.
 - Only the keys for notes, rests, locks, undo and redo change a pitch or a lock, and no dialog does.
 
-Which key makes which edit, which length or signature that gives, and a new note's octave and
-length, are only tested.
+It's only tested that each key makes the right edit, with the right length or signature, and that a
+new note gets the right octave and length.
 
 **Your work**
-- The text that's saved for a piece always reads back, as that same piece.
+- The text that's saved for a piece always reads back as that same piece. That the editor then opens
+  with that piece is only tested.
 - A piece counts as saved only if its tuning, pitches, locks, rhythm and switch for open strings are
   all as they were opened or last written. After a save that doesn't write, it's unsaved, unless
-  it's blank and has no changes. `q` quits only if it's saved, or when you answer no to saving.
-- A save or an export refuses to replace contents that it hasn't seen, unless you answer yes to that
-  question. The only other file that the program writes is a new one, for unsaved work.
+  it's blank and has no changes.
+- `q` quits only if the piece counts as saved, or when you answer no to saving. It doesn't check
+  that the file is still there and unchanged.
+- A save or an export never replaces contents that this run hasn't read or written, unless you
+  answer yes. That an earlier run's export counts as unread is only tested. Any other file that the
+  program writes is a new one.
 - In the questions about saving before you quit, replacing the piece and replacing the export, only
   `y` means yes, only `n` means no, and only Esc goes back. Until one of them is pressed, the
   question stays open, and doesn't save, export, quit or change anything.
-- If the editor is interrupted with unsaved work, it writes the piece to that file, or else falls
-  back on printing.
-- An export is refused exactly when there's a conflict.
+- After Ctrl-C or a signal, unsaved work goes to a new file, or is printed if that fails. What's
+  proved is that this is tried once the screen has closed. That it's your latest work that's kept
+  is only tested. **A signal loses the work if the terminal has stalled**, which is a known bug
+  (see REVIEWS.md).
+- Nothing is exported while there's a conflict. That `w` exports every other piece is only tested.
 
-These stop at the calls to Stet's libraries for files and the terminal, which say what key was
-pressed. That those three keys do answer a question, and that no key reaches the melody behind one,
-are only tested.
+These proofs trust Stet's libraries to read and write files, and to say which key was pressed. It's
+only tested that `y`, `n` and Esc do answer a question, and that no key reaches the melody while one
+is open.
 
 ## What's only tested
 - The keys, the dialogs, the title and the status lines, and the notes of each listed tuning. That
