@@ -23,6 +23,10 @@ claim never uses App.export except [keys.press, dialogs.show]
 claim never uses TrackedFile.write except [App.save, App.export]
 claim never uses files except [files.read, TrackedFile.write, io.save_new]
 
+// Any other way to print blocks the whole program if the terminal hangs, and nothing can then keep
+// the work. There's none to keep while the command line is read.
+claim never uses Stdout.write except [Stdout.write_unbuffered, cli.read, cli.report]
+
 // Works out where on a guitar's neck to play a melody.
 data Options {
   piece: cli.File?,  // the piece to open or create (default: melody.json)

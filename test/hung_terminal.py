@@ -1,13 +1,16 @@
 #!/usr/bin/env python3
 """Stops the program while its terminal takes no output, which a simulated one always does."""
+import os
 import termios
 import time
 from concurrent.futures import ThreadPoolExecutor
-from signal import SIGHUP, SIGINT, SIGTERM
+from signal import SIGCONT, SIGHUP, SIGINT, SIGTERM
 
-from terminal import EIGHT_NOTES, with_eight_notes
+from terminal import CTRL_C, CTRL_Z, EIGHT_NOTES, with_eight_notes
 
 SECONDS_TO_END = 10
+KEPT = {"ode.unsaved-1.json": EIGHT_NOTES}
+LEFT = "\x1b[D"
 
 
 def output_is_suspended(stop, is_saved):
@@ -33,10 +36,76 @@ def nobody_reads():
     assert kept == (EIGHT_NOTES * 5)[: len(kept)]
 
 
+def suspend_output(program):
+    program.set_output(termios.TCOOFF)
+
+
+def fill_output(program):
+    """Leaves the terminal unread, and has it drawn on until it's full, perhaps in mid-frame."""
+    for _ in range(20):
+        program.process.send_signal(SIGCONT)
+        time.sleep(0.02)
+
+
+# Each way to make the program write to the terminal, or to keep it from its keys. None is an edit.
+ACTIONS = {
+    "nothing": lambda program: None,
+    "a key": lambda program: program.type(LEFT),
+    "a question": lambda program: program.type("q"),
+    "Ctrl-C": lambda program: program.type(CTRL_C),
+    "Ctrl-Z": lambda program: program.type(CTRL_Z),
+    "a resize": lambda program: termios.tcsetwinsize(program.keyboard, (30, 100)),
+    "SIGCONT": lambda program: program.process.send_signal(SIGCONT),
+    "an endless paste": lambda program: program.type("\x1b[200~abc"),
+}
+
+
+def hangs_and_is_stopped(hang, action, stop):
+    program = with_eight_notes()
+    hang(program)
+    ACTIONS[action](program)
+    time.sleep(0.5)
+    if stop == "close":
+        os.close(program.keyboard)
+    else:
+        program.process.send_signal(stop)
+    code = program.wait_without_reading(SECONDS_TO_END)
+    assert program.pieces() == KEPT, (hang.__name__, action, stop)
+    assert code == -(SIGHUP if stop == "close" else stop), (hang.__name__, action, stop, code)
+
+
+def hangs_and_recovers():
+    program = with_eight_notes()
+    suspend_output(program)
+    program.type(CTRL_C)
+    time.sleep(SECONDS_TO_END)
+    assert program.pieces() == KEPT
+    program.set_output(termios.TCOON)
+    program.wait_for("\x1b[?1049lfingering: your unsaved changes are in ./ode.unsaved-1.json\r\n")
+    assert program.wait_for_exit() == 130
+
+
+def hangs_before_no_to_saving():
+    program = with_eight_notes()
+    program.type("q")
+    program.wait_for("Save your changes first?")
+    suspend_output(program)
+    program.type("n")
+    time.sleep(3)
+    program.process.send_signal(SIGTERM)
+    assert program.wait_without_reading(SECONDS_TO_END) == -SIGTERM
+    assert program.pieces() == {}
+
+
 # Each case waits for seconds, so they run side by side.
 with ThreadPoolExecutor(max_workers=100) as pool:
-    cases = [pool.submit(nobody_reads)]
+    cases = [
+        pool.submit(case) for case in [nobody_reads, hangs_and_recovers, hangs_before_no_to_saving]
+    ]
     for stop in [SIGTERM, SIGHUP, SIGINT]:
         cases += [pool.submit(output_is_suspended, stop, is_saved) for is_saved in [False, True]]
+    for stop in [SIGTERM, SIGHUP, SIGINT, "close"]:
+        for hang in [suspend_output, fill_output]:
+            cases += [pool.submit(hangs_and_is_stopped, hang, action, stop) for action in ACTIONS]
 for case in cases:
     case.result()
