@@ -4,7 +4,7 @@
 import cli
 import io
 import screen_io { ScreenIo }
-import terminal
+import tasks
 import extra/term_ui as ui
 import ./app { App }
 import ./dialogs
@@ -12,6 +12,7 @@ import ./editor { Editor }
 import ./files { TrackedFile }
 import ./keys
 import ./score { Score }
+import ./tty { Tty }
 import ./view
 
 // These keep a later change from getting around the claims on keys, dialogs and files.
@@ -34,56 +35,51 @@ data Options {
 
 Options is cli.Cli { piece as "PIECE" }
 
-// How long the program has to finish after a signal such as SIGTERM.
-const time_to_stop = 5s
-
 // Without the mouse, the terminal can still select tablature to copy. No key uses Alt, so a quick
 // key after Esc shouldn't be read as one. A signal is only noticed between reads, so keys are read
-// one at a time, or a backlog of them could use up `time_to_stop` before the work is kept.
+// one at a time, or it would have to wait for a backlog of them.
 const screen_options = ui.Options { uses_mouse: false, uses_alt: false, leaves_type_ahead: true }
 
-// Takes over the terminal, runs the view until it ends, and then puts the terminal back.
-fn run_on_screen(edit app: App) -> ui.Ending {
-  (ending, received) = terminal.full_screen(time_to_stop, screen => with ScreenIo = screen.io() {
+fn run_view(edit app: App, screen: Tty) -> ui.Ending {
+  with ScreenIo = screen {
     ui.run(edit app, screen_options, (edit draft, edit provider) => with ui.View = edit provider {
       view.show(edit draft)
     })
-  })
-
-  // If a signal stopped the program, it exits by that signal once main has returned.
-  if received is some(signal) { Signals.exit_with_signal(signal) }
-  ending
+  }
 }
 
 fn keep_unsaved_work(app: App) {
-  claim app.is_saved() or App.rescue returned _ or Console.print called
+  claim app.is_saved() or App.rescue returned _ or tty.print called
 
   if not app.has_unsaved_changes() { return }
-  path = app.rescue() catch e {
-    Log.line("fingering: can't save your changes, so here they are: {e}")
-    return Console.print(files.encode(app.editor.score.music).trim_end())
+  path = tasks.uncanceled(forever, () => app.rescue()) catch e {
+    tty.log("fingering: can't save your changes, so here they are: {e}")
+    return tty.print(files.encode(app.editor.score.music).trim_end())
   }
 
-  Log.line("fingering: your unsaved changes are in {path}")
+  tty.log("fingering: your unsaved changes are in {path}")
 }
 
-fn main() -> u8 {
-  claim after run_on_screen(_) returned :interrupted { keep_unsaved_work called }
-  claim after run_on_screen(_) failed _ { keep_unsaved_work called }
+// The work is kept while the screen is still open, since closing it has to wait for the terminal.
+fn run_on_screen(edit app: App, screen: Tty) -> u8 {
+  claim after run_view(_, _) returned :interrupted { keep_unsaved_work called }
 
-  options = cli.read<Options>("fingering") catch e { return cli.report(e) }
-  path: Path = if options.piece is some(file) { file.path() } else { "melody.json" }
-  var app = App.open(path) catch e { return io.report(1, "fingering: can't open the piece: {e}") }
-  ending = run_on_screen(edit app) catch e {
-    keep_unsaved_work(app)
+  screen.open() catch e {
     return io.report(1, "fingering: can't use the terminal: {e}")
   }
 
-  match ending {
+  match run_view(edit app, screen) {
     :quit => 0
     :interrupted => {
       keep_unsaved_work(app)
       130  // as a shell reports Ctrl-C
     }
   }
+}
+
+fn main() -> u8 {
+  options = cli.read<Options>("fingering") catch e { return cli.report(e) }
+  path: Path = if options.piece is some(file) { file.path() } else { "melody.json" }
+  var app = App.open(path) catch e { return io.report(1, "fingering: can't open the piece: {e}") }
+  tty.run(screen => run_on_screen(edit app, screen))
 }

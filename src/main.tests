@@ -5,6 +5,7 @@ import server/scenarios {
   HostProcess, becomes_true, read_file, run_command, start_command, write_file,
 }
 import ./files
+import ./piece { Note, Piece }
 
 const down = "\x1b[B"
 
@@ -231,6 +232,24 @@ test "a piece that can't be read isn't taken for a new one" with scenarios {
   })
 }
 
+// A simulation's errors hit the terminal as well as the disk. A failed read is a hangup.
+fn has_hung_up() -> Bool { Stdin.read.calls.any(call => call.result is :failed(_)) }
+
+// The notes are in song.json or a new file, or were printed because the disk failed too.
+fn has_kept(pitches: [Int], program: HostProcess) -> Bool {
+  text = files.encode(Piece { notes: pitches.map(sound => Note { pitch: sound }) })
+  read_file("song.json") == text
+    or read_file("song.unsaved-1.json") == text
+    or program.terminal_output().contains(text.trim_end())
+}
+
+// Ctrl-L shows the screen even if the last frame's write failed.
+fn redrawn(program: HostProcess) -> Text {
+  program.type_text("\x0c")
+  expect program.wait_for_exit(1s) is none
+  screen(program)
+}
+
 test "a failing disk never loses the old piece, or lets the editor quit without the new one"
     with scenarios {
   on_machine(() => {
@@ -243,8 +262,10 @@ test "a failing disk never loses the old piece, or lets the editor quit without 
       _ = program.wait_for_exit(60s)
     })
 
-    if program.exit_code() is none {
-      expect screen(program).contains("Not saved") and screen(program).contains("(unsaved)")
+    if has_hung_up() {
+      expect program.exit_code() == 130 and has_kept([60, 62], program)
+    } else if program.exit_code() is none {
+      expect redrawn(program).contains("Not saved") and screen(program).contains("(unsaved)")
       expect pitches_in("song.json") is [60] | [60, 62]
     } else {
       expect program.exit_code() == 0 and pitches_in("song.json") == [60, 62]
@@ -262,12 +283,16 @@ test "undoing after a failed save doesn't pass for saved if the file has changed
     sim.set_max_delay(scheduling_delay)
     simulate(only: [:error], () => {
       program.type_text("s")
-      expect becomes_true(
-        5s,
-        () => ["Saved", "Not saved"].any(text => screen(program).contains(text)),
-      )
+      _ = program.wait_for_exit(5s)
     })
 
+    if has_hung_up() {
+      expect program.exit_code() == 130 and has_kept([60, 62], program)
+      return
+    }
+
+    shown = redrawn(program)
+    expect shown.contains("Saved") or shown.contains("Not saved")
     press(program, "u", "1 note")
     expect screen(program).contains("(unsaved)") or pitches_in("song.json") == [60]
   })

@@ -15,18 +15,21 @@ EIGHT_NOTES = [64, 64, 65, 67, 67, 65, 64, 62]
 
 class Program:
     def __init__(self, *arguments, folder="."):
+        self.start([os.environ["PROGRAM"], *arguments], folder)
+        self.wait_for("q quit")
+
+    def start(self, command, folder):
         self.folder = folder
         self.keyboard, terminal = pty.openpty()
         self.terminal_path = os.ttyname(terminal)
         fcntl.ioctl(terminal, termios.TIOCSWINSZ, struct.pack("4H", 24, 80, 0, 0))
 
         # As the session's own terminal, it turns Ctrl-C and a hangup into signals.
-        command = ["setsid", "--ctty", os.environ["PROGRAM"], *arguments]
+        command = ["setsid", "--ctty", *command]
         self.process = subprocess.Popen(
             command, stdin=terminal, stdout=terminal, stderr=terminal, cwd=folder
         )
         os.close(terminal)
-        self.wait_for("q quit")
 
     def read(self):
         """Returns the next output, or nothing once the program has closed the terminal."""
@@ -39,11 +42,13 @@ class Program:
             return b""
 
     def wait_for(self, text):
+        """Returns all that was read on the way."""
         output = b""
         while text.encode() not in output:
             more = self.read()
             assert more, f"it ended without showing {text}: {output}"
             output += more
+        return output.decode(errors="replace")
 
     def type(self, keys):
         os.write(self.keyboard, keys.encode())

@@ -1,0 +1,140 @@
+// The terminal, for a program that has to keep its work however it's stopped.
+//
+// This stands in for `terminal.full_screen`, which blocks the whole program if the terminal hangs
+// while it opens, suspends or closes the screen. Here output is queued, and a signal ends any wait
+// for the terminal to take it.
+import colors
+import screen_io { ScreenIo }
+import sockets { SignalQueue }
+import tasks
+import terminal { NoTerminal }
+
+// How long a hung terminal has to recover after a signal such as SIGTERM.
+const time_to_stop = 5s
+
+// The alternate screen, with no wrapping and no cursor.
+const to_full_screen = "\x1b[?1049h\x1b[?7l\x1b[?25l"
+
+// This first ends any frame or style that was cut off.
+const to_normal_screen = "\x1b[?2026l\x1b[0m\x1b[?7h\x1b[?25h\x1b[?1049l"
+
+// What the terminal hasn't taken yet.
+pub shared port Output = Unsent { add, draw, set_open, peek, drop }
+default Output = Unsent {}
+
+pub type Unsent { bytes: List<u8> = [], is_open: Bool = false }
+
+fn Unsent.add(edit self, text: Str) { @bytes.extend(text) }
+
+// Nothing is drawn over the shell, as it would be if the program were killed while suspended.
+fn Unsent.draw(edit self, text: Str) {
+  if @is_open { @add(text) }
+}
+
+fn Unsent.set_open(edit self, is_open: Bool) {
+  if is_open { @add(to_full_screen) } else { @draw(to_normal_screen) }
+  @is_open = is_open
+}
+
+fn Unsent.peek(self) -> List<u8> { @bytes }
+fn Unsent.drop(edit self, count: Size) { @bytes.remove_range(0, count) }
+
+// Returns false if the wait was cut short. Whatever isn't sent goes with the next output.
+fn send() -> Bool {
+  bytes = Output.peek()
+  if bytes.is_empty() { return true }
+  outcome = Stdout.write_unbuffered(bytes, 0)
+  if outcome is :done { Output.drop(bytes.size) }
+  if outcome is :torn(count) { Output.drop(count) }
+  outcome is not :torn(_) | :canceled | :timed_out
+}
+
+pub type Tty { redraws: read SignalQueue }
+
+// Runs `f`, and only then waits for the terminal and puts it back. A signal cancels `f`, and the
+// program exits by that signal once main has returned.
+pub fn run(f: fn(Tty) -> u8) -> u8 {
+  sockets.receive_signals([:winch, :cont], redraws => {
+    (code, received) = sockets.until_signal([:term, :int, :hup, :quit], 2 * time_to_stop, () => {
+      exit_code = f(Tty { redraws })
+      restore()
+      exit_code
+    })
+
+    if received is some(signal) { Signals.exit_with_signal(signal) }
+    code
+  })
+}
+
+fn restore() {
+  Output.set_open(false)
+  if not send() { _ = tasks.uncanceled(time_to_stop, send) }
+  _ = Terminal.set_input_mode(:normal)  // This fails if the terminal has gone.
+}
+
+// Takes the keyboard and the whole screen.
+pub fn Tty.open(self) {
+  if not Terminal.is_terminal(:output) { fail NoTerminal {} }
+  if Terminal.set_input_mode(:full_screen) is :failed(reason) { fail reason }
+  Output.set_open(true)
+}
+
+// Leaves a line for the user to read once the screen has closed. Nothing more is drawn.
+pub fn print(line: Str) {
+  Output.set_open(false)
+  Output.add("{line}\r\n")
+}
+
+// Like `print`, for standard error.
+pub fn log(line: LogLine) {
+  if Terminal.is_terminal(:error) { print("{line}") } else { Log.line(line) }
+}
+
+pub Tty is ScreenIo {
+  fn size(self) -> (Int, Int) {
+    match Terminal.size(:output) {
+      :ok(columns, rows) => (columns, rows)
+      :unknown => (80, 24)
+    }
+  }
+
+  fn palette(self) -> colors.ColorSupport { terminal.palette(:output) }
+  fn is_full_screen(self) -> Bool { true }
+  fn hold(self) {}
+  fn release(self) {}
+  fn write(self, text: Str) { Output.draw(text) }
+
+  fn draw(self, text: Str) -> ScreenIo.draw {
+    Output.draw(text)
+    _ = send()
+    :done
+  }
+
+  fn read(self, max_bytes: Size) -> ScreenIo.read {
+    match Stdin.read(max_bytes) {
+      :ok(bytes) => :bytes(bytes)
+      :closed | :failed(_) | :malformed => :closed
+      :canceled | :timed_out => :canceled
+    }
+  }
+
+  fn wait_for_resize(self) -> ScreenIo.wait_for_resize {
+    signal = @redraws.next() else return :canceled
+
+    // The shell has had the terminal. It isn't given back if the program is being killed.
+    if signal is :cont {
+      @open() catch _ { return :canceled }
+    }
+
+    :resized
+  }
+
+  fn suspend(self) -> ScreenIo.suspend {
+    Output.set_open(false)
+    if not send() { return :canceled }
+    has_stopped = Terminal.set_input_mode(:stopped) is :done(_)
+    while @redraws.next(wait: 0s) is not none {}  // It's about to be redrawn anyway.
+    @open() catch _ { return :canceled }
+    if has_stopped { :resumed } else { :unavailable }
+  }
+}
