@@ -440,6 +440,30 @@ test "so does the end of the keyboard's input" with scenarios {
   })
 }
 
+const eight_notes: List<Int> = [64, 64, 65, 67, 67, 65, 64, 62]
+
+// This includes hidden files.
+fn names_on_disk() -> List<Text> {
+  scenarios.main_host().edit_disk(disk => disk.files.keys().sorted())
+}
+
+test "interrupting twice on a slow disk keeps the work, and says where" with scenarios {
+  (is_key, pause) = each((true, 150ms), (false, 250ms))
+  on_machine(() => {
+    program = start("ode.json")
+    press(program, "eefggfed", "8 notes")
+    scenarios.set_disk_fault(:slow(300ms))
+    for _ in 0..2 {
+      if is_key { program.type_text("\x03") } else { program.signal(:int) }
+      scenarios.wait(pause)
+    }
+
+    expect program.wait_for_exit(5s) == 130 and pitches_in("ode.unsaved-1.json") == eight_notes
+    expect names_on_disk() == ["ode.unsaved-1.json"]
+    expect screen(program).contains("your unsaved changes are in ./ode.unsaved-1.json")
+  })
+}
+
 test "changes that can't be saved anywhere are printed" with scenarios {
   on_machine(() => {
     scenarios.main_host().edit_disk(disk => disk.free_bytes = 0)
