@@ -464,6 +464,57 @@ test "interrupting twice on a slow disk keeps the work, and says where" with sce
   })
 }
 
+type Interruption = ctrl_c | sigint | sigterm | sighup | end_of_input
+
+table Time | span: Duration {
+  instant  | 0s
+  blink    | 150ms
+  moment   | 300ms
+  long     | 20s
+}
+
+type Interruptions = List<(Interruption, Time)> where 1 <= it.size <= 8
+
+// `sync_time` is how slow the disk is. Each interruption is followed by a pause.
+fn expect_work_survives(interruptions: [(Interruption, Time)], sync_time: Time) {
+  on_machine(() => {
+    write_file("ode.json", `{"notes":[{"pitch":60}]}`)
+    write_file("ode.unsaved-1.json", "earlier work")
+    program = start("ode.json")
+    press(program, "de", "3 notes")
+    scenarios.set_disk_fault(:slow(sync_time.span))
+    for (interruption, pause) in interruptions {
+      match interruption {
+        :ctrl_c => program.type_text("\x03")
+        :sigint => program.signal(:int)
+        :sigterm => program.signal(:term)
+        :sighup => program.signal(:hup)
+        :end_of_input => program.close_input()
+      }
+
+      scenarios.wait(pause.span)
+    }
+
+    expect program.wait_for_exit(2m) is some(129 | 130 | 143)
+    expect names_on_disk() == ["ode.json", "ode.unsaved-1.json", "ode.unsaved-2.json"]
+    expect pitches_in("ode.unsaved-2.json") == [60, 62, 64] and pitches_in("ode.json") == [60]
+    expect read_file("ode.unsaved-1.json") == "earlier work"
+    expect screen(program).contains("your unsaved changes are in ./ode.unsaved-2.json")
+  })
+}
+
+test "any two interruptions keep the work in one new file, however slow the disk" with scenarios {
+  pause = each(Time.instant, Time.moment)
+  expect_work_survives(
+    [(each(Interruption.all), pause), (each(Interruption.all), pause)],
+    each(Time.moment, Time.long),
+  )
+}
+
+test "and so does any run of them" (interruptions: Interruptions, sync_time: Time) with scenarios {
+  expect_work_survives(interruptions, sync_time)
+}
+
 test "changes that can't be saved anywhere are printed" with scenarios {
   on_machine(() => {
     scenarios.main_host().edit_disk(disk => disk.free_bytes = 0)
