@@ -25,6 +25,11 @@
     it. The switch changes no pitch, lock or rhythm, and makes no conflict.
 12. With that switch off, open strings are as free to use as frets. Turning it on and then off gives
     me back the fingering that I had.
+13. If the current folder can be written to, then Ctrl-C, SIGINT, SIGTERM, SIGHUP and a closed
+    terminal, in any order and however often, never lose an edit that I've seen on the screen,
+    whatever state the terminal is in.
+14. Keeping my work never changes the piece's own file or work that was kept before, and leaves no
+    file when there's nothing unsaved or I answer no to saving.
 
 ## Other rules
 - The guitar has six strings and 22 frets. A string can be tuned to anything from C0 to A7.
@@ -67,7 +72,10 @@
   works, even if it has no changes or I undo them. Only a blank piece with no changes doesn't.
 - Quitting with unsaved changes asks whether to save them. After Ctrl-C or a signal they're written
   to a new file in the current folder, such as ode.unsaved-1.json, or printed if that fails. A
-  signal doesn't wait for keys that the program hasn't come to yet.
+  signal doesn't wait for keys that the program hasn't come to yet, but does wait for that write,
+  however slow the disk is.
+- A terminal that has stopped taking output holds up the keys, even Ctrl-C, and the editor waits for
+  it before it ends. After a signal, it keeps the work at once, and then waits at most 5 seconds.
 - Quitting doesn't look at the file again. If something else replaces or removes it after my last
   save, and I quit without pressing `s`, I'm not asked.
 - Keys that are typed after the one that quits are left for the shell.

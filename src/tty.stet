@@ -1,16 +1,21 @@
 // The terminal, for a program that has to keep its work however it's stopped.
 //
 // This stands in for `terminal.full_screen`, which blocks the whole program if the terminal hangs
-// while it opens, suspends or closes the screen. Here output is queued, and a signal ends any wait
-// for the terminal to take it.
+// while it opens, suspends or closes the screen, and lets a signal end it in the middle of a write.
+// Here output is queued, and a signal only cancels waits, such as for the terminal to take it.
 import colors
 import screen_io { ScreenIo }
 import sockets { SignalQueue }
 import tasks
 import terminal { NoTerminal }
+import unix { SignalKind }
 
 // How long a hung terminal has to recover after a signal such as SIGTERM.
 const time_to_stop = 5s
+
+// In the normal mode, Ctrl-C discards any output that the terminal hasn't read yet. The key may
+// still be held after an interruption, so the last lines get this long before that mode is set.
+const time_to_show = 100ms
 
 // The alternate screen, with no wrapping and no cursor.
 const to_full_screen = "\x1b[?1049h\x1b[?7l\x1b[?25l"
@@ -49,26 +54,54 @@ fn send() -> Bool {
   outcome is not :torn(_) | :canceled | :timed_out
 }
 
-pub type Tty { redraws: read SignalQueue }
+// `interrupted` is woken once a SIGINT has been taken from `sigints`.
+pub type Tty { redraws: read SignalQueue, sigints: read SignalQueue, interrupted: tasks.Notify }
 
-// Runs `f`, and only then waits for the terminal and puts it back. A signal cancels `f`, and the
-// program exits by that signal once main has returned.
+// Runs `f`, and only then waits for the terminal and puts it back. A signal cancels `f`, but none
+// ends the program before `f` does. It exits by that signal once main has returned.
 pub fn run(f: fn(Tty) -> u8) -> u8 {
-  sockets.receive_signals([:winch, :cont], redraws => {
-    (code, received) = sockets.until_signal([:term, :int, :hup, :quit], 2 * time_to_stop, () => {
-      exit_code = f(Tty { redraws })
-      restore()
+  sockets.receive_signals([:winch, :cont], redraws => queue_sigints(sigints => {
+    tty = Tty { redraws, sigints, interrupted: tasks.Notify.new() }
+    (code, received) = tty.until_signal(() => {
+      exit_code = f(tty)
+      restore(lingers: exit_code != 0)
       exit_code
     })
 
     if received is some(signal) { Signals.exit_with_signal(signal) }
     code
-  })
+  }))
 }
 
-fn restore() {
+// A SIGINT that was ignored at startup stays ignored.
+fn queue_sigints(f: fn(SignalQueue) -> u8) -> u8 {
+  :held(level, caught) =
+    Signals.catch([:int], true, 0) else return sockets.receive_signals([:int], f)
+
+  _ = Signals.release(level, false)
+  sockets.receive_signals(caught, f)
+}
+
+// `sockets.until_signal` would end the program at a second SIGINT, so those are queued instead. The
+// other signals can't be, or `kill` wouldn't end a job that's stopped in the background.
+fn Tty.until_signal(self, f: fn() -> u8) -> (u8, SignalKind?) {
+  ((code, was_canceled), received) = sockets.until_signal([:term, :hup, :quit], forever, () => {
+    tasks.cancel_when(
+      () => tasks.cancel_on_wake(@interrupted, () => (f(), tasks.is_canceled())),
+      () => { _ = @sigints.next() },
+    )
+  })
+
+  (code, if was_canceled and received is none { :int } else { received })
+}
+
+fn restore(lingers: Bool) {
   Output.set_open(false)
   if not send() { _ = tasks.uncanceled(time_to_stop, send) }
+  if lingers {
+    _ = tasks.uncanceled(forever, () => tasks.sleep(time_to_show))
+  }
+
   _ = Terminal.set_input_mode(:normal)  // This fails if the terminal has gone.
 }
 
@@ -77,6 +110,17 @@ pub fn Tty.open(self) {
   if not Terminal.is_terminal(:output) { fail NoTerminal {} }
   if Terminal.set_input_mode(:full_screen) is :failed(reason) { fail reason }
   Output.set_open(true)
+}
+
+// Opens the screen again once the program has been resumed. Returns false if it's being killed.
+fn Tty.reopen(self) -> Bool {
+  if @sigints.next(wait: 0s) is not none {
+    @interrupted.wake_all()
+    return false
+  }
+
+  @open() catch _ { return false }
+  true
 }
 
 // Leaves a line for the user to read once the screen has closed. Nothing more is drawn.
@@ -121,11 +165,7 @@ pub Tty is ScreenIo {
   fn wait_for_resize(self) -> ScreenIo.wait_for_resize {
     signal = @redraws.next() else return :canceled
 
-    // The shell has had the terminal. It isn't given back if the program is being killed.
-    if signal is :cont {
-      @open() catch _ { return :canceled }
-    }
-
+    if signal is :cont and not @reopen() { return :canceled }
     :resized
   }
 
@@ -134,7 +174,7 @@ pub Tty is ScreenIo {
     if not send() { return :canceled }
     has_stopped = Terminal.set_input_mode(:stopped) is :done(_)
     while @redraws.next(wait: 0s) is not none {}  // It's about to be redrawn anyway.
-    @open() catch _ { return :canceled }
+    if not @reopen() { return :canceled }
     if has_stopped { :resumed } else { :unavailable }
   }
 }

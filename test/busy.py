@@ -10,7 +10,7 @@ import time
 from terminal import Program
 
 pitches = [60] * 20_000
-for stop in [signal.SIGHUP, signal.SIGTERM]:
+for stop in [signal.SIGHUP, signal.SIGTERM, signal.SIGINT]:
     with open(f"{stop.name}.json", "w") as file:
         json.dump({"notes": [{"pitch": pitch} for pitch in pitches]}, file)
 

@@ -6,7 +6,7 @@ import tempfile
 import termios
 import time
 
-from terminal import CTRL_C, CTRL_Z, EIGHT_NOTES, Program
+from terminal import CTRL_C, CTRL_Z, EIGHT_NOTES, Program, with_eight_notes
 
 FULL_SCREEN, NORMAL_SCREEN = "\x1b[?1049h", "\x1b[?1049l"
 WHERE = "your unsaved changes are in ./ode.unsaved-1.json"
@@ -85,3 +85,12 @@ for stop, is_in_background in [
     os.kill(job.pid, stop)
     os.kill(job.pid, signal.SIGCONT)
     assert "\x1b" not in job.expect_kept(), "it drew over the shell"
+
+# A signal that's ignored at startup, as under nohup or a script's &, stays ignored.
+for ignored in [signal.SIGHUP, signal.SIGINT]:
+    signal.signal(ignored, signal.SIG_IGN)
+    program = with_eight_notes()
+    program.process.send_signal(ignored)
+    time.sleep(0.5)
+    program.type("qn")
+    assert program.wait_for_exit() == 0 and program.pieces() == {}

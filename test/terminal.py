@@ -4,6 +4,7 @@ import json
 import os
 import pty
 import select
+import signal
 import struct
 import subprocess
 import tempfile
@@ -11,6 +12,10 @@ import termios
 
 CTRL_C, CTRL_Z = "\x03", "\x1a"
 EIGHT_NOTES = [64, 64, 65, 67, 67, 65, 64, 62]
+
+# The program would inherit these as ignored from a test run that's in the background.
+for stop in [signal.SIGHUP, signal.SIGINT]:
+    signal.signal(stop, signal.SIG_DFL)
 
 
 class Program:
