@@ -515,6 +515,15 @@ test "and so does any run of them" (interruptions: Interruptions, sync_time: Tim
   expect_work_survives(interruptions, sync_time)
 }
 
+test "work is kept even if the piece's name leaves no room to add to it" with scenarios {
+  on_machine(() => {
+    program = start("{"a".repeat(250)}.json")
+    program.type_text("c\x03")
+    expect program.wait_for_exit(5s) == 130
+    expect names_on_disk() == ["{"a".repeat(240)}.unsaved-1.json"]
+  })
+}
+
 test "changes that can't be saved anywhere are printed" with scenarios {
   on_machine(() => {
     scenarios.main_host().edit_disk(disk => disk.free_bytes = 0)
