@@ -74,6 +74,7 @@
   to a new file in the current folder, such as ode.unsaved-1.json, or printed if that fails. A
   signal doesn't wait for keys that the program hasn't come to yet, but does wait for that write,
   however slow the disk is.
+- If the name for kept work would be over 255 bytes, the piece's part of it is cut to fit.
 - A terminal that has stopped taking output holds up the keys, even Ctrl-C, and the editor waits for
   it before it ends. After a signal, it keeps the work at once, and then waits at most 5 seconds.
 - Quitting doesn't look at the file again. If something else replaces or removes it after my last

@@ -130,7 +130,7 @@ pub fn App.rescue(self) -> Path {
   contents = files.encode(@editor.score.music)
   var number = 1
   loop {
-    path: Path = "./{stem(@piece_file.path)}.unsaved-{number}.json"
+    path = rescue_path(@piece_file.path, "{number}")
     io.save_new(path, contents) catch io.Error { reason: :exists, .. } {
       number += 1
       continue
@@ -138,6 +138,15 @@ pub fn App.rescue(self) -> Path {
 
     return path
   }
+}
+
+// Most file systems refuse a longer name.
+const max_name_bytes = 255
+
+// The piece's name is cut if there isn't room for all of it.
+fn rescue_path(piece: Path, number: Str) -> Path {
+  name = stem(piece)
+  "./{name.first_bytes(max_name_bytes - ".unsaved-{number}.json".size)}.unsaved-{number}.json"
 }
 
 expect stem("songs/ode.json") == "ode" and stem("ode") == "ode" and stem("op.9.json") == "op.9"
