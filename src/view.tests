@@ -15,6 +15,7 @@ const page_up = "\x1b[5~"
 const page_down = "\x1b[6~"
 const escape = "\x1b"
 const backspace = "\x7f"
+const ctrl_h = "\x08"
 const delete = "\x1b[3~"
 
 fn frame_after(typed: Str, size: (Int, Int) = (80, 24), name: Str = "song") -> Frame {
@@ -186,6 +187,14 @@ test "a pickup keeps its length through later edits, until p on the first note c
   expect bars_after("mczp{home}e") == "E4 | C4 z"
   expect row_after("mczp{left}8", "length") == "e q~"
   expect screen_after("mczp{left}p") == screen_after("mcz{left}")
+}
+
+test "Ctrl-H deletes as Backspace does, and doesn't answer a question" {
+  deleted = screen_after("eefg{left}{ctrl_h}")
+  expect deleted.contains("note    E4  E4  G4\n") and deleted.contains("Note 2, E4")
+  expect screen_after("eefg{left}{ctrl_h}u").contains("note    E4  E4  F4  G4\n")
+  expect screen_after("eefg{left}{ctrl_h}uq{ctrl_h}").contains("Save your changes first?")
+  expect screen_after("eefg{left}{ctrl_h}uq{ctrl_h}{escape}").contains("4 notes")
 }
 
 test "Backspace selects the note before, and x the note after" {
