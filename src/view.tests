@@ -197,6 +197,14 @@ test "Ctrl-H deletes as Backspace does, and doesn't answer a question" {
   expect screen_after("eefg{left}{ctrl_h}uq{ctrl_h}{escape}").contains("4 notes")
 }
 
+test "either byte for Backspace does the same, whatever is on the screen" {
+  before = each("", "c", "cz", "cd{home}", "cd ", "cds", "cr", "ct", "c?", "cq", "g[ t2\r")
+  after = each("", "u", "\r", escape)
+  expected = screen_after("{before}{backspace}{after}")
+  Fs.files.clear()
+  expect screen_after("{before}{ctrl_h}{after}") == expected
+}
+
 test "Backspace selects the note before, and x the note after" {
   expect screen_after("cde{left}{backspace}").contains("Note 1, C4")
   expect screen_after("cde{left}x").contains("Note 2, E4")
