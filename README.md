@@ -50,7 +50,7 @@ or `4>` stretches by a fret. On the neck, `·` is under the hand, and `o` has th
 | ← → Home End PgUp PgDn | Moves the cursor. Go left of the first note to enter one before it. |
 | ↑ ↓ | Moves the note to the next string that can play it, and locks it there. |
 | Space or `l` | Locks the note where it is, or unlocks it. |
-| `x`, Delete, Backspace | Deletes the note or rest. |
+| `x`, Delete, Backspace | Deletes the note or rest. Ctrl-H is the same as Backspace. |
 | `t` | Changes the tuning, from a list or string by string. |
 | `o` | Avoids open strings in the whole piece, or allows them again. |
 | `u` `r` | Undoes and redoes. |

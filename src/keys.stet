@@ -9,7 +9,12 @@ import ./tuner { Tuner }
 // `staff_size` is the number of notes on one staff.
 pub fn handle(edit app: App, staff_size: Int) {
   ui.on_event(event => {
-    :key(key, :plain) = event else return false
+    key: tui.Key = match event {
+      :key(plain, :plain) => plain
+      :key(:char('h'), :ctrl) => :backspace  // Some terminals send it so.
+      else => return false
+    }
+
     app.notice.clear()
     press(edit app, key, staff_size) catch refusal { app.notice = refusal.message }
     true
