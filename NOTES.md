@@ -1,9 +1,7 @@
 # Notes
 
 ## Open questions about the spec
-- Should the switch that avoids open strings make exceptions? The ticket names none, but rules 1 and
-  3 outrank it. So a note that's locked on an open string stays there, and one that no fret can
-  sound, such as E2 in standard tuning, is played open. Neither is a conflict.
+None.
 
 ## Rules that must always hold
 1. Every fingering sounds the pitch that I entered, and only I can change that pitch.
@@ -50,6 +48,7 @@
   whose switch is neither on nor off is refused. Each press of `o` is one step to undo.
 - While that switch is on, ↑ and ↓ still move a note to an open string and lock it there, and a
   locked note can still slide or be kept at fret 0. Unlocking it puts it on a fret if it has one.
+  A note that's locked there, or that no fret sounds, is played open and is no conflict.
 - The switch is written to the file only while it's on. A program from before it refuses that file.
 - The first note goes in the octave nearest to middle C. A letter never enters a note that the
   tuning can't play, and of two octaves that are as near, it takes the higher.
@@ -75,6 +74,10 @@
   signal doesn't wait for keys that the program hasn't come to yet, but does wait for that write,
   however slow the disk is.
 - If the name for kept work would be over 255 bytes, the piece's part of it is cut to fit.
+- When a piece opens, it says if the current folder has kept work under its name. That goes by the
+  names alone, with a number from 1 up as the editor writes it, so not 0 or 01. If the folder can't
+  be listed, nothing is said.
+- Any key clears that notice, even one with Ctrl or Shift that does nothing else.
 - A terminal that has stopped taking output holds up the keys, even Ctrl-C, and the editor waits for
   it before it ends. After a signal, it keeps the work at once, and then waits at most 5 seconds.
 - Quitting doesn't look at the file again. If something else replaces or removes it after my last
