@@ -23,16 +23,20 @@ pub type App {
   pub dialog: Dialog? = none,
   // What came of the last key. The next one clears it.
   pub notice: Text = "",
+  // Until there's been a key, the notice is about work that an earlier run kept.
+  pub has_had_key: Bool = false,
 }
 
 // If there's no such file, the piece is empty, and nothing is written until it's saved.
 pub fn App.open(take path: Path) -> App {
   claim if succeeds { result.is_saved() }
+  claim never uses files except [files.read]
 
   var piece_file = TrackedFile.new(path)
   music = if piece_file.read() is some(contents) { files.decode(contents) } else { Piece {} }
   export_file = TrackedFile.new("./{stem(piece_file.path)}.tab.txt")
-  App { editor: Editor.new(music), piece_file, export_file, saved: Frozen.of(music) }
+  notice = describe_kept_work(piece_file.path)
+  App { editor: Editor.new(music), piece_file, export_file, saved: Frozen.of(music), notice }
 }
 
 // Returns a file's name without its folder or its extension.
@@ -147,6 +151,27 @@ const max_name_bytes = 255
 fn rescue_path(piece: Path, number: Str) -> Path {
   name = stem(piece)
   "./{name.first_bytes(max_name_bytes - ".unsaved-{number}.json".size)}.unsaved-{number}.json"
+}
+
+fn rescue_name(piece: Path, number: Str) -> Text {
+  (rescue_path(piece, number).name() else panic("it ends in a name")).bytes.utf8_lossy()
+}
+
+// Says where `rescue` has kept work under this piece's name. It's empty if there's none.
+fn describe_kept_work(piece: Path) -> Text {
+  names = io.list_names(".") catch io.Error(_) { return "" }
+  match names.filter(name => is_rescue_name(name, piece))[..] {
+    [] => ""
+    [name] => "Unsaved work was kept in {name}."
+    several => "Unsaved work was kept in {several.size} files, {rescue_name(piece, "*")}."
+  }
+}
+
+fn is_rescue_name(name: Str, piece: Path) -> Bool {
+  (_, some(number)) = name.trim_suffix(".json").cut_last('-') else return false
+  number.get(0) is some('1'..='9')
+    and number.bytes.all(byte => byte.is_digit())
+    and name == rescue_name(piece, number)
 }
 
 expect stem("songs/ode.json") == "ode" and stem("ode") == "ode" and stem("op.9.json") == "op.9"

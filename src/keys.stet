@@ -9,6 +9,7 @@ import ./tuner { Tuner }
 // `staff_size` is the number of notes on one staff.
 pub fn handle(edit app: App, staff_size: Int) {
   ui.on_event(event => {
+    if event is :key(_, _) and not app.has_had_key { (app.notice, app.has_had_key) = ("", true) }
     key: tui.Key = match event {
       :key(plain, :plain) => plain
       :key(:char('h'), :ctrl) => :backspace  // Some terminals send it so.

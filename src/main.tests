@@ -524,6 +524,30 @@ test "work is kept even if the piece's name leaves no room to add to it" with sc
   })
 }
 
+test "a piece says that work was kept when it's next opened, and leaves that work alone"
+    with scenarios {
+  on_machine(() => {
+    closed = start("ode.json")
+    press(closed, "eefsggfed", "8 notes")
+    closed.signal(:hup)
+    expect closed.wait_for_exit(5s) == 128 + 1
+    before = (read_file("ode.json"), read_file("ode.unsaved-1.json"))
+
+    again = start("ode.json")
+    press(again, "", "Unsaved work was kept in ode.unsaved-1.json.")
+    expect screen(again).contains("3 notes") and not screen(again).contains("(unsaved)")
+    press(again, "g", "4 notes")
+    expect not screen(again).contains("was kept")
+    quit(again, "qn")
+    expect names_on_disk() == ["ode.json", "ode.unsaved-1.json"]
+    expect (read_file("ode.json"), read_file("ode.unsaved-1.json")) == before
+
+    kept = start("ode.unsaved-1.json")
+    press(kept, "", "note    E4  E4  F4  G4  G4  F4  E4  D4\n")
+    expect not screen(kept).contains("was kept")
+  })
+}
+
 test "changes that can't be saved anywhere are printed" with scenarios {
   on_machine(() => {
     scenarios.main_host().edit_disk(disk => disk.free_bytes = 0)

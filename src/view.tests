@@ -26,6 +26,14 @@ fn frame_after(typed: Str, size: (Int, Int) = (80, 24), name: Str = "song") -> F
 
 fn screen_after(typed: Str) -> Text { frame_after(typed).text() }
 
+test "the first key clears the notice of kept work, whichever it is, and does its usual job" {
+  key = each("g", "?", "u", "\t", left, escape, ctrl_h, "\x01", "\x1b[1;2D")
+  usual = screen_after(key)
+  Fs.files["song.unsaved-1.json"] = []
+  expect screen_after("").contains("\nUnsaved work was kept in song.unsaved-1.json.\n")
+  expect screen_after(key) == usual
+}
+
 test "an empty screen says how to start" { expect screen_after("").contains("Type a to g") }
 
 test "letters fill in the tablature, with a string, a fret and a finger for each note" {
