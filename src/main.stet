@@ -22,6 +22,7 @@ claim never uses ui.quit except [keys.press, dialogs.show]
 claim never uses App.save except [keys.press, dialogs.show]
 claim never uses App.export except [keys.press, dialogs.show]
 claim never uses TrackedFile.write except [App.save, App.export]
+claim never uses App.rescue except [keep_unsaved_work]
 claim never uses files except [files.read, TrackedFile.write, io.save_new]
 
 // Any other way to print blocks the whole program if the terminal hangs, and nothing can then keep
@@ -49,7 +50,12 @@ fn run_view(edit app: App, screen: Tty) -> ui.Ending {
 }
 
 fn keep_unsaved_work(app: App) {
-  claim app.is_saved() or App.rescue returned _ or tty.print called
+  claim app.is_saved() or App.rescue returned _ or any files.encode(music) returned text {
+    music == app.editor.score.music and tty.print(text.trim_end()) called
+  }
+
+  // Rule 14 in NOTES.md.
+  claim before App.rescue(kept) { not kept.is_saved() }
 
   if not app.has_unsaved_changes() { return }
   path = tasks.uncanceled(forever, () => app.rescue()) catch e {
@@ -63,6 +69,7 @@ fn keep_unsaved_work(app: App) {
 // The work is kept while the screen is still open, since closing it has to wait for the terminal.
 fn run_on_screen(edit app: App, screen: Tty) -> u8 {
   claim after run_view(_, _) returned :interrupted { keep_unsaved_work called }
+  claim before keep_unsaved_work(_) { run_view returned :interrupted }
 
   screen.open() catch e {
     return io.report(1, "fingering: can't use the terminal: {e}")

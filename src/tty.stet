@@ -164,7 +164,6 @@ pub Tty is ScreenIo {
 
   fn wait_for_resize(self) -> ScreenIo.wait_for_resize {
     signal = @redraws.next() else return :canceled
-
     if signal is :cont and not @reopen() { return :canceled }
     :resized
   }
