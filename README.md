@@ -90,6 +90,19 @@ no string reaches a note, the note is marked `!` until you settle it, and `n` go
 Press `k` to keep it on its string at the new fret, ↑ or ↓ for another string, or Space to unlock
 it. `K` keeps all that it can, and `L` unlocks them. You can also change the note, or tune back.
 
+## Unsaved work
+If Ctrl-C, `kill` or closing the terminal stops the editor, unsaved work goes to a new file in the
+current folder, such as ode.unsaved-1.json. That's so even if the terminal has hung, or you
+interrupt it again. The editor names the file if the terminal still works, and each time that you
+open the piece, it says `Unsaved work was kept in ode.unsaved-1.json.` Open that file as you would
+any piece, and remove it when you're done with it.
+
+There are two limits:
+- Kept work goes only to the current folder, so it's lost if that can't be written to and the
+  terminal is gone. Pieces of the same name share those files.
+- A paste whose end never arrives takes every key, even Ctrl-C. Closing the terminal or `kill` then
+  keeps the work.
+
 ## How movement is weighed
 | Movement | Weight |
 |-|-|
@@ -186,10 +199,11 @@ new note gets the right octave and length.
 - In the questions about saving before you quit, replacing the piece and replacing the export, only
   `y` means yes, only `n` means no, and only Esc goes back. Until one of them is pressed, the
   question stays open, and doesn't save, export, quit or change anything.
-- After Ctrl-C or a signal, unsaved work goes to a new file, or is printed if that fails. What's
-  proved is that this is tried once the screen has closed. That it's your latest work that's kept
-  is only tested. **A signal loses the work if the terminal has stalled**, which is a known bug
-  (see REVIEWS.md).
+- Once an interruption has ended the editing, unsaved work goes to a new file, or is queued for
+  printing if that fails. No such file is made if the piece counts as saved, or if you quit. That
+  it's your latest work that's kept, and that the program lives long enough to keep it, are only
+  tested.
+- Opening a piece changes no file.
 - Nothing is exported while there's a conflict. That `w` exports every other piece is only tested.
 
 These proofs trust Stet's libraries to read and write files, and to say which key was pressed. It's
@@ -210,7 +224,10 @@ is open.
 - That opening, saving and exporting reach the disk, that a power cut or a failing disk leaves the
   old piece or the new one, and that if two copies save at once, the later one has to ask.
 - That Ctrl-C, a signal and the end of the input count as interruptions, that a signal is obeyed in
-  time even with many keys waiting, and that what's printed then is the piece.
+  time even with many keys waiting, and that work that can't be saved reaches the terminal.
+- That the work is kept on a hung terminal, on a slow disk and through any run of interruptions, and
+  that the shell gets its terminal back, after Ctrl-Z too.
+- Which files count as kept work when a piece opens, and what's said of them.
 - That drawing and the file handling don't panic.
 - Speed. An edit takes about 7 ms for each thousand notes, and a script runs a piece of 20,000.
 
