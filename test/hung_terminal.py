@@ -1,6 +1,7 @@
 #!/usr/bin/env python3
 """Stops the program while its terminal takes no output, which a simulated one always does."""
 import os
+import select
 import termios
 import time
 from concurrent.futures import ThreadPoolExecutor
@@ -10,6 +11,8 @@ from terminal import CTRL_C, CTRL_Z, EIGHT_NOTES, with_eight_notes
 
 SECONDS_TO_END = 10
 KEPT = {"ode.unsaved-1.json": EIGHT_NOTES}
+QUESTION = "Save your changes first?"
+END_OF_FRAME = "\x1b[?2026l"
 LEFT = "\x1b[D"
 
 
@@ -42,9 +45,14 @@ def suspend_output(program):
 
 def fill_output(program):
     """Leaves the terminal unread, and has it drawn on until it's full, perhaps in mid-frame."""
-    for _ in range(20):
+    terminal = os.open(program.terminal_path, os.O_RDWR | os.O_NOCTTY)
+    times_full = 0
+    while times_full < 10:
+        assert program.process.poll() is None
         program.process.send_signal(SIGCONT)
         time.sleep(0.02)
+        times_full = 0 if select.select([], [terminal], [], 0)[1] else times_full + 1
+    os.close(terminal)
 
 
 # Each way to make the program write to the terminal, or to keep it from its keys. None is an edit.
@@ -88,7 +96,9 @@ def hangs_and_recovers():
 def hangs_before_no_to_saving():
     program = with_eight_notes()
     program.type("q")
-    program.wait_for("Save your changes first?")
+    # Keys wait behind a frame that's half sent, and a signal doesn't wait for them.
+    if END_OF_FRAME not in program.wait_for(QUESTION).partition(QUESTION)[2]:
+        program.wait_for(END_OF_FRAME)
     suspend_output(program)
     program.type("n")
     time.sleep(3)
