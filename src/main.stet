@@ -54,7 +54,7 @@ fn keep_unsaved_work(app: App) {
     music == app.editor.score.music and tty.print(text.trim_end()) called
   }
 
-  // Rule 14 in NOTES.md.
+  // Rule 12 in NOTES.md.
   claim before App.rescue(kept) { not kept.is_saved() }
 
   if not app.has_unsaved_changes() { return }

@@ -99,7 +99,7 @@ pub spec fn Melody.allows(self, note: Note, spot: Spot) -> Bool {
     }
 }
 
-// Rules 2 and 12 in NOTES.md: the search loses no fret to the switch, and nothing while it's off.
+// Rules 2 and 11 in NOTES.md: the search loses no fret to the switch, and nothing while it's off.
 pub proof fn only_open_strings_are_avoided(music: Melody, note: Note, spot: Spot) {
   require spot.fret > 0 or not music.avoids_open_strings
   claim music.allows(note, spot) == may_play(note, music.tuning, spot)

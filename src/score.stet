@@ -109,7 +109,7 @@ pub proof fn rings_only_if_it_must(score: Score, at: Size, anywhere: Spot) {
   }
 }
 
-// Rule 12 in NOTES.md: two presses of the switch give back the very same fingering.
+// Rule 11 in NOTES.md: two presses of the switch give back the very same fingering.
 pub proof fn switching_back_restores_the_fingering(first: Score, second: Score, third: Score) {
   require is_switched(second.music, first.music), is_switched(third.music, second.music)
   claim third.grips == first.grips
