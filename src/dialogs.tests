@@ -3,7 +3,8 @@
 import io
 import system { FakeDisk }
 import extra/tui
-import ./view
+import ./driver { Driver }
+import ./typing
 
 with Fs, Disk, FileInfo, FileControl = FakeDisk.new()
 
@@ -13,7 +14,7 @@ table Key | typed: Str {
   quit    | "q"
   yes     | "y"
   no      | "n"
-  go_back | "\x1b"
+  go_back | typing.escape
 }
 
 type Step = press(Key) | write_theirs
@@ -61,12 +62,12 @@ fn file_on_disk() -> FileState {
 }
 
 fn follow(steps: [Step]) {
-  var state = App.open("song.json"), session = ui.Session.new((80, 24)), model = Model {}
-  session.send_keys("c")
+  var driver = Driver.new("song.json"), model = Model {}
+  driver.send("c")
   for step in steps {
     match step {
       :press(key) => {
-        session.send_keys(key.typed, uses_alt: false)
+        driver.send(key.typed)
         model.press(key)
       }
       :write_theirs => {
@@ -75,9 +76,8 @@ fn follow(steps: [Step]) {
       }
     }
 
-    frame =
-      session.render((edit provider) => with ui.View = edit provider { view.show(edit state) })
-    expect file_on_disk() == model.file and session.has_quit() == model.has_left
+    frame = driver.render()
+    expect file_on_disk() == model.file and driver.session.has_quit() == model.has_left
     if model.has_left { return }
 
     screen = frame.text()
@@ -107,24 +107,21 @@ table Occasion   | typed: Str | question: Str {
   exporting      | "w"        | "There's already a ./song.tab.txt."
 }
 
-type Asked { state: App, session: ui.Session }
-
 // All that the user could notice.
 data Seen { screen: Text, piece_file: Text, export_file: Text, has_quit: Bool }
 
 // The piece is unsaved and both of its files are someone else's, so every answer would show.
-fn Asked.new(occasion: Occasion) -> Asked {
-  var asked = Asked { state: App.open("song.json"), session: ui.Session.new((80, 24)) }
+fn asked_on(occasion: Occasion) -> Driver {
+  var asked = Driver.new("song.json")
   io.save("song.json", "theirs")
   io.save("song.tab.txt", "theirs")
-  asked.session.send_keys("cd{occasion.typed}")
+  asked.send("cd{occasion.typed}")
   expect asked.look().screen.contains(occasion.question)
   asked
 }
 
-fn Asked.look(edit self) -> Seen {
-  frame =
-    @session.render((edit provider) => with ui.View = edit provider { view.show(edit @state) })
+fn Driver.look(edit self) -> Seen {
+  frame = @render()
   Seen {
     screen: frame.text(),
     piece_file: io.read_text("song.json"),
@@ -135,7 +132,7 @@ fn Asked.look(edit self) -> Seen {
 
 // This skips the three answers, and Ctrl-C, which main.tests tries on each question.
 fn expect_ignored(occasion: Occasion, keys: [tui.Key]) {
-  var asked = Asked.new(occasion)
+  var asked = asked_on(occasion)
   before = asked.look()
   for key in keys {
     for mods in tui.Mods.all {
@@ -176,8 +173,8 @@ test "and so does a character of any other keyboard" (occasion: Occasion, typed:
 test "y replaces just the file that it was asked about, and n and Esc replace neither" {
   occasion = each(Occasion.saving, Occasion.saving_to_quit, Occasion.exporting)
   key = each(Key.yes, Key.no, Key.go_back)
-  var asked = Asked.new(occasion)
-  asked.session.send_keys(key.typed, uses_alt: false)
+  var asked = asked_on(occasion)
+  asked.send(key.typed)
   seen = asked.look()
   expect asked.state.dialog is none and seen.screen.contains("2 notes")
   expect (seen.piece_file != "theirs") == (key is :yes and occasion is not :exporting)

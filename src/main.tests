@@ -6,8 +6,9 @@ import server/scenarios {
 }
 import ./files
 import ./piece { Note, Piece }
-
-const down = "\x1b[B"
+import ./typing {
+  ctrl_c, ctrl_l, delete, down, elise_without_pickup, end, escape, f1, left, pasted,
+}
 
 // A simulation resumes each of a save's many waits late, which mustn't add up to a test's deadline.
 const scheduling_delay = 10ms
@@ -33,6 +34,15 @@ fn quit(program: HostProcess, typed: Str) {
   expect program.wait_for_exit(5s) == 0
 }
 
+// Writes quarters in standard tuning. This doesn't use `files.encode`, so that it can leave out the
+// fields that an older file does.
+fn piece_json(pitches: [Int], has_tuning: Bool = false, has_lengths: Bool = false) -> Text {
+  tuning = if has_tuning { `"tuning":{"strings":[40,45,50,55,59,64]},` } else { "" }
+  length = if has_lengths { `,"length":"q"` } else { "" }
+  notes = pitches.map(sound => "\{\"pitch\":{sound}{length}}")
+  "\{{tuning}\"notes\":[{notes.join(",")}]}\n"
+}
+
 fn pitches_in(path: Str) -> List<Int> {
   files.decode(read_file(path) else panic("there's no {path}")).notes
     .map(note => Int(note.pitch else panic("it's a rest")))
@@ -55,9 +65,8 @@ test "a saved piece opens again with its tuning, its locks and its conflicts" wi
 
 test "a saved scale that lies under the hand at fret 15 opens with no shifts" with scenarios {
   way_down: List<Int> = [82, 79, 77, 74, 72, 70, 67, 65, 62, 60, 58]
-  notes = (way_down + [55] + way_down.reversed()).map(sound => "\{\"pitch\":{sound}}")
   on_machine(() => {
-    write_file("scale.json", "\{\"notes\":[{notes.join(",")}]}")
+    write_file("scale.json", piece_json(way_down + [55] + way_down.reversed()))
     program = start("scale.json")
     press(program, "", "23 notes, 0 shifts, 0 stretches")
     expect screen(program).contains("hand at 15")
@@ -67,9 +76,8 @@ test "a saved scale that lies under the hand at fret 15 opens with no shifts" wi
 test "a piece from before rhythm opens as quarters, with no bars and nothing to save"
     with scenarios {
   scale: List<Int> = [41, 43, 46, 48, 51, 53, 55, 58, 60, 63, 65, 67, 70, 72]
-  notes = scale.map(sound => "\{\"pitch\":{sound}}").join(",")
   on_machine(() => {
-    write_file("scale.json", `{"tuning":{"strings":[40,45,50,55,59,64]},"notes":[` + "{notes}]}\n")
+    write_file("scale.json", piece_json(scale, has_tuning: true))
     program = start("scale.json")
     press(program, "", "14 notes, 1 shift")
     expect screen(program).contains("length  q{"   q".repeat(13)}\n")
@@ -83,9 +91,9 @@ test "a pickup is unsaved work, and opens again with its signature, lengths and 
     with scenarios {
   on_machine(() => {
     first = start("elise.json")
-    press(first, "mmmme]6DeDebdca8z6c[eab8z6e[Gbc8z6e[e]Ds", "Saved")
-    press(first, "{"\x1b[D".repeat(20)}p", "(unsaved)")
-    press(first, "s\x1b[F", "3/8 bar 4, 20 notes")
+    press(first, "{elise_without_pickup}s", "Saved")
+    press(first, "{left.repeat(20)}p", "(unsaved)")
+    press(first, "s{end}", "3/8 bar 4, 20 notes")
 
     second = start("elise.json")
     press(second, "", "3/8 bar 4, 20 notes")
@@ -95,10 +103,9 @@ test "a pickup is unsaved work, and opens again with its signature, lengths and 
 
 test "an older piece allows open strings, and avoiding them is saved even if no note moves"
     with scenarios {
-  notes = [41, 43, 46, 48].map(sound => "\{\"pitch\":{sound},\"length\":\"q\"}").join(",")
   frets: List<Text> = ["A2 |---------1---3---", "E2 |-1---3-----------"]
   on_machine(() => {
-    write_file("riff.json", `{"tuning":{"strings":[40,45,50,55,59,64]},"notes":[` + "{notes}]}\n")
+    write_file("riff.json", piece_json([41, 43, 46, 48], has_tuning: true, has_lengths: true))
     first = start("riff.json")
     press(first, "", "Standard  4 notes")
     expect frets.all(line => screen(first).contains(line)) and not screen(first).contains("unsaved")
@@ -121,7 +128,7 @@ test "quitting with changes asks whether to save them" with scenarios {
     quit(start(""), "cqn")
     expect read_file("melody.json") is none
 
-    quit(start(""), "cq\x1bdqy")
+    quit(start(""), "cq{escape}dqy")
     expect pitches_in("melody.json") == [60, 62]
   })
 }
@@ -143,7 +150,7 @@ test "every kind of change is unsaved work, even to the tuning or a lock alone" 
     expect read_file("asked.json") == read_file("expected.json")
 
     stopped = start("stopped.json")
-    stopped.type_text("cds{change}\x03")
+    stopped.type_text("cds{change}{ctrl_c}")
     expect stopped.wait_for_exit(5s) == 130
     expect read_file("stopped.unsaved-1.json") == read_file("expected.json")
     expect read_file("stopped.json") != read_file("expected.json")
@@ -154,14 +161,14 @@ test "only y, n and Esc answer a question, and Ctrl-C there still keeps the work
   on_machine(() => {
     program = start("song.json")
     press(program, "cqq\r xd", "Save your changes first?")
-    program.type_text("\x03")
+    program.type_text(ctrl_c)
     expect program.wait_for_exit(5s) == 130
     expect read_file("song.json") is none and pitches_in("song.unsaved-1.json") == [60]
   })
 }
 
 // An arrow, Delete, F1 and a paste all begin with the same byte as Esc.
-const begin_like_escape = "{down}\x1b[3~\x1bOP\x1b[200~yn\x1b[201~"
+const begin_like_escape = "{down}{delete}{f1}{pasted("yn")}"
 
 test "so it is with each question about replacing a file" with scenarios {
   typed = each("s", "qy", "w")
@@ -170,10 +177,10 @@ test "so it is with each question about replacing a file" with scenarios {
     press(program, "c", "1 note")
     write_file("song.json", "theirs")
     write_file("song.tab.txt", "theirs")
-    program.type_text("{typed}abcdefgYN\r\t\x0c{begin_like_escape}")
+    program.type_text("{typed}abcdefgYN\r\t{ctrl_l}{begin_like_escape}")
     expect program.wait_for_exit(5s) is none and screen(program).contains("Replace it?")
 
-    program.type_text("\x03")
+    program.type_text(ctrl_c)
     expect program.wait_for_exit(5s) == 130 and pitches_in("song.unsaved-1.json") == [60]
     expect read_file("song.json") == "theirs" and read_file("song.tab.txt") == "theirs"
   })
@@ -194,7 +201,7 @@ test "a note that's typed straight after s doesn't answer the question that s br
 
 test "saving on the way out asks before it replaces another's file, and stays if not"
     with scenarios {
-  refusal = each("n", "\x1b")
+  refusal = each("n", escape)
   on_machine(() => {
     program = start("song.json")
     press(program, "c", "1 note")
@@ -245,7 +252,7 @@ fn has_kept(pitches: [Int], program: HostProcess) -> Bool {
 
 // Ctrl-L shows the screen even if the last frame's write failed.
 fn redrawn(program: HostProcess) -> Text {
-  program.type_text("\x0c")
+  program.type_text(ctrl_l)
   expect program.wait_for_exit(1s) is none
   screen(program)
 }
@@ -253,7 +260,7 @@ fn redrawn(program: HostProcess) -> Text {
 test "a failing disk never loses the old piece, or lets the editor quit without the new one"
     with scenarios {
   on_machine(() => {
-    write_file("song.json", `{"notes":[{"pitch":60}]}`)
+    write_file("song.json", piece_json([60]))
     program = start("song.json")
     press(program, "d", "2 notes")
     sim.set_max_delay(scheduling_delay)
@@ -277,7 +284,7 @@ test "a failing disk never loses the old piece, or lets the editor quit without 
 // fails.
 test "undoing after a failed save doesn't pass for saved if the file has changed" with scenarios {
   on_machine(() => {
-    write_file("song.json", `{"notes":[{"pitch":60}]}`)
+    write_file("song.json", piece_json([60]))
     program = start("song.json")
     press(program, "d", "2 notes")
     sim.set_max_delay(scheduling_delay)
@@ -300,14 +307,14 @@ test "undoing after a failed save doesn't pass for saved if the file has changed
 
 test "a piece whose file was replaced is unsaved once I've declined to write over that"
     with scenarios {
-  (before, after) = each(("", "n"), ("", "\x1b"), ("e", "nu"))
+  (before, after) = each(("", "n"), ("", escape), ("e", "nu"))
   on_machine(() => {
     program = start("song.json")
     press(program, "cds", "Saved")
     write_file("song.json", "theirs")
     press(program, "{before}s", "Replace it?")
     press(program, "{after}q", "Save your changes first?")
-    program.type_text("\x03")
+    program.type_text(ctrl_c)
     expect program.wait_for_exit(5s) == 130
     expect pitches_in("song.unsaved-1.json") == [60, 62] and read_file("song.json") == "theirs"
   })
@@ -410,7 +417,7 @@ test "Ctrl-C isn't a success, and keeps unsaved changes in a new file each time"
   on_machine(() => {
     for typed in ["cs", "d", "e"] {
       program = start("song.json")
-      program.type_text("{typed}\x03")
+      program.type_text("{typed}{ctrl_c}")
       expect program.wait_for_exit(5s) == 130
     }
 
@@ -454,7 +461,7 @@ test "interrupting twice on a slow disk keeps the work, and says where" with sce
     press(program, "eefggfed", "8 notes")
     scenarios.set_disk_fault(:slow(300ms))
     for _ in 0..2 {
-      if is_key { program.type_text("\x03") } else { program.signal(:int) }
+      if is_key { program.type_text(ctrl_c) } else { program.signal(:int) }
       scenarios.wait(pause)
     }
 
@@ -478,14 +485,14 @@ type Interruptions = List<(Interruption, Time)> where 1 <= it.size <= 8
 // `sync_time` is how slow the disk is. Each interruption is followed by a pause.
 fn expect_work_survives(interruptions: [(Interruption, Time)], sync_time: Time) {
   on_machine(() => {
-    write_file("ode.json", `{"notes":[{"pitch":60}]}`)
+    write_file("ode.json", piece_json([60]))
     write_file("ode.unsaved-1.json", "earlier work")
     program = start("ode.json")
     press(program, "de", "3 notes")
     scenarios.set_disk_fault(:slow(sync_time.span))
     for (interruption, pause) in interruptions {
       match interruption {
-        :ctrl_c => program.type_text("\x03")
+        :ctrl_c => program.type_text(ctrl_c)
         :sigint => program.signal(:int)
         :sigterm => program.signal(:term)
         :sighup => program.signal(:hup)
@@ -518,7 +525,7 @@ test "and so does any run of them" (interruptions: Interruptions, sync_time: Tim
 test "work is kept even if the piece's name leaves no room to add to it" with scenarios {
   on_machine(() => {
     program = start("{"a".repeat(250)}.json")
-    program.type_text("c\x03")
+    program.type_text("c{ctrl_c}")
     expect program.wait_for_exit(5s) == 130
     expect names_on_disk() == ["{"a".repeat(240)}.unsaved-1.json"]
   })
@@ -553,7 +560,7 @@ test "changes that can't be saved anywhere are printed" with scenarios {
     scenarios.main_host().edit_disk(disk => disk.free_bytes = 0)
     program = start("song.json")
     press(program, "cs", "Not saved")
-    press(program, "\x03", `"notes":[{"pitch":60,"length":"q"}]`)
+    press(program, ctrl_c, `"notes":[{"pitch":60,"length":"q"}]`)
   })
 }
 

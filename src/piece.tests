@@ -1,10 +1,7 @@
 import ./guitar { standard }
+import ./samples { locked }
 
 const drop_d = Tuning { strings: [38, 45, 50, 55, 59, 64] }
-
-fn locked(sound: Pitch, string: StringNumber, fret: guitar.Fret) -> Note {
-  Note { pitch: sound, lock: Spot { string, fret } }
-}
 
 test "retuning a string is a conflict only for the notes that are locked on it" {
   notes: List<Note> = [locked(43, 6, 3), Note { pitch: 43 }, locked(48, 5, 3)]

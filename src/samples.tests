@@ -2,10 +2,14 @@
 // staves.
 import random
 import ./bars { Meter, Signature }
-import ./guitar { Spot }
+import ./guitar { Fret, Spot, StringNumber }
 import ./piece { Note, Piece }
 import ./pitch { Pitch }
 import ./rhythm { Form, Length, Value }
+
+pub fn locked(sound: Pitch, string: StringNumber, fret: Fret) -> Note {
+  Note { pitch: sound, lock: Spot { string, fret } }
+}
 
 // Reads a melody such as "C4 F#3:e z G3". It starts in quarters, and a length holds until the next.
 pub fn named(names: Str) -> Piece {

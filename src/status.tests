@@ -1,11 +1,6 @@
-import ./guitar { Spot }
 import ./piece { Note, Piece }
 import ./reading
-import ./samples
-
-fn locked(sound: pitch.Pitch, string: guitar.StringNumber, fret: guitar.Fret) -> Note {
-  Note { pitch: sound, lock: Spot { string, fret } }
-}
+import ./samples { locked }
 
 test "the counts are those of the tablature" (seed: u64) {
   current = Editor.new(samples.with_rests(seed, samples.with_conflicts(seed, 40)))

@@ -1,33 +1,15 @@
-// A Session runs the view with no terminal.
 import system { FakeDisk }
-import extra/tui { Frame }
+import ./driver { frame_after, row_after, screen_after }
 import ./reading
+import ./typing {
+  backspace, ctrl_a, ctrl_h, ctrl_up, delete, down, elise, end, escape, home, left, locked_low_g,
+  page_down, page_up, pasted, right, shift_left, up,
+}
 
 with Fs, Disk, FileInfo, FileControl = FakeDisk.new()
 
-const up = "\x1b[A"
-const down = "\x1b[B"
-const right = "\x1b[C"
-const left = "\x1b[D"
-const home = "\x1b[H"
-const end = "\x1b[F"
-const page_up = "\x1b[5~"
-const page_down = "\x1b[6~"
-const escape = "\x1b"
-const backspace = "\x7f"
-const ctrl_h = "\x08"
-const delete = "\x1b[3~"
-
-fn frame_after(typed: Str, size: (Int, Int) = (80, 24), name: Str = "song") -> Frame {
-  var state = App.open("./{name}.json"), session = ui.Session.new(size)
-  session.send_keys(typed, uses_alt: false)
-  session.render((edit provider) => with ui.View = edit provider { show(edit state) })
-}
-
-fn screen_after(typed: Str) -> Text { frame_after(typed).text() }
-
 test "the first key clears the notice of kept work, whichever it is, and does its usual job" {
-  key = each("g", "?", "u", "\t", left, escape, ctrl_h, "\x01", "\x1b[1;2D")
+  key = each("g", "?", "u", "\t", left, escape, ctrl_h, ctrl_a, shift_left)
   usual = screen_after(key)
   Fs.files["song.unsaved-1.json"] = []
   expect screen_after("").contains("\nUnsaved work was kept in song.unsaved-1.json.\n")
@@ -55,13 +37,6 @@ test "an arrow moves a note to another string and locks it, and Space unlocks it
 
 test "the keys that change a pitch" {
   expect screen_after("c+d-e]f[").contains("note    C#4 C#4 E5  F4")
-}
-
-// Returns what's in the row that has this label, with single spaces.
-fn row_after(typed: Str, label: Str) -> Text {
-  screen = screen_after(typed)
-  line = screen.lines().first_where(line => line.starts_with(label)) else panic("no {label} row")
-  line.words().list()[1..].join(" ")
 }
 
 test "a digit gives a note a plain length" {
@@ -159,9 +134,6 @@ test "triplets and dots fill a bar exactly" {
   expect bars_after(typed) == "C4 C4 C4 D4 E4 | F4" and screen_after(typed).contains("bar 2,")
 }
 
-// Für Elise in 3/8, with p pressed on its third note.
-const elise = "mmmme]6DepDebdca8z6c[eab8z6e[Gbc8z6e[e]D"
-
 test "p starts bar 1 at the selection, after a pickup" {
   expect bars_after(elise, columns: 110)
     == "E5 D#5 | E5 D#5 E5 B4 D5 C5 | A4 z C4 E4 A4 | B4 z E4 G#4 B4 | C5 z E4 E5 D#5 |"
@@ -226,7 +198,7 @@ test "a key that has a twin does the same as it" {
 
 test "a key with Ctrl doesn't act as its letter" {
   expect screen_after("c\x04\x05\x18\x15") == screen_after("c")
-  expect screen_after("ct\x04\x1b[1;5A\r") == screen_after("c")
+  expect screen_after("ct\x04{ctrl_up}\r") == screen_after("c")
 }
 
 test "u undoes, and r redoes" {
@@ -277,9 +249,6 @@ test "a whole staff and the status are shown on any screen that has the 13 rows 
   expect screen.contains("note    C4") and screen.contains("hand    1")
   expect screen.contains("Note 3, E4") and screen.contains("u undo") == (rows >= 15)
 }
-
-// G2 is locked at the third fret of the low string, and followed by an A2.
-const locked_low_g = "g[ a"
 
 test "a tuning is chosen from a list or string by string, and Esc leaves it alone" {
   expect screen_after("ct2\r").contains("Drop D") and screen_after("ct2\r").contains("D2 |-")
@@ -434,11 +403,11 @@ test "the help and the lines of keys name o, and all still fit a screen of 80 by
 }
 
 test "a paste doesn't run commands" {
-  expect screen_after("c\x1b[200~xdeq\x1b[201~") == screen_after("c")
+  expect screen_after("c{pasted("xdeq")}") == screen_after("c")
 }
 
 // These leave out q and the keys that write files.
-const editing_keys = "cdeFgabzmpo+-[] xurt123468.nkKL?\r\x1b"
+const editing_keys = "cdeFgabzmpo+-[] xurt123468.nkKL?\r{escape}"
 
 // Each key refingers the whole melody, so thousands of them are slow. test/long_piece.py has size.
 type Choices = List<u8> where it.size <= 200
