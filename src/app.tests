@@ -33,12 +33,12 @@ test "a piece that opens says which files have work that was kept under its name
   expect notice_for("air.json", names) == ""
 }
 
-test "it looks in the current folder, wherever the piece is, and takes a number of any size" {
+test "kept work is found in the current folder, wherever the piece is, under any number" {
   name = "ode.unsaved-{each("1", "9".repeat(30))}.json"
   expect notice_for("songs/ode.json", [name]) == "Unsaved work was kept in {name}."
 }
 
-test "no other name counts" {
+test "a name that the editor wouldn't write doesn't count as kept work" {
   name = each(
     "ode.unsaved-{each("", "0", "01", "-1", "+1", "1x", "1.5", "1-2", " 1", "*", "١")}.json",
     "ode.unsaved-1",

@@ -91,14 +91,18 @@ fn any_step() -> Step {
   each(Key.all.map(key => Step.press(key)) + [Step.write_theirs])
 }
 
-test "in every run of four steps, it asks, writes and quits just when the user expects" {
+test "in every run of four steps, the editor asks, writes and quits just when the user expects" {
   follow([any_step(), any_step(), any_step(), any_step()])
 }
 
 // Each key refingers the whole melody, so thousands of them are slow.
 type Steps = List<Step> where it.size <= 100
 
-test "and so it does in longer runs" (steps: Steps) { follow(steps) }
+test "in long runs of steps, the editor asks, writes and quits just when the user expects" (
+  steps: Steps,
+) {
+  follow(steps)
+}
 
 table Occasion   | typed: Str | question: Str {
   quitting       | "q"        | "Save your changes first?"
@@ -166,7 +170,10 @@ test "a key that a question doesn't offer leaves it open and changes nothing" {
   expect_ignored(each(Occasion.all), each(ascii, named_keys, function_keys))
 }
 
-test "and so does a character of any other keyboard" (occasion: Occasion, typed: Char) {
+test "a character of any other keyboard leaves a question open and changes nothing" (
+  occasion: Occasion,
+  typed: Char,
+) {
   expect_ignored(occasion, [:char(typed)])
 }
 

@@ -33,7 +33,7 @@ test "a piece reads back, conflicts and all" (music: Piece) {
   expect decode(encode(music)) == music
 }
 
-test "anything else is refused" {
+test "contents that aren't a valid piece are refused" {
   contents = each(
     "",
     "shopping list",

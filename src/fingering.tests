@@ -58,7 +58,7 @@ test "a C major scale is played in open position" {
     == "5/3/3 4/0/0 4/2/2 4/3/3 3/0/0 3/2/2 2/0/0 2/1/1"
 }
 
-test "it starts up the neck to spare a leap later" {
+test "a fingering starts up the neck to spare a leap later" {
   expect fingered(melody([60, 62, 64])) == "2/1/1 2/3/3 1/0/0"
   expect fingered(melody([60, 62, 64, 67, 72, 76])) == "5/15/4 4/12/1 4/14/3 3/12/1 2/13/2 1/12/1"
 }
@@ -104,7 +104,7 @@ test "a lock that takes the hand past fret 12 leaves it there" {
   expect positions(grips) == [14] and spots(grips) == "{once} {once}"
 }
 
-test "without that lock, the same notes don't take it there" {
+test "with no lock, the opening of Für Elise is played at fret 10" {
   grips = played(named(elise))
   expect positions(grips) == [10] and spots(grips) == "1/12 1/11 1/12 1/11 1/12 2/12 1/10 2/13 2/10"
 }
@@ -128,14 +128,14 @@ test "the hand goes past fret 12 twice if it has to" {
   expect fingered(music) == "1/20/4 6/1/1 1/20/4" and grips[1].is_stretch()
 }
 
-test "in quarters, the scale shifts after its open string" {
+test "a scale in quarters shifts after its open string" {
   music = named("F2 G2 A#2 C3 D#3 F3 G3 A#3 C4 D#4 F4 G4 A#4 C5")
   grips = played(music)
   expect positions(grips[..7]) == [1] and positions(grips[7..]) == [5]
   expect spots(grips[6..7]) == "3/0" and weight(grips, music) == 110
 }
 
-test "in sixteenths, it shifts after whichever note is a half" {
+test "a scale in sixteenths shifts after whichever note is a half" {
   (names, before, after) = each(
     (
       "F2:s G2 A#2:h C3:s D#3 F3 G3 A#3 C4 D#4 F4 G4 A#4 C5",
@@ -209,7 +209,7 @@ test "avoiding open strings takes Für Elise from the tenth fret to the ninth" {
   expect spots([grips[14], grips[7], grips[16]]) == "2/9 1/8 1/8"
 }
 
-test "with no open string to shift on, the scale shifts before its G3" {
+test "with no open string to shift on, a scale from F2 shifts before its G3" {
   music = fretted(named("F2 G2 A#2 C3 D#3 F3 G3 A#3 C4 D#4 F4 G4 A#4 C5"))
   grips = played(music)
   expect grips.chunks_by(grip => grip.position).map(part => spots(part))
@@ -290,7 +290,7 @@ type Drawn {
 type DrawnPitch = Int where 38 <= it <= 87
 type Retuning = Int where -2 <= it <= 2
 
-test "it's as good as trying every fingering" (a: Drawn, b: Drawn, c: Drawn) {
+test "the search is as good as trying every fingering" (a: Drawn, b: Drawn, c: Drawn) {
   var music = Piece { avoids_open_strings: each(false, true) }
   for index, drawn in [a, b, c] {
     lock = if drawn.string is some(string) { standard.spot_on(string, drawn.pitch) } else { none }

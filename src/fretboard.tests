@@ -7,7 +7,7 @@ fn drawn(notes: List<Note>, columns: Int) -> List<Text> {
   frame.text().lines().map(line => "{line.trim_end()}")
 }
 
-test "it shows the hand, the finger that plays, and the other places for the note" {
+test "the neck shows the hand, the finger that plays, and the other places for the note" {
   expect drawn([Note { pitch: 62 }], 48).join("\n") == """
     fingers   1  2  3  4
        E4   ╟─·┼─·┼─·┼─·┼──┼──┼──┼──┼──┼──┼──┼──┼──┼

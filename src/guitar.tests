@@ -5,7 +5,7 @@ test "standard tuning is E A D G B E, with string 1 the highest" {
   expect standard.spot_on(2, 60) == Spot { string: 2, fret: 1 }
 }
 
-test "it plays from the low E to the last fret of the high E" {
+test "standard tuning plays from the low E to the last fret of the high E" {
   sound = each(12..128)
   expect standard.can_play(sound) == (40 <= sound <= 86)
 }

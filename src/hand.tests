@@ -6,6 +6,23 @@ fn in_quarters(previous: Grip?, next: Grip) -> Int {
   movement(previous, Gap { ticks: Value.quarter.ticks }, next)
 }
 
+// The note is under the given finger, or is an open string, or is in conflict.
+fn any_kind_of_note(position: Position, finger: Finger) -> Grip {
+  each(grip(position, 3, position + finger - 1), grip(position, 3, 0), Grip {
+    position,
+    spot: none,
+  })
+}
+
+// Adds up lengths such as "q e.".
+fn gap_of(lengths: Str) -> Gap {
+  Gap {
+    ticks: lengths.words()
+      .list()
+      .sum(text => rhythm.Length.read(text)?.ticks() else panic("{text}")),
+  }
+}
+
 test "each finger has a fret, and the outer two stretch one further" {
   frets: List<Fret> = [0, 4, 5, 6, 7, 8, 9]
   expect frets.filter_map(fret => grip(5, 1, fret).finger()) == [0, 1, 1, 2, 3, 4, 4]
@@ -28,12 +45,10 @@ test "the weights of the movements are those in the README" {
   expect in_quarters(grip(1, 3, 0), grip(1, 2, 0)) == 0
 }
 
-// The note is under the given finger, or is an open string, or is in conflict.
-fn any_kind_of_note(position: Position, finger: Finger) -> Grip {
-  each(grip(position, 3, position + finger - 1), grip(position, 3, 0), Grip {
-    position,
-    spot: none,
-  })
+test "the weights for comfort are those in the README" {
+  expect discomfort(grip(4, 3, 0)) == 0 and discomfort(grip(5, 3, 0)) == 3
+  expect discomfort(grip(2, 3, 5)) == 1  // The little finger.
+  expect discomfort(grip(7, 3, 8)) == 0 and discomfort(grip(8, 3, 8)) == 1
 }
 
 test "going past fret 12 weighs 200, whatever note the hand arrives on" {
@@ -44,7 +59,7 @@ test "going past fret 12 weighs 200, whatever note the hand arrives on" {
   expect in_quarters(Grip { position: 12, spot: none }, arrival) == 200 + 60 + 20
 }
 
-test "staying there is free, and a shift from there weighs what any shift does" {
+test "staying past fret 12 is free, and a shift from there weighs what any shift does" {
   (position, weight) = each((14, 0), (13, 60 + 20), (19, 60 + 5 * 20), (12, 60 + 2 * 20))
   expect in_quarters(grip(14, 3, 14), any_kind_of_note(position, finger: 2)) == weight
 }
@@ -53,23 +68,8 @@ test "fret 12 itself is free to start at" {
   expect in_quarters(none, any_kind_of_note(12, finger: 4)) == 0
 }
 
-test "and so are those for comfort" {
-  expect discomfort(grip(4, 3, 0)) == 0 and discomfort(grip(5, 3, 0)) == 3
-  expect discomfort(grip(2, 3, 5)) == 1  // The little finger.
-  expect discomfort(grip(7, 3, 8)) == 0 and discomfort(grip(8, 3, 8)) == 1
-}
-
 test "the hand still has to travel past a note that's in conflict" {
   expect in_quarters(Grip { position: 1, spot: none }, grip(7, 3, 9)) == 60 + 6 * 20
-}
-
-// Adds up lengths such as "q e.".
-fn gap_of(lengths: Str) -> Gap {
-  Gap {
-    ticks: lengths.words()
-      .list()
-      .sum(text => rhythm.Length.read(text)?.ticks() else panic("{text}")),
-  }
 }
 
 test "a shift's weight goes by the time that there is for it" {
@@ -90,7 +90,7 @@ test "a shift's weight goes by the time that there is for it" {
   expect movement(grip(2, 3, 0), gap_of(lengths), grip(5, 3, 6)) * 100 == (30 + 3 * 20) * percent
 }
 
-test "time scales nothing else, not even the 200 for going past fret 12" {
+test "time scales nothing but a shift, not even the 200 for going past fret 12" {
   (gap, shift) = each((gap_of("s"), 160), (gap_of("h"), 40))
   expect movement(grip(12, 3, 12), gap, grip(13, 3, 14)) == 200 + shift
   expect movement(grip(2, 3, 2), gap, grip(2, 6, 1)) == 30 + 20 + 2 * 10

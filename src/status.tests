@@ -2,7 +2,7 @@ import ./piece { Note, Piece }
 import ./reading
 import ./samples { locked }
 
-test "the counts are those of the tablature" (seed: u64) {
+test "the title's counts are those of the tablature" (seed: u64) {
   current = Editor.new(samples.with_rests(seed, samples.with_conflicts(seed, 40)))
   readings = reading.expected(current.score, marks_locks: true).filter(each => each.name != "z")
   conflicts = readings.count(each => each.finger == "!")

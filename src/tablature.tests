@@ -4,7 +4,7 @@ import ./piece { Note, Piece }
 import ./reading
 import ./samples
 
-test "a short piece, with a lock, a stretch and a shift" {
+test "a short piece is exported with its lock, its stretch and its shift" {
   notes: List<Note> = [
     Note { pitch: 41 },
     Note { pitch: 45, lock: Spot { string: 6, fret: 5 } },
@@ -90,7 +90,7 @@ fn staves_of(text: Str) -> List<List<Str>> {
   text.split_text("\n\n").list()[1..].map(staff => staff.lines())
 }
 
-test "a piece with a pickup, a rest and a note that runs over" {
+test "a piece is exported with its pickup, its rest and a note that runs over a bar line" {
   expect exported("B3:e C4:q D4:w z:e E4 F4:q.", Meter { signature: :two_four, pickup: 12 }) == """
     Tuning: E2 A2 D3 G3 B3 E4
     Time: 2/4
