@@ -3,16 +3,14 @@
 
 Computing takes no time in a simulation, so only the built program can fall behind.
 """
-import json
 import signal
 import time
 
+import pieces
 from terminal import Program
 
-pitches = [60] * 20_000
 for stop in [signal.SIGHUP, signal.SIGTERM, signal.SIGINT]:
-    with open(f"{stop.name}.json", "w") as file:
-        json.dump({"notes": [{"pitch": pitch} for pitch in pitches]}, file)
+    pitches = pieces.pitches_of(pieces.write_long(f"{stop.name}.json", lambda _: {"pitch": 60}))
 
     program = Program(f"{stop.name}.json")
     program.type("d")
@@ -22,6 +20,5 @@ for stop in [signal.SIGHUP, signal.SIGTERM, signal.SIGINT]:
     program.process.send_signal(stop)
     assert program.wait_for_exit() == -stop
 
-    with open(f"{stop.name}.unsaved-1.json") as file:
-        kept = [note["pitch"] for note in json.load(file)["notes"]]
+    kept = pieces.pitches_of(pieces.read(f"{stop.name}.unsaved-1.json")["notes"])
     assert kept == pitches + [62] + [60] * (len(kept) - len(pitches) - 1)

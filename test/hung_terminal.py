@@ -7,13 +7,12 @@ import time
 from concurrent.futures import ThreadPoolExecutor
 from signal import SIGCONT, SIGHUP, SIGINT, SIGTERM
 
-from terminal import CTRL_C, CTRL_Z, EIGHT_NOTES, with_eight_notes
+from pieces import EIGHT_NOTES, KEPT, KEPT_MESSAGE
+from terminal import CTRL_C, CTRL_Z, LEFT, NORMAL_SCREEN, with_eight_notes
 
 SECONDS_TO_END = 10
-KEPT = {"ode.unsaved-1.json": EIGHT_NOTES}
 QUESTION = "Save your changes first?"
 END_OF_FRAME = "\x1b[?2026l"
-LEFT = "\x1b[D"
 
 
 def output_is_suspended(stop, is_saved):
@@ -89,7 +88,7 @@ def hangs_and_recovers():
     time.sleep(SECONDS_TO_END)
     assert program.pieces() == KEPT
     program.set_output(termios.TCOON)
-    program.wait_for("\x1b[?1049lfingering: your unsaved changes are in ./ode.unsaved-1.json\r\n")
+    program.wait_for(f"{NORMAL_SCREEN}{KEPT_MESSAGE}\r\n")
     assert program.wait_for_exit() == 130
 
 

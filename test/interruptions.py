@@ -3,16 +3,15 @@
 import os
 import time
 
-from terminal import CTRL_C, EIGHT_NOTES, with_eight_notes
-
-KEPT = {"ode.unsaved-1.json": EIGHT_NOTES}
+from pieces import KEPT, KEPT_MESSAGE
+from terminal import CTRL_C, with_eight_notes
 
 for _ in range(30):
     program = with_eight_notes()
     for _ in range(50):
         program.type(CTRL_C)
         time.sleep(0.0005)
-    program.wait_for("your unsaved changes are in ./ode.unsaved-1.json")
+    program.wait_for(KEPT_MESSAGE)
     program.wait_for_exit()
     assert program.pieces() == KEPT
 

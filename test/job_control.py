@@ -2,14 +2,13 @@
 """Suspends, resumes and kills the program under a real shell, which has to get its terminal back."""
 import os
 import signal
-import tempfile
 import termios
 import time
 
-from terminal import CTRL_C, CTRL_Z, EIGHT_NOTES, Program, with_eight_notes
-
-FULL_SCREEN, NORMAL_SCREEN = "\x1b[?1049h", "\x1b[?1049l"
-WHERE = "your unsaved changes are in ./ode.unsaved-1.json"
+from pieces import KEPT, KEPT_MESSAGE
+from terminal import (
+    CTRL_C, CTRL_Z, FULL_SCREEN, NORMAL_SCREEN, Terminal, empty_folder, with_eight_notes,
+)
 
 
 def wait_until(test):
@@ -19,17 +18,16 @@ def wait_until(test):
         time.sleep(0.02)
 
 
-class Job(Program):
+class Job(Terminal):
     """The editor, with eight unsaved notes, as a job of a shell that doesn't touch the modes."""
 
     def __init__(self):
-        self.start(["sh", "-i"], tempfile.mkdtemp(dir="."))
+        super().__init__(["sh", "-i"], empty_folder())
         self.modes = termios.tcgetattr(self.keyboard)
         self.type('"$PROGRAM" ode.json\n')
-        self.wait_for("q quit")
+        self.wait_for_editor()
         self.pid = os.tcgetpgrp(self.keyboard)
-        self.type("eefggfed")
-        self.wait_for("D4")
+        self.enter_eight_notes()
 
     def state(self):
         try:
@@ -45,10 +43,10 @@ class Job(Program):
 
     def expect_kept(self):
         """Returns what the program wrote on its way out."""
-        output = self.wait_for(WHERE)
+        output = self.wait_for(KEPT_MESSAGE)
         wait_until(lambda: self.state() == "Z")
         assert termios.tcgetattr(self.keyboard) == self.modes
-        assert self.pieces() == {"ode.unsaved-1.json": EIGHT_NOTES}
+        assert self.pieces() == KEPT
         os.close(self.keyboard)
         self.process.wait()
         return output

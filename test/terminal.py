@@ -1,6 +1,5 @@
 """Runs the built program, $PROGRAM, on a pseudo-terminal. The scripts beside this use it."""
 import fcntl
-import json
 import os
 import pty
 import select
@@ -10,20 +9,21 @@ import subprocess
 import tempfile
 import termios
 
+import pieces
+
 CTRL_C, CTRL_Z = "\x03", "\x1a"
-EIGHT_NOTES = [64, 64, 65, 67, 67, 65, 64, 62]
+DOWN, RIGHT, LEFT, HOME = "\x1b[B", "\x1b[C", "\x1b[D", "\x1b[H"
+FULL_SCREEN, NORMAL_SCREEN = "\x1b[?1049h", "\x1b[?1049l"
 
 # The program would inherit these as ignored from a test run that's in the background.
 for stop in [signal.SIGHUP, signal.SIGINT]:
     signal.signal(stop, signal.SIG_DFL)
 
 
-class Program:
-    def __init__(self, *arguments, folder="."):
-        self.start([os.environ["PROGRAM"], *arguments], folder)
-        self.wait_for("q quit")
+class Terminal:
+    """A terminal of 80 by 24, and the command that runs on it."""
 
-    def start(self, command, folder):
+    def __init__(self, command, folder):
         self.folder = folder
         self.keyboard, terminal = pty.openpty()
         self.terminal_path = os.ttyname(terminal)
@@ -58,6 +58,14 @@ class Program:
     def type(self, keys):
         os.write(self.keyboard, keys.encode())
 
+    def wait_for_editor(self):
+        self.wait_for("q quit")
+
+    def enter_eight_notes(self):
+        """Enters pieces.EIGHT_NOTES, and waits until they're drawn."""
+        self.type("eefggfed")
+        self.wait_for("D4")
+
     def set_output(self, action):
         """Suspends the terminal's output with termios.TCOOFF, or resumes it with TCOON."""
         terminal = os.open(self.terminal_path, os.O_RDWR | os.O_NOCTTY)
@@ -77,16 +85,26 @@ class Program:
 
     def pieces(self):
         """Returns the pitches in each file of its folder, hidden ones included."""
-        found = {}
-        for name in os.listdir(self.folder):
-            with open(os.path.join(self.folder, name)) as file:
-                found[name] = [note["pitch"] for note in json.load(file)["notes"]]
-        return found
+        return {
+            name: pieces.pitches_of(pieces.read(os.path.join(self.folder, name))["notes"])
+            for name in os.listdir(self.folder)
+        }
+
+
+class Program(Terminal):
+    """The editor, once it has drawn its first screen."""
+
+    def __init__(self, piece, folder="."):
+        super().__init__([os.environ["PROGRAM"], piece], folder)
+        self.wait_for_editor()
+
+
+def empty_folder():
+    return tempfile.mkdtemp(dir=".")
 
 
 def with_eight_notes():
-    """Opens ode.json in an empty folder, enters EIGHT_NOTES, and waits until they're drawn."""
-    program = Program("ode.json", folder=tempfile.mkdtemp(dir="."))
-    program.type("eefggfed")
-    program.wait_for("D4")
+    """Opens ode.json in an empty folder, and enters eight notes."""
+    program = Program("ode.json", empty_folder())
+    program.enter_eight_notes()
     return program
