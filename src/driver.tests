@@ -17,6 +17,11 @@ pub fn Driver.render(edit self) -> Frame {
   @session.render((edit provider) => with ui.View = edit provider { view.show(edit @state) })
 }
 
+pub fn Driver.screen_after(edit self, typed: Str) -> Text {
+  @send(typed)
+  @render().text()
+}
+
 pub fn frame_after(typed: Str, size: (Int, Int) = (80, 24), name: Str = "song") -> Frame {
   var driver = Driver.new("./{name}.json", size)
   driver.send(typed)

@@ -16,14 +16,14 @@ DOWN, RIGHT, LEFT, HOME = "\x1b[B", "\x1b[C", "\x1b[D", "\x1b[H"
 FULL_SCREEN, NORMAL_SCREEN = "\x1b[?1049h", "\x1b[?1049l"
 
 # The program would inherit these as ignored from a test run that's in the background.
-for stop in [signal.SIGHUP, signal.SIGINT]:
+for stop in [signal.SIGHUP, signal.SIGINT, signal.SIGQUIT]:
     signal.signal(stop, signal.SIG_DFL)
 
 
 class Terminal:
     """A terminal of 80 by 24, and the command that runs on it."""
 
-    def __init__(self, command, folder):
+    def __init__(self, command, folder, stderr=None):
         self.folder = folder
         self.keyboard, terminal = pty.openpty()
         self.terminal_path = os.ttyname(terminal)
@@ -32,7 +32,7 @@ class Terminal:
         # As the session's own terminal, it turns Ctrl-C and a hangup into signals.
         command = ["setsid", "--ctty", *command]
         self.process = subprocess.Popen(
-            command, stdin=terminal, stdout=terminal, stderr=terminal, cwd=folder
+            command, stdin=terminal, stdout=terminal, stderr=stderr or terminal, cwd=folder
         )
         os.close(terminal)
 
@@ -72,9 +72,11 @@ class Terminal:
         termios.tcflow(terminal, action)
         os.close(terminal)
 
+    def read_to_end(self):
+        return b"".join(iter(self.read, b"")).decode(errors="replace")
+
     def wait_for_exit(self):
-        while self.read():
-            pass
+        self.read_to_end()
         return self.process.wait()
 
     def wait_without_reading(self, seconds):
@@ -94,8 +96,8 @@ class Terminal:
 class Program(Terminal):
     """The editor, once it has drawn its first screen."""
 
-    def __init__(self, piece, folder="."):
-        super().__init__([os.environ["PROGRAM"], piece], folder)
+    def __init__(self, piece, folder=".", stderr=None):
+        super().__init__([os.environ["PROGRAM"], piece], folder, stderr)
         self.wait_for_editor()
 
 

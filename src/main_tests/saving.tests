@@ -61,3 +61,16 @@ test "when two copies save one piece at once, the later one has to ask" with sce
     expect pitches_in("song.json") == [later_pitch]
   })
 }
+
+test "a save writes the tuning, the meter and the switch for open strings before the notes"
+    with scenarios {
+  on_machine(() => {
+    press(start("ode.json"), "c8 z4mpot2\rs", "Saved")
+    expect read_file("ode.json")
+      == `{"tuning":{"strings":[38,45,50,55,59,64]},"meter":{"signature":"4/4","pickup":12},`
+        + `"avoids_open_strings":true,`
+        + `"notes":[{"pitch":60,"lock":{"string":2,"fret":1},"length":"e"},`
+        + `{"rest":true,"length":"q"}]}`
+        + "\n"
+  })
+}

@@ -1,6 +1,6 @@
 // What fits on a screen of each size, and the help.
 import system { FakeDisk }
-import ../driver { frame_after, screen_after }
+import ../driver { Driver, frame_after, screen_after }
 import ../typing { down, escape, left, locked_low_g }
 
 with Fs, Disk, FileInfo, FileControl = FakeDisk.new()
@@ -50,4 +50,11 @@ test "the help and the lines of keys name o, and all still fit a screen of 80 by
   screen = screen_after(each("c", "co", "o{locked_low_g}t2\r"))
   expect ["o fret", "q quit", "hand    ", "2   ╟", "19    21"].all(text => screen.contains(text))
   expect screen.lines()[1..].all(line => not line.contains("…"))
+}
+
+test "? and q each close the help, and do nothing else" {
+  var driver = Driver.new("ode.json")
+  before = driver.screen_after("c")
+  expect driver.screen_after("?").contains("Help (Esc closes it)")
+  expect driver.screen_after(each("?", "q")) == before and not driver.session.has_quit()
 }

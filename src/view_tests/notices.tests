@@ -1,7 +1,7 @@
 // The line that tells the user something, and what clears it.
 import system { FakeDisk }
-import ../driver { frame_after, screen_after }
-import ../typing { ctrl_a, ctrl_h, escape, left, right, shift_left, up }
+import ../driver { Driver, frame_after, screen_after }
+import ../typing { ctrl_a, ctrl_h, escape, left, pasted, right, shift_left, up }
 
 with Fs, Disk, FileInfo, FileControl = FakeDisk.new()
 
@@ -16,6 +16,22 @@ test "the first key clears the notice of kept work, whichever it is, and does it
   Fs.files["song.unsaved-1.json"] = []
   expect screen_after("").contains("\nUnsaved work was kept in song.unsaved-1.json.\n")
   expect screen_after(key) == usual
+}
+
+test "the notice of kept work outlasts a resize and a paste, and only it is cleared by Ctrl-A" {
+  Fs.files["ode.unsaved-1.json"] = []
+  kept = "Unsaved work was kept in ode.unsaved-1.json."
+  var driver = Driver.new("ode.json")
+  expect driver.screen_after("").contains(kept)
+
+  driver.session.resize((100, 30))
+  expect driver.screen_after("").contains(kept)
+  expect driver.screen_after(pasted("cd")).contains(kept)
+  expect not driver.screen_after(ctrl_a).contains(kept)
+
+  expect driver.screen_after("cs").contains("Saved ode.json.")
+  expect driver.screen_after(ctrl_a).contains("Saved ode.json.")
+  expect not driver.screen_after(left).contains("Saved")
 }
 
 test "a notice of two lines hides nothing on a screen of 80 by 24" {
