@@ -3,6 +3,7 @@ import io
 import json
 import ./editor { Editor }
 import ./files { TrackedFile, WouldOverwrite }
+import ./kept_work
 import ./piece { Piece }
 import ./tablature
 import ./tuner { Tuner }
@@ -34,16 +35,9 @@ pub fn App.open(take path: Path) -> App {
 
   var piece_file = TrackedFile.new(path)
   music = if piece_file.read() is some(contents) { files.decode(contents) } else { Piece {} }
-  export_file = TrackedFile.new("./{stem(piece_file.path)}.tab.txt")
-  notice = describe_kept_work(piece_file.path)
+  export_file = TrackedFile.new("./{files.stem(piece_file.path)}.tab.txt")
+  notice = kept_work.describe(piece_file.path) else ""
   App { editor: Editor.new(music), piece_file, export_file, saved: Frozen.of(music), notice }
-}
-
-// Returns a file's name without its folder or its extension.
-fn stem(path: Path) -> Text {
-  name = (path.name() else return "melody").bytes.utf8_lossy()
-  (before, _) = name.cut_last('.')
-  if before.is_empty() { name } else { before }
 }
 
 pub fn App.has_unsaved_changes(self) -> Bool {
@@ -124,55 +118,3 @@ pub fn App.export(edit self, may_overwrite: Bool = false) {
 
   @notice = "Exported {@export_file.path.display()}."
 }
-
-// Saves the piece under a new name, for when the program has to end and can't ask. The user may not
-// have wanted these changes, so the piece's own file is left alone.
-pub fn App.rescue(self) -> Path {
-  claim before io.save_new(_, contents) { json.means_as_saved(contents, @editor.score.music) }
-  claim if succeeds { io.save_new returned _ }
-
-  contents = files.encode(@editor.score.music)
-  var number = 1
-  loop {
-    path = rescue_path(@piece_file.path, "{number}")
-    io.save_new(path, contents) catch io.Error { reason: :exists, .. } {
-      number += 1
-      continue
-    }
-
-    return path
-  }
-}
-
-// Most file systems refuse a longer name.
-const max_name_bytes = 255
-
-// The piece's name is cut if there isn't room for all of it.
-fn rescue_path(piece: Path, number: Str) -> Path {
-  name = stem(piece)
-  "./{name.first_bytes(max_name_bytes - ".unsaved-{number}.json".size)}.unsaved-{number}.json"
-}
-
-fn rescue_name(piece: Path, number: Str) -> Text {
-  (rescue_path(piece, number).name() else panic("it ends in a name")).bytes.utf8_lossy()
-}
-
-// Says where `rescue` has kept work under this piece's name. It's empty if there's none.
-fn describe_kept_work(piece: Path) -> Text {
-  names = io.list_names(".") catch io.Error(_) { return "" }
-  match names.filter(name => is_rescue_name(name, piece))[..] {
-    [] => ""
-    [name] => "Unsaved work was kept in {name}."
-    several => "Unsaved work was kept in {several.size} files, {rescue_name(piece, "*")}."
-  }
-}
-
-fn is_rescue_name(name: Str, piece: Path) -> Bool {
-  (_, some(number)) = name.trim_suffix(".json").cut_last('-') else return false
-  number.get(0) is some('1'..='9')
-    and number.bytes.all(byte => byte.is_digit())
-    and name == rescue_name(piece, number)
-}
-
-expect stem("songs/ode.json") == "ode" and stem("ode") == "ode" and stem("op.9.json") == "op.9"
-expect stem(".ode") == ".ode"

@@ -21,6 +21,16 @@ pub fn decode(contents: [u8]) -> Piece {
 // Rule 6 in NOTES.md: every piece that's saved opens again, and is the same piece.
 pub proof fn reads_back(music: Piece) { claim decode(encode(music)) == music }
 
+// Returns a file's name without its folder or its extension.
+pub fn stem(path: Path) -> Text {
+  name = (path.name() else return "melody").bytes.utf8_lossy()
+  (before, _) = name.cut_last('.')
+  if before.is_empty() { name } else { before }
+}
+
+expect stem("songs/ode.json") == "ode" and stem("ode") == "ode" and stem("op.9.json") == "op.9"
+expect stem(".ode") == ".ode"
+
 // A file, and what it held when this run last read or wrote it.
 pub type TrackedFile { pub readonly path: Path, known: Frozen<List<u8>>? = none }
 

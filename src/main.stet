@@ -4,12 +4,12 @@
 import cli
 import io
 import screen_io { ScreenIo }
-import tasks
 import extra/term_ui as ui
 import ./app { App }
 import ./dialogs
 import ./editor { Editor }
 import ./files { TrackedFile }
+import ./kept_work
 import ./keys
 import ./score { Score }
 import ./tty { Tty }
@@ -22,7 +22,8 @@ claim never uses ui.quit except [keys.press, dialogs.show]
 claim never uses App.save except [keys.press, dialogs.show]
 claim never uses App.export except [keys.press, dialogs.show]
 claim never uses TrackedFile.write except [App.save, App.export]
-claim never uses App.rescue except [keep_unsaved_work]
+claim never uses kept_work.keep except [keep_if_unsaved]
+claim never uses kept_work.write except [kept_work.keep]
 claim never uses files except [files.read, TrackedFile.write, io.save_new]
 
 // Any other way to print blocks the whole program if the terminal hangs, and nothing can then keep
@@ -49,27 +50,18 @@ fn run_view(edit app: App, screen: Tty) -> ui.Ending {
   }
 }
 
-fn keep_unsaved_work(app: App) {
-  claim app.is_saved() or App.rescue returned _ or any files.encode(music) returned text {
-    music == app.editor.score.music and tty.print(text.trim_end()) called
-  }
+// Rule 12 in NOTES.md.
+fn keep_if_unsaved(app: App) {
+  claim app.is_saved() or kept_work.keep(app.piece_file.path, app.editor.score.music) called
+  claim before kept_work.keep(_, _) { not app.is_saved() }
 
-  // Rule 12 in NOTES.md.
-  claim before App.rescue(kept) { not kept.is_saved() }
-
-  if not app.has_unsaved_changes() { return }
-  path = tasks.uncanceled(forever, () => app.rescue()) catch e {
-    tty.log("fingering: can't save your changes, so here they are: {e}")
-    return tty.print(files.encode(app.editor.score.music).trim_end())
-  }
-
-  tty.log("fingering: your unsaved changes are in {path}")
+  if app.has_unsaved_changes() { kept_work.keep(app.piece_file.path, app.editor.score.music) }
 }
 
 // The work is kept while the screen is still open, since closing it has to wait for the terminal.
 fn run_on_screen(edit app: App, screen: Tty) -> u8 {
-  claim after run_view(_, _) returned :interrupted { keep_unsaved_work called }
-  claim before keep_unsaved_work(_) { run_view returned :interrupted }
+  claim after run_view(_, _) returned :interrupted { keep_if_unsaved called }
+  claim before keep_if_unsaved(_) { run_view returned :interrupted }
 
   screen.open() catch e {
     return io.report(1, "fingering: can't use the terminal: {e}")
@@ -78,7 +70,7 @@ fn run_on_screen(edit app: App, screen: Tty) -> u8 {
   match run_view(edit app, screen) {
     :quit => 0
     :interrupted => {
-      keep_unsaved_work(app)
+      keep_if_unsaved(app)
       130  // as a shell reports Ctrl-C
     }
   }

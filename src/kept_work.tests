@@ -1,6 +1,13 @@
 import system { FakeDisk }
+import ./app { App }
 
 with Fs, Disk, FileInfo, FileControl = FakeDisk.new()
+
+fn notice_for(piece: Path, names: [Str]) -> Text {
+  Fs.files.clear()
+  for name in names { Fs.files[name] = "not even a piece".bytes }
+  App.open(piece).notice
+}
 
 test "work can be kept again and again for a piece of any name, and is all found" {
   name = each(
@@ -13,15 +20,9 @@ test "work can be kept again and again for a piece of any name, and is all found
 
   file_name = "{name}.json"
   state = App.open("./{file_name}")
-  for _ in 0..11 { _ = state.rescue() }
+  for _ in 0..11 { _ = write(state.piece_file.path, Piece {}) }
   expect Fs.files.size == 11
   expect App.open("./{file_name}").notice.starts_with("Unsaved work was kept in 11 files, ")
-}
-
-fn notice_for(piece: Path, names: [Str]) -> Text {
-  Fs.files.clear()
-  for name in names { Fs.files[name] = "not even a piece".bytes }
-  App.open(piece).notice
 }
 
 test "a piece that opens says which files have work that was kept under its name" {
