@@ -15,6 +15,25 @@ pub type Dialog =
   | replace_piece(is_quitting: Bool)
   | replace_export
 
+// A line for the user, which stays until a key clears it.
+pub type Notice =
+  | kept_work(Text)  // Where an earlier run kept work.
+  | outcome(Text)    // What came of the last command.
+
+pub fn Notice.text(self) -> Str {
+  match self {
+    :kept_work(text) | :outcome(text) => text
+  }
+}
+
+// A key isn't a command if it has Ctrl or Shift and so does nothing.
+pub fn Notice.is_cleared_by_key(self, is_command: Bool) -> Bool {
+  match self {
+    :kept_work(_) => true
+    :outcome(_) => is_command
+  }
+}
+
 pub type App {
   pub editor: Editor,
   pub readonly piece_file: TrackedFile,
@@ -22,10 +41,7 @@ pub type App {
   // The piece as it was opened or last saved, or none once a save has failed or stopped to ask.
   pub readonly saved: Frozen<Piece>?,
   pub dialog: Dialog? = none,
-  // What came of the last key. The next one clears it.
-  pub notice: Text = "",
-  // Until there's been a key, the notice is about work that an earlier run kept.
-  pub has_had_key: Bool = false,
+  pub notice: Notice? = none,
 }
 
 // If there's no such file, the piece is empty, and nothing is written until it's saved.
@@ -36,7 +52,7 @@ pub fn App.open(take path: Path) -> App {
   var piece_file = TrackedFile.new(path)
   music = if piece_file.read() is some(contents) { files.decode(contents) } else { Piece {} }
   export_file = TrackedFile.new("./{files.stem(piece_file.path)}.tab.txt")
-  notice = kept_work.describe(piece_file.path) else ""
+  notice = kept_work.describe(piece_file.path).map(text => Notice.kept_work(text))
   App { editor: Editor.new(music), piece_file, export_file, saved: Frozen.of(music), notice }
 }
 
@@ -82,14 +98,14 @@ pub fn App.save(edit self, may_overwrite: Bool = false) {
     if @has_unsaved_changes() or @editor.score.music != Piece {} { @saved = none }
     match e {
       WouldOverwrite(_) => @dialog = :replace_piece(is_quitting: false)
-      io.Error(reason) => @notice = "Not saved: {reason}"
+      io.Error(reason) => @notice = :outcome("Not saved: {reason}")
     }
 
     return
   }
 
   @saved = Frozen.of(@editor.score.music)
-  @notice = "Saved {@piece_file.path.display()}."
+  @notice = :outcome("Saved {@piece_file.path.display()}.")
 }
 
 pub fn App.export(edit self, may_overwrite: Bool = false) {
@@ -103,18 +119,18 @@ pub fn App.export(edit self, may_overwrite: Bool = false) {
   }
 
   text = tablature.export(@editor.score) catch tablature.HasConflicts {} {
-    @notice = "Settle the conflicts before you export. Press n to find them."
+    @notice = :outcome("Settle the conflicts before you export. Press n to find them.")
     return
   }
 
   @export_file.write(text, may_overwrite) catch e {
     match e {
       WouldOverwrite(_) => @dialog = :replace_export
-      io.Error(reason) => @notice = "Not exported: {reason}"
+      io.Error(reason) => @notice = :outcome("Not exported: {reason}")
     }
 
     return
   }
 
-  @notice = "Exported {@export_file.path.display()}."
+  @notice = :outcome("Exported {@export_file.path.display()}.")
 }

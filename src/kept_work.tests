@@ -6,7 +6,7 @@ with Fs, Disk, FileInfo, FileControl = FakeDisk.new()
 fn notice_for(piece: Path, names: [Str]) -> Text {
   Fs.files.clear()
   for name in names { Fs.files[name] = "not even a piece".bytes }
-  App.open(piece).notice
+  App.open(piece).notice?.text() else ""
 }
 
 test "work can be kept again and again for a piece of any name, and is all found" {
@@ -22,7 +22,8 @@ test "work can be kept again and again for a piece of any name, and is all found
   state = App.open("./{file_name}")
   for _ in 0..11 { _ = write(state.piece_file.path, Piece {}) }
   expect Fs.files.size == 11
-  expect App.open("./{file_name}").notice.starts_with("Unsaved work was kept in 11 files, ")
+  notice = App.open("./{file_name}").notice else panic("there's no notice")
+  expect notice.text().starts_with("Unsaved work was kept in 11 files, ")
 }
 
 test "a piece that opens says which files have work that was kept under its name" {

@@ -9,17 +9,20 @@ import ./tuner { Tuner }
 // `staff_size` is the number of notes on one staff.
 pub fn handle(edit app: App, staff_size: Int) {
   ui.on_event(event => {
-    if event is :key(_, _) and not app.has_had_key { (app.notice, app.has_had_key) = ("", true) }
-    key: tui.Key = match event {
-      :key(plain, :plain) => plain
-      :key(:char('h'), :ctrl) => :backspace  // Some terminals send it so.
-      else => return false
-    }
+    :key(pressed, mods) = event else return false
+    command = as_command(pressed, mods)
+    if app.notice?.is_cleared_by_key(is_command: command is not none) == true { app.notice = none }
 
-    app.notice.clear()
-    press(edit app, key, staff_size) catch refusal { app.notice = refusal.message }
+    key = command else return false
+    press(edit app, key, staff_size) catch refusal { app.notice = :outcome(refusal.message) }
     true
   })
+}
+
+table as_command(key: tui.Key, mods: tui.Mods) -> tui.Key? {
+  _          | :plain => key
+  :char('h') | :ctrl  => :backspace  // Some terminals send it so.
+  _          | _      => none
 }
 
 fn press(edit app: App, key: tui.Key, staff_size: Int) {

@@ -25,7 +25,7 @@ pub fn show(edit app: App) {
     ui.canvas((edit frame) => staves.draw(edit frame, app.editor))
     if rows >= rows_for_fretboard {
       // A notice that wraps takes the blank row below the fretboard, and not one of the staff's.
-      gap = if tui.display_width(app.notice) > columns { 0 } else { 1 }
+      gap = if tui.display_width(app.notice?.text() else "") > columns { 0 } else { 1 }
       ui.canvas(
         height: :fixed(fretboard.rows + gap),
         (edit frame) => fretboard.draw(edit frame, app.editor),
@@ -64,10 +64,9 @@ fn show_title(app: App, columns: Size) {
 
 fn show_status(app: App) {
   ui.label(status.of_selection(app.editor))
-  if app.notice.is_empty() {
-    ui.label(status.advice(app.editor), style: styles.conflict)
-  } else {
-    ui.text(app.notice, style: styles.notice)
+  match app.notice {
+    some(notice) => ui.text(notice.text(), style: styles.notice)
+    none => ui.label(status.advice(app.editor), style: styles.conflict)
   }
 }
 
