@@ -12,8 +12,13 @@ pub type Dialog =
   | help
   | tuning(Tuner)
   | save_before_quitting
-  | replace_piece(is_quitting: Bool)
+  | replace_piece(then: AfterSave)
   | replace_export
+
+// What the user wants once the piece is saved.
+pub type AfterSave = stay | quit
+
+pub type SaveOutcome = written | would_overwrite | failed
 
 // A line for the user, which stays until a key clears it.
 pub type Notice =
@@ -72,8 +77,9 @@ pub spec fn App.is_saved(self) -> Bool {
     and @editor.avoids_open_strings() == saved.avoids_open_strings
 }
 
-pub fn App.save(edit self, may_overwrite: Bool = false) {
+pub fn App.save(edit self, may_overwrite: Bool) -> SaveOutcome {
   claim @editor == old @editor
+  claim (result is :written) == TrackedFile.write returned _
   claim before TrackedFile.write(file, contents, forced) {
     identical(file, old @piece_file)
       and json.means_as_saved(contents, old @editor.score.music)
@@ -96,16 +102,14 @@ pub fn App.save(edit self, may_overwrite: Bool = false) {
   @piece_file.write(files.encode(@editor.score.music), may_overwrite) catch e {
     // The file may be gone, or hold something else, or have been replaced before the write failed.
     if @has_unsaved_changes() or @editor.score.music != Piece {} { @saved = none }
-    match e {
-      WouldOverwrite(_) => @dialog = :replace_piece(is_quitting: false)
-      io.Error(reason) => @notice = :outcome("Not saved: {reason}")
-    }
-
-    return
+    io.Error(reason) = e else return :would_overwrite
+    @notice = :outcome("Not saved: {reason}")
+    return :failed
   }
 
   @saved = Frozen.of(@editor.score.music)
   @notice = :outcome("Saved {@piece_file.path.display()}.")
+  :written
 }
 
 pub fn App.export(edit self, may_overwrite: Bool = false) {

@@ -1,6 +1,8 @@
-// Shows whichever dialog is open. It takes every key until it's closed.
+// The dialogs, and the saving and quitting that lead to their questions. The editor quits in three
+// ways, which are all here: by `q` with nothing unsaved, by no to saving, and by a save on the way
+// out once it has been written.
 import extra/term_ui as ui
-import ./app { App }
+import ./app { AfterSave, App }
 import ./files { TrackedFile }
 import ./help
 import ./styles
@@ -8,6 +10,19 @@ import ./tuner
 
 type Answer = yes | no | go_back
 
+pub fn quit_or_ask(edit app: App) {
+  if app.has_unsaved_changes() { app.dialog = :save_before_quitting } else { ui.quit() }
+}
+
+pub fn save_or_ask(edit app: App, then: AfterSave, may_overwrite: Bool = false) {
+  match app.save(may_overwrite) {
+    :written => if then is :quit { ui.quit() }
+    :would_overwrite => app.dialog = :replace_piece(then)
+    :failed => {}  // The user stays to see why.
+  }
+}
+
+// Shows whichever dialog is open. It takes every key until it's closed.
 pub fn show(edit app: App) {
   // No dialog changes a pitch, a lock, the rhythm or the switch for open strings, and a tuning is
   // only changed when it's accepted.
@@ -22,10 +37,8 @@ pub fn show(edit app: App) {
   // Changes are dropped, or a file is replaced, only on the user's answer to that question.
   claim before ui.quit() {
     match old app.dialog {
-      some(:save_before_quitting) =>
-        (old app).is_saved() or TrackedFile.write returned _ or ask returned some(:no)
-      some(:replace_piece(is_quitting)) =>
-        is_quitting and ((old app).is_saved() or TrackedFile.write returned _)
+      some(:save_before_quitting) => TrackedFile.write returned _ or ask returned some(:no)
+      some(:replace_piece(then)) => then is :quit and TrackedFile.write returned _
       else => false
     }
   }
@@ -51,20 +64,17 @@ pub fn show(edit app: App) {
       if outcome is :accepted { app.editor.retune(draft.tuning) }
       app.dialog = none
     }
-    some(:save_before_quitting) => {
-      answer = ask(edit app, "Quit", "Save your changes first?") else return
-      if answer is :yes { app.save() }
-      if edit app.dialog is some(:replace_piece(is_quitting)) { is_quitting = true }
-
-      // If the save failed, the user stays to see why.
-      if answer is :no or not app.has_unsaved_changes() { ui.quit() }
+    some(:save_before_quitting) => match ask(edit app, "Quit", "Save your changes first?") {
+      some(:yes) => save_or_ask(edit app, then: :quit)
+      some(:no) => ui.quit()
+      some(:go_back) | none => {}
     }
-    some(:replace_piece(is_quitting)) => {
-      quits_if_saved = is_quitting
+    some(:replace_piece(wanted)) => {
+      then = wanted  // `ask` closes the dialog that holds this.
       question = "Something else has changed {app.piece_file.path.display()}.\nReplace it?"
-      if ask(edit app, "Save", question) != :yes { return }
-      app.save(may_overwrite: true)
-      if quits_if_saved and not app.has_unsaved_changes() { ui.quit() }
+      if ask(edit app, "Save", question) == :yes {
+        save_or_ask(edit app, then, may_overwrite: true)
+      }
     }
     some(:replace_export) => {
       question = "There's already a {app.export_file.path.display()}.\nReplace it?"

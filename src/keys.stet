@@ -2,6 +2,7 @@
 import extra/term_ui as ui
 import extra/tui
 import ./app { App }
+import ./dialogs
 import ./editor { has_same_locks, has_same_pitches, has_same_rhythm }
 import ./pitch { octave }
 import ./tuner { Tuner }
@@ -82,13 +83,9 @@ fn press(edit app: App, key: tui.Key, staff_size: Int) {
     :char('u') => editor.undo()
     :char('r') => editor.redo()
     :char('?') => app.dialog = :help
-    :char('s') => app.save()
+    :char('s') => dialogs.save_or_ask(edit app, then: :stay)
     :char('w') => app.export()
-    :char('q') => if app.has_unsaved_changes() {
-      app.dialog = :save_before_quitting
-    } else {
-      ui.quit()
-    }
+    :char('q') => dialogs.quit_or_ask(edit app)
     :char(letter) => if pitch.class_of_letter(letter) is some(class) { editor.enter(class) }
     else => {}
   }
