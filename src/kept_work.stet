@@ -6,8 +6,8 @@ import io
 import json
 import tasks
 import ./files
+import ./output
 import ./piece { Piece }
-import ./tty
 
 // Most file systems refuse a longer name.
 const max_name_bytes = 255
@@ -15,16 +15,16 @@ const max_name_bytes = 255
 // Keeps the work and says where, or else prints it for the user to copy.
 pub fn keep(piece_path: Path, music: Piece) {
   claim write(piece_path, music) returned _ or any files.encode(encoded) returned text {
-    encoded == music and tty.print(text.trim_end()) called
+    encoded == music and output.print(text.trim_end()) called
   }
 
   // A signal has often canceled this task by now, and a slow disk still has to finish.
   path = tasks.uncanceled(forever, () => write(piece_path, music)) catch e {
-    tty.log("fingering: can't save your changes, so here they are: {e}")
-    return tty.print(files.encode(music).trim_end())
+    output.log("fingering: can't save your changes, so here they are: {e}")
+    return output.print(files.encode(music).trim_end())
   }
 
-  tty.log("fingering: your unsaved changes are in {path}")
+  output.log("fingering: your unsaved changes are in {path}")
 }
 
 // Writes the work under the first number that's free, and returns where.

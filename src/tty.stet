@@ -9,6 +9,7 @@ import sockets { SignalQueue }
 import tasks
 import terminal { NoTerminal }
 import unix { SignalKind }
+import ./output { Output }
 
 // How long a hung terminal has to recover after a signal such as SIGTERM.
 const time_to_stop = 5s
@@ -16,43 +17,6 @@ const time_to_stop = 5s
 // In the normal mode, Ctrl-C discards any output that the terminal hasn't read yet. The key may
 // still be held after an interruption, so the last lines get this long before that mode is set.
 const time_to_show = 100ms
-
-// The alternate screen, with no wrapping and no cursor.
-const to_full_screen = "\x1b[?1049h\x1b[?7l\x1b[?25l"
-
-// This first ends any frame or style that was cut off.
-const to_normal_screen = "\x1b[?2026l\x1b[0m\x1b[?7h\x1b[?25h\x1b[?1049l"
-
-// What the terminal hasn't taken yet.
-pub shared port Output = Unsent { add, draw, set_open, peek, drop }
-default Output = Unsent {}
-
-pub type Unsent { bytes: List<u8> = [], is_open: Bool = false }
-
-fn Unsent.add(edit self, text: Str) { @bytes.extend(text) }
-
-// Nothing is drawn over the shell, as it would be if the program were killed while suspended.
-fn Unsent.draw(edit self, text: Str) {
-  if @is_open { @add(text) }
-}
-
-fn Unsent.set_open(edit self, is_open: Bool) {
-  if is_open { @add(to_full_screen) } else { @draw(to_normal_screen) }
-  @is_open = is_open
-}
-
-fn Unsent.peek(self) -> List<u8> { @bytes }
-fn Unsent.drop(edit self, count: Size) { @bytes.remove_range(0, count) }
-
-// Returns false if the wait was cut short. Whatever isn't sent goes with the next output.
-fn send() -> Bool {
-  bytes = Output.peek()
-  if bytes.is_empty() { return true }
-  outcome = Stdout.write_unbuffered(bytes, 0)
-  if outcome is :done { Output.drop(bytes.size) }
-  if outcome is :torn(count) { Output.drop(count) }
-  outcome is not :torn(_) | :canceled | :timed_out
-}
 
 // `interrupted` is woken once a SIGINT has been taken from `sigints`.
 pub type Tty { redraws: read SignalQueue, sigints: read SignalQueue, interrupted: tasks.Notify }
@@ -96,8 +60,8 @@ fn Tty.until_signal(self, f: fn() -> u8) -> (u8, SignalKind?) {
 }
 
 fn restore(lingers: Bool) {
-  Output.set_open(false)
-  if not send() { _ = tasks.uncanceled(time_to_stop, send) }
+  Output.leave_full_screen()
+  if not output.send() { _ = tasks.uncanceled(time_to_stop, output.send) }
   if lingers {
     _ = tasks.uncanceled(forever, () => tasks.sleep(time_to_show))
   }
@@ -109,7 +73,7 @@ fn restore(lingers: Bool) {
 pub fn Tty.open(self) {
   if not Terminal.is_terminal(:output) { fail NoTerminal {} }
   if Terminal.set_input_mode(:full_screen) is :failed(reason) { fail reason }
-  Output.set_open(true)
+  Output.enter_full_screen()
 }
 
 // Opens the screen again once the program has been resumed. Returns false if it's being killed.
@@ -121,17 +85,6 @@ fn Tty.reopen(self) -> Bool {
 
   @open() catch _ { return false }
   true
-}
-
-// Leaves a line for the user to read once the screen has closed. Nothing more is drawn.
-pub fn print(line: Str) {
-  Output.set_open(false)
-  Output.add("{line}\r\n")
-}
-
-// Like `print`, for standard error.
-pub fn log(line: LogLine) {
-  if Terminal.is_terminal(:error) { print("{line}") } else { Log.line(line) }
 }
 
 pub Tty is ScreenIo {
@@ -150,7 +103,7 @@ pub Tty is ScreenIo {
 
   fn draw(self, text: Str) -> ScreenIo.draw {
     Output.draw(text)
-    _ = send()
+    _ = output.send()
     :done
   }
 
@@ -169,8 +122,8 @@ pub Tty is ScreenIo {
   }
 
   fn suspend(self) -> ScreenIo.suspend {
-    Output.set_open(false)
-    if not send() { return :canceled }
+    Output.leave_full_screen()
+    if not output.send() { return :canceled }
     has_stopped = Terminal.set_input_mode(:stopped) is :done(_)
     while @redraws.next(wait: 0s) is not none {}  // It's about to be redrawn anyway.
     if not @reopen() { return :canceled }
