@@ -58,19 +58,25 @@ fn keep_if_unsaved(app: App) {
   if app.has_unsaved_changes() { kept_work.keep(app.piece_file.path, app.editor.score.music) }
 }
 
-// The work is kept while the screen is still open, since closing it has to wait for the terminal.
+// Ctrl-C, a signal or the end of the input ends the view as interrupted. The work is kept while the
+// screen is still open, since closing it has to wait for the terminal.
 fn run_on_screen(edit app: App, screen: Tty) -> u8 {
   claim after run_view(_, _) returned :interrupted { keep_if_unsaved called }
-  claim before keep_if_unsaved(_) { run_view returned :interrupted }
+  claim before keep_if_unsaved(_) { run_view returned :interrupted and Tty.close never called }
+  claim after run_view(_, _) returned _ { Tty.close called }
 
   screen.open() catch e {
     return io.report(1, "fingering: can't use the terminal: {e}")
   }
 
   match run_view(edit app, screen) {
-    :quit => 0
+    :quit => {
+      screen.close(was_interrupted: false)
+      0
+    }
     :interrupted => {
       keep_if_unsaved(app)
+      screen.close(was_interrupted: true)
       130  // as a shell reports Ctrl-C
     }
   }

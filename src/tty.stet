@@ -1,88 +1,61 @@
-// The terminal, for a program that has to keep its work however it's stopped.
+// The screen and the keyboard, for a program that has to keep its work however it's stopped.
 //
 // This stands in for `terminal.full_screen`, which blocks the whole program if the terminal hangs
 // while it opens, suspends or closes the screen, and lets a signal end it in the middle of a write.
-// Here output is queued, and a signal only cancels waits, such as for the terminal to take it.
+// output.stet sees to the first of those, and stop_signals.stet to the second.
 import colors
 import screen_io { ScreenIo }
 import sockets { SignalQueue }
 import tasks
 import terminal { NoTerminal }
-import unix { SignalKind }
 import ./output { Output }
+import ./stop_signals { Sigints }
 
 // How long a hung terminal has to recover after a signal such as SIGTERM.
-const time_to_stop = 5s
+const time_to_recover = 5s
 
-// In the normal mode, Ctrl-C discards any output that the terminal hasn't read yet. The key may
-// still be held after an interruption, so the last lines get this long before that mode is set.
-const time_to_show = 100ms
+// How long the terminal has to read the last of the output after an interruption.
+const time_to_read = 100ms
 
-// `interrupted` is woken once a SIGINT has been taken from `sigints`.
-pub type Tty { redraws: read SignalQueue, sigints: read SignalQueue, interrupted: tasks.Notify }
+// `redraws` has a signal for each time that the terminal is resized or the program is resumed.
+pub type Tty { redraws: read SignalQueue, sigints: Sigints }
 
-// Runs `f`, and only then waits for the terminal and puts it back. A signal cancels `f`, but none
-// ends the program before `f` does. It exits by that signal once main has returned.
+// Runs `f`, which opens and closes the screen, and returns its exit code. A signal cancels its
+// waits, but doesn't end the program before it returns.
 pub fn run(f: fn(Tty) -> u8) -> u8 {
-  sockets.receive_signals([:winch, :cont], redraws => queue_sigints(sigints => {
-    tty = Tty { redraws, sigints, interrupted: tasks.Notify.new() }
-    (code, received) = tty.until_signal(() => {
-      exit_code = f(tty)
-      restore(lingers: exit_code != 0)
-      exit_code
-    })
-
-    if received is some(signal) { Signals.exit_with_signal(signal) }
-    code
-  }))
-}
-
-// A SIGINT that was ignored at startup stays ignored.
-fn queue_sigints(f: fn(SignalQueue) -> u8) -> u8 {
-  :held(level, caught) =
-    Signals.catch([:int], true, 0) else return sockets.receive_signals([:int], f)
-
-  _ = Signals.release(level, false)
-  sockets.receive_signals(caught, f)
-}
-
-// `sockets.until_signal` would end the program at a second SIGINT, so those are queued instead. The
-// other signals can't be, or `kill` wouldn't end a job that's stopped in the background.
-fn Tty.until_signal(self, f: fn() -> u8) -> (u8, SignalKind?) {
-  ((code, was_canceled), received) = sockets.until_signal([:term, :hup, :quit], forever, () => {
-    tasks.cancel_when(
-      () => tasks.cancel_on_wake(@interrupted, () => (f(), tasks.is_canceled())),
-      () => { _ = @sigints.next() },
-    )
+  sockets.receive_signals([:winch, :cont], redraws => {
+    stop_signals.run(sigints => f(Tty { redraws, sigints }))
   })
-
-  (code, if was_canceled and received is none { :int } else { received })
 }
 
-fn restore(lingers: Bool) {
-  Output.leave_full_screen()
-  if not output.send() { _ = tasks.uncanceled(time_to_stop, output.send) }
-  if lingers {
-    _ = tasks.uncanceled(forever, () => tasks.sleep(time_to_show))
-  }
-
-  _ = Terminal.set_input_mode(:normal)  // This fails if the terminal has gone.
-}
-
-// Takes the keyboard and the whole screen.
+// Takes the keyboard and the whole screen. If this fails, there's nothing to close.
 pub fn Tty.open(self) {
   if not Terminal.is_terminal(:output) { fail NoTerminal {} }
   if Terminal.set_input_mode(:full_screen) is :failed(reason) { fail reason }
   Output.enter_full_screen()
 }
 
-// Opens the screen again once the program has been resumed. Returns false if it's being killed.
-fn Tty.reopen(self) -> Bool {
-  if @sigints.next(wait: 0s) is not none {
-    @interrupted.wake_all()
-    return false
+// Sends the last of the output, and gives the terminal back.
+pub fn Tty.close(self, was_interrupted: Bool) {
+  Output.leave_full_screen()
+
+  // A signal ends the first wait. The second lets a slow terminal finish, but not a hung one keep
+  // the program from ending.
+  if not output.send() { _ = tasks.uncanceled(time_to_recover, output.send) }
+
+  // Ctrl-C may still be held, and in the normal mode it discards any output that the terminal
+  // hasn't read yet, such as the line that names the kept work.
+  if was_interrupted {
+    _ = tasks.uncanceled(forever, () => tasks.sleep(time_to_read))
   }
 
+  _ = Terminal.set_input_mode(:normal)  // This fails if the terminal has gone.
+}
+
+// Opens the screen again once the program has been resumed. Returns false if it's being killed.
+fn Tty.reopen(self) -> Bool {
+  // A job that's killed is resumed in the background, where opening would stop it again.
+  if @sigints.cancel_now_if_pending() { return false }
   @open() catch _ { return false }
   true
 }
@@ -97,8 +70,12 @@ pub Tty is ScreenIo {
 
   fn palette(self) -> colors.ColorSupport { terminal.palette(:output) }
   fn is_full_screen(self) -> Bool { true }
+
+  // These are for a prompt that has the terminal only while it asks. The editor has it throughout.
   fn hold(self) {}
   fn release(self) {}
+
+  // This is meant to block until the text is taken, but it's only queued, in case of a hang.
   fn write(self, text: Str) { Output.draw(text) }
 
   fn draw(self, text: Str) -> ScreenIo.draw {
