@@ -114,7 +114,7 @@ pub fn Editor.remove(edit self) {
   }
 
   if @cursor == 0 { fail Refusal.no_note }
-  @commit(Change { ..@no_change(), at: @cursor - 1, count: 1 })
+  @replace_notes(at: @cursor - 1, count: 1, [])
 }
 
 pub fn Editor.adjust_length(edit self, adjustment: Adjustment) {
@@ -201,7 +201,7 @@ pub fn Editor.retune(edit self, tuning: Tuning) {
   claim @avoids_open_strings() == old @avoids_open_strings()
   claim if @has_conflicts() { @is_at_conflict() }
 
-  @commit(Change { ..@no_change(), tuning })
+  @change_settings(Piece { ..@settings(), tuning })
   if @score.music.conflicts().first() is some(at) { @cursor = at + 1 }
 }
 
@@ -209,7 +209,7 @@ pub fn Editor.toggle_open_strings(edit self) {
   claim is_one_step(self, old self) and @cursor == old @cursor
   claim is_switched(@score.music, old @score.music)
 
-  @commit(Change { ..@no_change(), avoids_open_strings: not @avoids_open_strings() })
+  @change_settings(Piece { ..@settings(), avoids_open_strings: not @avoids_open_strings() })
 }
 
 pub fn Editor.step_signature(edit self) {
@@ -217,7 +217,8 @@ pub fn Editor.step_signature(edit self) {
   claim @meter()?.signature == bars.next_signature(old @meter()?.signature)
   claim @meter()?.pickup is none | some(0)
 
-  @set_meter(bars.next_signature(@meter()?.signature).map(signature => Meter { signature }))
+  meter = bars.next_signature(@meter()?.signature).map(signature => Meter { signature })
+  @change_settings(Piece { ..@settings(), meter })
 }
 
 // The time before the selection becomes the pickup.
@@ -238,7 +239,7 @@ pub fn Editor.start_first_bar(edit self) {
 
   // So this never makes a pickup that a file would be refused for.
   proof piece.any_duration_is_a_pickup(@notes()[..@cursor - 1])
-  @set_meter(Meter { ..meter, pickup })
+  @change_settings(Piece { ..@settings(), meter: Meter { ..meter, pickup } })
 }
 
 // After the last conflict, this goes back to the first.
@@ -298,7 +299,7 @@ pub fn Editor.settle_all(edit self, how: Settlement) {
   if notes == @notes()[first..last + 1] { fail Refusal.none_settled }
 
   cursor = @cursor
-  @commit(Change { ..@no_change(), at: first, count: notes.size, notes })
+  @replace_notes(at: first, count: notes.size, notes)
   @cursor = if @score.music.conflicts().first() is some(at) { at + 1 } else { cursor }
 }
 
@@ -330,32 +331,33 @@ pub fn Editor.redo(edit self) {
   @undos.push(Frozen.of(reversal))
 }
 
-// Each edit starts from this, and names just what it changes.
-fn Editor.no_change(self) -> Change {
-  Change {
-    at: @cursor,
-    count: 0,
-    notes: [],
-    tuning: @tuning(),
-    meter: @meter(),
-    avoids_open_strings: @avoids_open_strings(),
-  }
+// The piece without its notes.
+fn Editor.settings(self) -> Piece { @score.music.with_notes([]) }
+
+fn Editor.change_settings(edit self, take settings: Piece) {
+  require settings.notes.is_empty()
+
+  @commit(Change { at: @cursor, count: 0, excerpt: settings })
 }
 
-fn Editor.set_meter(edit self, meter: Meter?) { @commit(Change { ..@no_change(), meter }) }
+fn Editor.replace_notes(edit self, at: Size, count: Size, take notes: List<Note>) {
+  require at + count <= @notes().size
 
-fn Editor.insert(edit self, note: Note) { @commit(Change { ..@no_change(), notes: [note] }) }
+  @commit(Change { at, count, excerpt: @score.music.with_notes(notes) })
+}
+
+fn Editor.insert(edit self, note: Note) { @replace_notes(at: @cursor, count: 0, [note]) }
 
 fn Editor.replace_selection(edit self, note: Note) {
   require @cursor > 0
 
-  @commit(Change { ..@no_change(), at: @cursor - 1, count: 1, notes: [note] })
+  @replace_notes(at: @cursor - 1, count: 1, [note])
 }
 
 fn Editor.commit(edit self, change: Change) {
   require change.at + change.count <= @notes().size
   claim is_result(@score.music, old @score.music, change)
-    and @cursor == change.at + change.notes.size
+    and @cursor == change.at + change.excerpt.notes.size
   claim is_one_step(self, old self)
   claim if @score.music.melody() == (old @score.music).melody() { @score.grips == old @score.grips }
 
@@ -373,7 +375,7 @@ fn apply(edit current: Score, edit cursor: Size, change: Change) -> Change {
   require change.at + change.count <= current.music.notes.size
 
   reversal = current.apply(change)
-  cursor = change.at + change.notes.size
+  cursor = change.at + change.excerpt.notes.size
   reversal
 }
 

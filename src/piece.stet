@@ -20,6 +20,9 @@ pub Piece is Json {
   omits_defaults = true
 }
 
+// Returns a piece with these notes and this one's settings, which are all of its other fields.
+pub fn Piece.with_notes(self, take notes: List<Note>) -> Piece { Piece { ..self, notes } }
+
 // A piece without its bars, which is all that its fingering may depend on.
 pub data Melody { tuning: Tuning, avoids_open_strings: Bool, notes: [Note] }
 

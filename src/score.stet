@@ -1,9 +1,9 @@
 // A piece together with its fingering, and the one way in which they change.
 import ./bars { Meter, Place, Start }
 import ./fingering
-import ./guitar { Spot, Tuning }
+import ./guitar { Spot }
 import ./hand { Grip }
-import ./piece { Note, Piece }
+import ./piece { Piece }
 
 // A rest's grip is none.
 pub type Score {
@@ -18,16 +18,10 @@ pub type Score {
   // Even in a tie, the fingering depends on the piece alone, and not on the edits that led to it.
   claim @grips == fingering.best(@music.melody())
 
-// Replaces `count` notes, starting at `at`, and sets the rest of the piece. Undo keeps these and
-// not whole pieces, so that it costs little however long the melody is.
-pub data Change {
-  at: Size,
-  count: Size,
-  notes: List<Note>,
-  tuning: Tuning,
-  meter: Meter?,
-  avoids_open_strings: Bool,
-}
+// Replaces `count` notes, starting at `at`, with those of the excerpt, and gives the piece the
+// excerpt's settings. Undo keeps these and not whole pieces, so that it costs little however long
+// the melody is.
+pub data Change { at: Size, count: Size, excerpt: Piece }
 
 pub fn Score.new(take music: Piece) -> Score {
   claim result.music == music
@@ -61,26 +55,15 @@ pub fn Score.apply(edit self, change: Change) -> Change {
   end = change.at + change.count
   reversal = Change {
     at: change.at,
-    count: change.notes.size,
-    notes: copy @music.notes[change.at..end],
-    tuning: @music.tuning,
-    meter: @music.meter,
-    avoids_open_strings: @music.avoids_open_strings,
+    count: change.excerpt.notes.size,
+    excerpt: @music.with_notes(copy @music.notes[change.at..end]),
   }
 
-  keeps_melody = change.notes == reversal.notes
-    and change.tuning == reversal.tuning
-    and change.avoids_open_strings == reversal.avoids_open_strings
-  if keeps_melody {
-    @music.meter = change.meter
+  if change.excerpt.melody() == reversal.excerpt.melody() {
+    @music = change.excerpt.with_notes(replace(edit @music.notes, []))  // The fingering stands.
   } else {
-    notes = @music.notes[..change.at] + change.notes + @music.notes[end..]
-    self = Score.new(Piece {
-      tuning: change.tuning,
-      meter: change.meter,
-      avoids_open_strings: change.avoids_open_strings,
-      notes,
-    })
+    notes = @music.notes[..change.at] + change.excerpt.notes + @music.notes[end..]
+    self = Score.new(change.excerpt.with_notes(notes))
   }
 
   reversal
@@ -128,8 +111,8 @@ pub proof fn bars_change_no_fingering(music: Piece, meter: Meter?) {
 pub spec fn is_result(after: Piece, before: Piece, change: Change) -> Bool {
   end = change.at + change.count
   end <= before.notes.size
-    and after.tuning == change.tuning
-    and after.meter == change.meter
-    and after.avoids_open_strings == change.avoids_open_strings
-    and after.notes == before.notes[..change.at] + change.notes + before.notes[end..]
+    and after.tuning == change.excerpt.tuning
+    and after.meter == change.excerpt.meter
+    and after.avoids_open_strings == change.excerpt.avoids_open_strings
+    and after.notes == before.notes[..change.at] + change.excerpt.notes + before.notes[end..]
 }
