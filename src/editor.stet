@@ -4,6 +4,7 @@ must not panic
 import ./bars { Meter }
 import ./guitar { Spot, StringNumber, Tuning }
 import ./hand { Grip }
+import ./history { History }
 import ./piece { Direction, Note, Piece, Settlement, is_settled }
 import ./pitch { PitchClass }
 import ./rhythm { Adjustment, Length }
@@ -17,15 +18,10 @@ pub type Editor {
   // The place of the selected note or rest, from 1. At 0 it's before the first, so that one can be
   // entered there.
   pub readonly cursor: Size = 0,
-  // These are Frozen because the whole Editor is copied for each key.
-  undos: List<Frozen<Change>> = [],
-  redos: List<Frozen<Change>> = [],
-  // The whole pieces that undo and redo lead to, with the nearest last. They're never stored.
-  past: ProofOnly<List<Piece>> = proof_only([]),
-  future: ProofOnly<List<Piece>> = proof_only([]),
+  history: History = History.new(),
 }
   claim @cursor <= @score.music.notes.size
-  claim leads_through(@undos, @past, @score.music) and leads_through(@redos, @future, @score.music)
+  claim @history.belongs_to(@score.music)
 
 // Why an edit wasn't made. A refused edit changes nothing.
 pub table Refusal | message: Str {
@@ -46,7 +42,7 @@ pub table Refusal | message: Str {
 
 pub fn Editor.new(take music: Piece) -> Editor {
   claim result.score.music == music
-  claim result.past.is_empty() and result.future.is_empty()
+  claim result.history.past.is_empty() and result.history.future.is_empty()
 
   Editor { cursor: music.notes.size, score: Score.new(music) }
 }
@@ -304,31 +300,27 @@ pub fn Editor.settle_all(edit self, how: Settlement) {
 }
 
 pub fn Editor.undo(edit self) {
-  claim fails == (old @past).is_empty()
+  claim fails == (old @history.past).is_empty()
   claim if fails { self == old self }
   claim if succeeds {
-    @past + [@score.music] == old @past and @future == old @future + [old @score.music]
+    @history.past + [@score.music] == old @history.past
+      and @history.future == old @history.future + [old @score.music]
   }
 
-  change = @undos.pop() else fail Refusal.nothing_to_undo
-  @future = proof_only(@future + [@score.music])
-  @past = proof_only(@past[..@past.size - 1])
-  reversal = apply(edit @score, edit @cursor, change.value)
-  @redos.push(Frozen.of(reversal))
+  made = @history.undo(edit @score) else fail Refusal.nothing_to_undo
+  @cursor = cursor_after(made.value)
 }
 
 pub fn Editor.redo(edit self) {
-  claim fails == (old @future).is_empty()
+  claim fails == (old @history.future).is_empty()
   claim if fails { self == old self }
   claim if succeeds {
-    @future + [@score.music] == old @future and @past == old @past + [old @score.music]
+    @history.future + [@score.music] == old @history.future
+      and @history.past == old @history.past + [old @score.music]
   }
 
-  change = @redos.pop() else fail Refusal.nothing_to_redo
-  @past = proof_only(@past + [@score.music])
-  @future = proof_only(@future[..@future.size - 1])
-  reversal = apply(edit @score, edit @cursor, change.value)
-  @undos.push(Frozen.of(reversal))
+  made = @history.redo(edit @score) else fail Refusal.nothing_to_redo
+  @cursor = cursor_after(made.value)
 }
 
 // The piece without its notes.
@@ -361,37 +353,20 @@ fn Editor.commit(edit self, change: Change) {
   claim is_one_step(self, old self)
   claim if @score.music.melody() == (old @score.music).melody() { @score.grips == old @score.grips }
 
-  spec before = @score.music
-  reversal = apply(edit @score, edit @cursor, change)
-  if reversal == change { return }  // Nothing changed, so there's nothing to undo.
-  @undos.push(Frozen.of(reversal))
-  @redos.clear()
-  @past = proof_only(@past + [before])
-  @future = proof_only([])
+  @history.commit(edit @score, change)
+  @cursor = cursor_after(change)
 }
 
 // The cursor follows each change, so that an undo is seen even if it's far away.
-fn apply(edit current: Score, edit cursor: Size, change: Change) -> Change {
-  require change.at + change.count <= current.music.notes.size
-
-  reversal = current.apply(change)
-  cursor = change.at + change.excerpt.notes.size
-  reversal
-}
-
-// Making the changes from last to first, starting at `music`, gives each of the versions in turn.
-spec fn leads_through(changes: [Frozen<Change>], versions: [Piece], music: Piece) -> Bool {
-  changes.size == versions.size and every at in 0..changes.size {
-    is_result(versions[at], versions.get(at + 1) else music, changes[at].value)
-  }
-}
+fn cursor_after(change: Change) -> Int { change.at + change.excerpt.notes.size }
 
 // An edit that changed the piece is one step to undo, and one that didn't leaves the history alone.
 spec fn is_one_step(after: Editor, before: Editor) -> Bool {
   if after.score.music == before.score.music {
-    after.past == before.past and after.future == before.future
+    after.history.past == before.history.past and after.history.future == before.history.future
   } else {
-    after.past == before.past + [before.score.music] and after.future.is_empty()
+    after.history.past == before.history.past + [before.score.music]
+      and after.history.future.is_empty()
   }
 }
 
@@ -426,7 +401,9 @@ spec fn Editor.is_at_conflict(self) -> Bool {
 }
 
 spec fn only_moves_cursor(after: Editor, before: Editor) -> Bool {
-  after.score == before.score and after.past == before.past and after.future == before.future
+  after.score == before.score
+    and after.history.past == before.history.past
+    and after.history.future == before.history.future
 }
 
 spec fn has_same_setup(after: Editor, before: Editor) -> Bool {

@@ -185,7 +185,8 @@ test "undo and redo agree with a list of whole versions" (steps: List<Step>) {
     before = copy editor
     editor.perform(step) catch _ {
       expect editor.score == before.score and editor.cursor == before.cursor
-      expect editor.undos == before.undos and editor.redos == before.redos
+      expect editor.history.undos == before.history.undos
+      expect editor.history.redos == before.history.redos
       expect not (step is :undo and current > 0)
       expect not (step is :redo and current < versions.size - 1)
       continue
