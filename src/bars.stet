@@ -31,8 +31,8 @@ pub type Pickup = Int where it >= 12 or it is 0 | 4 | 6 | 8 | 9 | 10
 pub data Meter { signature: Signature, pickup: Pickup = 0 }
   where pickup < signature.bar_ticks(), "must have a pickup that's shorter than a bar"
 
-// When a note or a rest starts, in ticks. No List has more than 2^48 notes.
-pub type Start = Int where 0 <= it <= rhythm.max_ticks * (1 << 48)
+// When a note or a rest starts, in ticks.
+pub type Start = Int where 0 <= it <= rhythm.max_ticks * rhythm.max_notes
 
 // Where a note or a rest falls. It's in the bar where it starts. If it reaches or runs over any bar
 // lines, one follows it.

@@ -278,10 +278,6 @@ pub fn Editor.settle_all(edit self, how: Settlement) {
   claim has_same_setup(self, old self) and has_same_pitches(@notes(), old @notes())
   claim has_same_rhythm(self, old self)
   claim every at, note in old @notes() {
-    if note.conflict(@tuning()) is none { @notes()[at] == note }
-  }
-
-  claim every at, note in old @notes() {
     if note.can_settle(how, @tuning()) {
       is_settled(@notes()[at], note, how, @tuning())
     } else {

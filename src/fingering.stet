@@ -4,8 +4,9 @@
 // it and the time between them. So this works back from the last note, finding for every grip the
 // least effort that the later notes take. Then it goes forward, and picks the best grip for each.
 import ./guitar { Spot }
-import ./hand { Gap, Grip, effort, max_notes }
+import ./hand { Gap, Grip, effort }
 import ./piece { Melody, Note }
+import ./rhythm { max_notes }
 
 // The grip plays the note where it may be played. It's silent only if there's no such spot.
 pub spec fn suits(grip: Grip, note: Note, music: Melody) -> Bool {
@@ -27,7 +28,8 @@ pub spec fn is_fingering(grips: [Grip?], music: Melody) -> Bool {
 
 // Returns the gap between the last note of these, and a note that follows them all.
 fn gap_after(notes: [Note]) -> Gap {
-  // The claims on the search use this too, so it has its own.
+  // The search and its claims both call this, so a slip here would change them alike. This claim
+  // rules that out.
   claim every at, note in notes {
     if not note.is_rest and every later in at + 1..notes.size { notes[later].is_rest } {
       result.ticks == notes[at..].sum(each => each.length.ticks())

@@ -74,13 +74,18 @@ const for_high_position = 1
 const last_open_position = 4
 const last_low_position = 7
 
-pub const max_notes = 1 << 48  // No List is longer.
-pub const max_discomfort = 5
+pub const max_discomfort = for_open_string_up_the_neck + for_little_finger + for_high_position
+
+// No note takes more than every movement at once: a shift along the whole neck at double weight,
+// with all the strings skipped that can be.
+const max_shift = 2 * (to_shift + (last_position - 1) * per_fret_shifted)
+const max_skip = (guitar.string_count - 2) * per_string_skipped
+const max_movement = max_shift + to_go_over_body + to_stretch + to_hop + max_skip
 
 // The smallest movement outweighs all the discomfort that the longest piece could add up to.
-pub const per_unit_of_movement = max_notes * max_discomfort + 1
+pub const per_unit_of_movement = rhythm.max_notes * max_discomfort + 1
 
-pub const max_effort = 1200 * per_unit_of_movement
+pub const max_effort = max_movement * per_unit_of_movement + max_discomfort
 pub type Effort = Int where 0 <= it <= max_effort
 
 // Returns what it takes to play a note with this grip, after the one before it.
@@ -169,18 +174,31 @@ spec fn times(weight: Int, applies: Bool) -> Int {
 }
 
 // The harm that mustn't happen, whatever the weights are: the search is offered a leap for free,
-// even by way of an open string or a conflict, or prefers a longer leap to a shorter one.
+// even by way of an open string or a conflict.
 pub proof fn no_leap_is_free(before: Grip, gap: Gap, after: Grip) {
   claim if before.position != after.position {
     effort(before, gap, after) > effort(after, gap, after)
   }
 }
 
-pub proof fn a_longer_leap_never_weighs_less(near: Grip, far: Grip, gap: Gap, after: Grip) {
+// Nor may a shift weigh less for being longer, if it starts from the same finger.
+pub proof fn a_longer_shift_weighs_more(near: Grip, far: Grip, gap: Gap, after: Grip) {
+  require (near.position - after.position).abs() < (far.position - after.position).abs()
+  require near.finger() == far.finger()
+  claim to_move_hand(near, gap, after) < to_move_hand(far, gap, after)
+}
+
+// With all the other weights counted, a longer leap can win in just two ways, and by just so much.
+pub proof fn only_the_body_or_a_hop_favors_a_longer_leap(
+  near: Grip,
+  far: Grip,
+  gap: Gap,
+  after: Grip,
+) {
   require (near.position - after.position).abs() < (far.position - after.position).abs()
   require near.spot?.string == far.spot?.string and near.finger() == far.finger()
 
-  // One exception is the 200 for going past fret 12, if only the shorter leap does that.
+  // One is the 200 for going past fret 12, if only the shorter leap does that.
   spec surcharge = times(200, near.position <= 12 and far.position >= 13 and after.position >= 13)
 
   // The other is a hop that only the shorter leap has. Given a half, its 20 outweighs a fret's 10.
@@ -194,9 +212,6 @@ pub proof fn a_longer_leap_never_weighs_less(near: Grip, far: Grip, gap: Gap, af
   )
   claim effort(near, gap, after)
     <= effort(far, gap, after) + (surcharge + hop) * per_unit_of_movement
-
-  // The shift itself has no exceptions.
-  claim to_move_hand(near, gap, after) < to_move_hand(far, gap, after)
 }
 
 // Rule 9 in NOTES.md. The time may come from a longer note, a longer rest or a new rest.

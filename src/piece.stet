@@ -14,7 +14,8 @@ pub data Piece {
   notes: List<Note> = [],
 }
 
-// Without its defaults, a piece that doesn't avoid open strings still opens in the earlier program.
+// The switch for open strings is left out while it's off. A file with an unknown field is refused,
+// so this lets a version of the editor that has no such switch open any piece that doesn't use it.
 pub Piece is Json {
   is_saved = true
   omits_defaults = true
@@ -168,10 +169,6 @@ pub spec fn is_settled(after: Note, before: Note, how: Settlement, tuning: Tunin
 
 // Returns none if the note has no wrong lock, or if it can't be settled this way.
 pub fn Note.settled(self, how: Settlement, tuning: Tuning) -> Note? {
-  claim if result is some(note) {
-    @conflict(tuning) is not none and note.pitch == @pitch and note.conflict(tuning) is none
-  }
-
   claim (result is not none) == @can_settle(how, tuning)
   claim if result is some(note) { is_settled(note, self, how, tuning) }
 

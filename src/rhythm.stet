@@ -30,6 +30,8 @@ pub Length is Shown, FromText {
   }
 }
 
+pub const max_notes = 1 << 48  // No List is longer, so no melody is.
+
 pub const max_ticks = 144  // A dotted whole.
 pub type Ticks = Int where 0 < it <= max_ticks
 
