@@ -1,13 +1,18 @@
 # Guitar fingering editor
 
-Enter a melody, lock the positions you like, and get tablature that fingers the rest with the least
-hand movement.
+This is a terminal program for guitarists who want to work out where on the neck to play a melody.
+You enter the notes and lock the positions that you like, and it fingers the rest with the least
+hand movement. You can save the piece, and export it as plain text tablature.
+
+## A first piece
+Build the editor, and start it in a terminal of at least 80 by 24:
 
     stet build
     tmp/main ode.json
 
-That opens ode.json, or starts a new piece by that name. Type `eefggfed`, press ← to select the last
-E, and press ↓ to move it to the B string and lock it. The notes around it are refingered:
+That opens ode.json, or starts a new piece if there's no such file. Type `eefggfed`, press ← to
+select the last E, and press ↓ to move it to the B string and lock it. The notes around it are
+refingered, and the screen looks like this:
 
 ```
  ode.json (unsaved)                    Standard  8 notes, 0 shifts, 0 stretches
@@ -21,7 +26,6 @@ note    E4  E4  F4  G4  G4  F4  E4  D4
 length  q   q   q   q   q   q   q   q
 finger  0   0   4   1   1   4   3   1
 hand    3
-
 fingers         1  2  3  4
    E4  o╟──┼──┼─·┼─·┼─·┼─·┼──┼──┼──┼──┼──┼──┼──┼──┼──┼──┼──┼──┼──┼──┼──┼──┼
    B3   ╟──┼──┼─·┼─·┼─3┼─·┼──┼──┼──┼──┼──┼──┼──┼──┼──┼──┼──┼──┼──┼──┼──┼──┼
@@ -32,10 +36,33 @@ fingers         1  2  3  4
           1     3     5     7     9       12       15    17    19    21
 
 Note 7, E4: string 2, fret 5, finger 3, hand at 3, locked
+
+a-g A-G note  z rest  +-[] pitch  12486.3 length  mp bars  ↑↓ string  space lock
+←→ move  x del  t tune  o fret  u undo  r redo  s save  w export  ? help  q quit
 ```
 
-`*` is a lock, and `hand` is the fret that the index finger lies over. A finger that's written `1<`
-or `4>` stretches by a fret. On the neck, `·` is under the hand, and `o` has the same pitch.
+A `*` marks a lock, and `hand` is the fret that the index finger lies over. A finger that's written
+`1<` or `4>` stretches by a fret. On the neck, `·` is under the hand, and `o` has the same pitch.
+
+Press `s` to save the piece, and the editor says `Saved ode.json.` Press `w` to export it, and it
+says `Exported ./ode.tab.txt.` Then press `q` to quit. The file ode.tab.txt now holds this:
+
+```
+Tuning: E2 A2 D3 G3 B3 E4
+Fingers: 1 index to 4 little, 0 open string, < and > a stretch of one fret
+Hand: the fret that the index finger lies over
+
+note    E4  E4  F4  G4  G4  F4  E4  D4
+   E4 |-0---0-------3---3---------------|
+   B3 |---------6-----------6---5---3---|
+   G3 |---------------------------------|
+   D3 |---------------------------------|
+   A2 |---------------------------------|
+   E2 |---------------------------------|
+length  q   q   q   q   q   q   q   q
+finger  0   0   4   1   1   4   3   1
+hand    3
+```
 
 ## Keys
 | Key | What it does |
@@ -61,8 +88,11 @@ or `4>` stretches by a fret. On the neck, `·` is under the hand, and `o` has th
 ## Rhythm
 The `length` row has `w`, `h`, `q`, `e` or `s`, and then `.` for a dot or `3` for a triplet. A rest
 is named `z`. A note or rest that runs over any bar lines is marked `~`, and one line follows it.
-The title shows the signature and the selection's bar. An export numbers each staff by its first
-bar, as here in 2/4, with a pickup:
+The title shows the signature and the selection's bar.
+
+To try it, start a new piece and type `mmm` for 2/4. Type `b8` for an eighth, `c4` for a quarter,
+and `p` to start bar 1 on that C. Then type `d1z8ef4.` for the rest of the tune, and `w` to export
+it. An export numbers each staff by its first bar, so below its heading the file has this:
 
 ```
 Bar 0
@@ -90,12 +120,16 @@ no string reaches a note, the note is marked `!` until you settle it, and `n` go
 Press `k` to keep it on its string at the new fret, ↑ or ↓ for another string, or Space to unlock
 it. `K` keeps all that it can, and `L` unlocks them. You can also change the note, or tune back.
 
-## Unsaved work
+## Saving and quitting
+A save or an export asks before it replaces contents that this run didn't read or write. If you
+quit with unsaved changes, the editor asks whether to save them, and it stays open if that fails.
+
+## Kept work
 If Ctrl-C, `kill` or closing the terminal stops the editor, unsaved work goes to a new file in the
-current folder, such as ode.unsaved-1.json. That's so even if the terminal has hung, or you
-interrupt it again. The editor names the file if the terminal still works, and each time that you
-open the piece, it says `Unsaved work was kept in ode.unsaved-1.json.` Open that file as you would
-any piece, and remove it when you're done with it.
+current folder, such as ode.unsaved-1.json, or is printed if that fails. That's so even if the
+terminal has hung, or you interrupt it again. The editor names the file if the terminal still works,
+and each time that you open the piece, it says `Unsaved work was kept in ode.unsaved-1.json.` Open
+that file as you would any piece, and remove it when you're done with it.
 
 There are two limits:
 - Kept work goes only to the current folder, so it's lost if that can't be written to and the
@@ -130,11 +164,13 @@ down, weighs what any shift does.
 
 Comfort only decides between fingerings whose movement weighs the same. For that, an open string
 counts 3 with the hand past fret 4, and a note counts 1 for the little finger and 1 with the hand
-past fret 7.
+past fret 7. If that ties too, the fingering that starts nearer the nut is chosen.
 
 ## What's proved
-These hold for every melody, rhythm, tuning and set of locks, with open strings avoided or not. It
-isn't proved that the program always finishes what it starts.
+These hold for every melody, rhythm, tuning and set of locks, with open strings avoided or not. The
+proofs trust Stet's libraries to read and write files, and to say which key was pressed. They don't
+show that the program always finishes what it starts, and the next section says where else they
+stop.
 
 **The fingering**
 - Each note's string and fret sound its pitch, and a locked note is played where it's locked. A note
@@ -155,9 +191,7 @@ isn't proved that the program always finishes what it starts.
   free. The signature and the pickup never change the fingering.
 - Each note or rest starts when those before it end. Given its start and its length, its bar, its
   `~` and the bar line after it are worked out correctly.
-
-It's only tested that each length and each signature's bar lasts as long as it should, and that the
-screen and the export show each note with its own fingering and bar marks.
+- The ranges of notes and frets that are chosen for drawing include the selected note.
 
 **Editing**
 - Moving a note locks it on the next string that can play it. Locking a note locks it at the spot
@@ -182,56 +216,74 @@ screen and the export show each note with its own fingering and bar marks.
 - Fingering, editing, undo and redo never panic, short of running out of memory.
 - Only the keys for notes, rests, locks, undo and redo change a pitch or a lock, and no dialog does.
 
-It's only tested that each key makes the right edit, with the right length or signature, and that a
-new note gets the right octave and length.
-
 **Your work**
-- The text that's saved for a piece always reads back as that same piece. That the editor then opens
-  with that piece is only tested.
+- The text that's saved for a piece always reads back as that same piece.
 - A piece counts as saved only if its tuning, pitches, locks, rhythm and switch for open strings are
   all as they were opened or last written. After a save that doesn't write, it's unsaved, unless
   it's blank and has no changes.
 - `q` quits only if the piece counts as saved, or when you answer no to saving. It doesn't check
   that the file is still there and unchanged.
 - A save or an export never replaces contents that this run hasn't read or written, unless you
-  answer yes. That an earlier run's export counts as unread is only tested. Any other file that the
-  program writes is a new one.
+  answer yes. Any other file that the program writes is a new one.
 - In the questions about saving before you quit, replacing the piece and replacing the export, only
   `y` means yes, only `n` means no, and only Esc goes back. Until one of them is pressed, the
   question stays open, and doesn't save, export, quit or change anything.
 - Once an interruption has ended the editing, unsaved work goes to a new file, or is queued for
-  printing if that fails. No such file is made if the piece counts as saved, or if you quit. That
-  it's your latest work that's kept, and that the program lives long enough to keep it, are only
-  tested.
+  printing if that fails. No such file is made if the piece counts as saved, or if you quit.
 - Opening a piece changes no file.
-- Nothing is exported while there's a conflict. That `w` exports every other piece is only tested.
-
-These proofs trust Stet's libraries to read and write files, and to say which key was pressed. It's
-only tested that `y`, `n` and Esc do answer a question, and that no key reaches the melody while one
-is open.
+- Nothing is exported while there's a conflict.
 
 ## What's only tested
-- The keys, the dialogs, the title and the status lines, and the notes of each listed tuning. That
-  the program does save or quit when you ask it to is among those.
-- The staves, the fretboard and the export. Tests read their text back into notes, lengths, frets,
-  fingers, hand positions and bar lines, for random pieces, tunings and sizes of screen. All that's
-  proved there is that the ranges of notes and frets that are chosen for drawing include the
-  selected note.
-- That an export stays within 80 columns and splits only the bars that it must, and that a file from
-  before rhythm opens as plain quarters.
-- That an export says when open strings are avoided, and that an older file opens with them allowed.
-- That of two equal fingerings, the one that starts nearer the nut is chosen.
-- That opening, saving and exporting reach the disk, that a power cut or a failing disk leaves the
-  old piece or the new one, and that if two copies save at once, the later one has to ask.
-- That Ctrl-C, a signal and the end of the input count as interruptions, that a signal is obeyed in
-  time even with many keys waiting, and that work that can't be saved reaches the terminal.
-- That the work is kept on a hung terminal, on a slow disk and through any run of interruptions, and
-  that the shell gets its terminal back, after Ctrl-Z too.
-- Which files count as kept work when a piece opens, and what's said of them.
-- That drawing and the file handling don't panic.
-- Speed. An edit takes about 7 ms for each thousand notes, and a script runs a piece of 20,000.
+Tests check the following, and no proof does.
+
+**Keys and editing**
+- Each key makes the right edit, with the right length or signature, and a new note gets the right
+  octave and length.
+- Each length and each signature's bar lasts as long as it should, and each listed tuning has the
+  right notes.
+- Of two equal fingerings, the one that starts nearer the nut is chosen.
+- `y`, `n` and Esc do answer a question, and no key reaches the melody while one is open.
+- An edit takes about 7 ms for each thousand notes. That was timed by hand, and the scripts only
+  check that a piece of 20,000 can be edited.
+
+**The screen and the export**
+- The staves, the fretboard and the export show each note with its own fingering and bar marks.
+  Tests read their text back into notes, lengths, frets, fingers, hand positions and bar lines, for
+  random pieces, tunings and sizes of screen.
+- The dialogs, the title and the status lines say what they should.
+- An export stays within 80 columns, splits only the bars that it must, and says when open strings
+  are avoided.
+- Drawing doesn't panic.
+
+**Files**
+- The editor does save or quit when you ask it to, and `w` exports any piece that has no conflict.
+- The editor opens with the piece that its file holds. A file that leaves out the rhythm opens as
+  plain quarters, and one that leaves out the switch for open strings allows them.
+- Opening, saving and exporting reach the disk, and don't panic. A power cut or a failing disk
+  leaves the old piece or the new one.
+- An earlier run's export counts as unread. If two copies save at once, the later one has to ask.
+
+**Interruptions**
+- Ctrl-C, a signal and the end of the input count as interruptions, and a signal is obeyed in time
+  even with many keys waiting.
+- It's your latest work that's kept, and the program lives long enough to keep it. That's so on a
+  hung terminal, on a slow disk and through any run of interruptions.
+- Work that can't be written to a file reaches the terminal.
+- The shell gets its terminal back as it was, after Ctrl-Z too.
+- When a piece opens, the right files count as kept work, and the notice names them.
 
 ## What's checked as it runs
 A file is checked as it's opened, and refused if it has an unknown field, or a pitch, a string or a
 fret that's out of range, a rest with a pitch or a lock, a switch that's neither on nor off, or an
 impossible length, signature or pickup. A pickup is saved in 24ths of a quarter.
+
+## Running the checks
+These two commands prove the claims and run the tests:
+
+    stet prove --thorough
+    stet test --thorough --scripts
+
+A module's own tests are beside it in src/. The tests that press keys and read the screen are in
+src/view_tests/, and those that run the whole program on a simulated machine are in src/main_tests/.
+The scripts in test/ run the built program on a real terminal. NOTES.md has the rules that must
+always hold.

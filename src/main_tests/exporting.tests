@@ -32,3 +32,13 @@ test "an export that fails says so" with scenarios {
     expect read_file("song.tab.txt") is none
   })
 }
+
+test "the keys in the README's example of rhythm export the bars that it shows" with scenarios {
+  on_machine(() => {
+    press(start("tune.json"), "mmmb8c4pd1z8ef4.w", "Exported")
+    exported = read_file("tune.tab.txt") else panic("there's no export")
+    expect exported.contains("Time: 2/4\n")
+    expect exported.contains("Bar 0\nnote    B3    C4  D4    z   E4    F4\n")
+    expect exported.contains("length  e     q   w~    e   e     q.\n")
+  })
+}
